@@ -1,0 +1,125 @@
+// Reads a budget from the text that a household writes. README.md describes it.
+import time { Date }
+import unicode
+import ./budget { AmountRange, Budget, Item, Kind }
+import ./money { Amount, Money }
+import ./phrases { Mistake, mistake }
+import ./schedule { WeekendRule }
+
+// What the lines so far have said.
+type Draft {
+  title: Text? = none,
+  currency: Text? = none,
+  start: Date? = none,
+  end: Date? = none,
+  cash: Money? = none,
+  items: List<Item> = [],
+  names: Set<Text> = Set(),
+}
+
+pub fn parse(text: Str) -> Budget {
+  var draft = Draft {}
+  for index, untrimmed in text.trim_prefix("\u{FEFF}").lines() {
+    line = unicode.trim(untrimmed).replace("\t", " ")
+    if line.is_empty() or line.starts_with("#") { continue }
+    draft.add_line(line) catch e { fail mistake("line {index + 1}: {e.message}") }
+  }
+
+  draft.finish()
+}
+
+fn Draft.add_line(edit self, line: Str) {
+  if line.chars.any(c => c.is_unsafe_to_print()) { fail mistake("it has a control character") }
+  (first_word, rest) = line.cut(' ')
+  keyword = first_word.lower_ascii()
+  value = (rest else "").trim()
+  match keyword[..] {
+    "title" => set_once(edit @title, Text(value), keyword)
+    "currency" => set_once(edit @currency, Text(value), keyword)
+    "start" => set_once(edit @start, phrases.parse_date(value), keyword)
+    "end" => set_once(edit @end, phrases.parse_date(value), keyword)
+    "cash" => set_once(edit @cash, money.parse_balance(value) else fail bad_amount(value), keyword)
+    "income" => @add_item(parse_item(:income, value))
+    "bill" => @add_item(parse_item(:bill, value))
+    else => fail mistake(
+      "expected start, end, cash, income, bill, title or currency, but found '{first_word}'"
+    )
+  }
+}
+
+fn set_once<T>(edit setting: T?, take value: T, keyword: Str) {
+  if setting is not none { fail mistake("'{keyword}' is given twice") }
+  setting = value
+}
+
+fn Draft.add_item(edit self, take item: Item) {
+  if not @names.add(unicode.name_key(item.name)) {
+    fail mistake("'{item.name}' is listed twice, so give each its own name")
+  }
+
+  @items.push(item)
+}
+
+fn Draft.finish(self) -> Budget {
+  start = @start else fail mistake("a line such as 'start 2027-01-07' is missing")
+  cash = @cash else fail mistake("a line such as 'cash 850.00' is missing")
+  end = @end else end_of_month_from(start)
+  if end < start { fail mistake("the end, {end}, is before the start, {start}") }
+  Budget {
+    title: @title else "The month's low point",
+    currency: @currency else "$",
+    start,
+    end,
+    cash,
+    items: @items,
+  }
+}
+
+// A month from the 7th ends on the 6th, and one from 31 January ends with February.
+fn end_of_month_from(start: Date) -> Date {
+  next = start.plus_months(1) else panic("a budget's dates are far from the end of the calendar")
+  if next.day < start.day { next } else { schedule.add_days(next, -1) }
+}
+
+// Reads "Rent: 1,400, monthly on 1, weekend after".
+fn parse_item(kind: Kind, text: Str) -> Item {
+  (name, details) = text.cut_last(':')
+  clauses = (details else "").lower_ascii().split_text(", ").map(clause => Text(clause.trim()))
+  if name.is_blank() or clauses.size < 2 {
+    fail mistake("expected '{kind.name} NAME: AMOUNT, WHEN', with a space after each comma")
+  }
+
+  var weekend: WeekendRule? = none
+  for clause in clauses[2..] {
+    match clause.words().list()[..] {
+      ["weekend", rule] => set_once(edit weekend, parse_weekend_rule(rule), "weekend")
+      else => fail mistake("expected 'weekend RULE', but found '{clause}'")
+    }
+  }
+
+  Item {
+    name: name.trim(),
+    kind,
+    amount: parse_amount_range(clauses[0]),
+    series: phrases.parse_schedule(clauses[1]),
+    weekend: weekend else :stay,
+  }
+}
+
+fn parse_weekend_rule(word: Str) -> WeekendRule {
+  WeekendRule.from_name(word)
+    else fail mistake("expected before, after, nearest or stay, but found '{word}'")
+}
+
+fn parse_amount_range(text: Str) -> AmountRange {
+  (low_text, high_text) = phrases.range_ends(text)
+  (low, high) = (parse_amount(low_text), parse_amount(high_text))
+  if high < low { fail mistake("the range {text} has its larger amount first") }
+  AmountRange { low, high }
+}
+
+fn parse_amount(text: Str) -> Amount { money.parse_amount(text) else fail bad_amount(text) }
+
+fn bad_amount(text: Str) -> Mistake {
+  mistake("expected an amount such as 1,450.00, under a trillion, but found '{text}'")
+}

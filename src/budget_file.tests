@@ -1,0 +1,64 @@
+import ./samples { date }
+
+const opening = "start 2027-01-07\ncash 900\n"
+
+fn refusal(text: Str) -> Text {
+  _ = parse(text) catch e { return e.message }
+  "accepted"
+}
+
+test "a budget is read, with its comments, blank lines and Windows line endings" {
+  text =
+    "\u{FEFF}# Ours\r\nStart 2027-01-07\r\n\r\ncash\t-12.50\r\ncurrency £\r\ntitle The Lees\r\n"
+      + "bill Gas: unit #2: 1,090..1,160.25, Monthly on 18..21, weekend after\r\n"
+  gas = Item {
+    name: "Gas: unit #2",
+    kind: :bill,
+    amount: AmountRange { low: 1090, high: 1160.25 },
+    series: [schedule.monthly(18, 21)],
+    weekend: :after,
+  }
+
+  expect parse(text) == Budget {
+    title: "The Lees",
+    currency: "£",
+    start: date("2027-01-07"),
+    end: date("2027-02-06"),
+    cash: -12.50,
+    items: [gas],
+  }
+}
+
+test "the chart covers a month unless it's given an end" {
+  expect parse("start 2027-02-01\ncash 0").end == date("2027-02-28")
+  expect parse("start 2027-01-31\ncash 0").end == date("2027-02-28")
+  expect parse("start 2027-01-31\ncash 0\nend 2027-01-31").end == date("2027-01-31")
+}
+
+test "what's missing or contradictory is named" {
+  expect refusal("cash 1") == "a line such as 'start 2027-01-07' is missing"
+  expect refusal("start 2027-01-07") == "a line such as 'cash 850.00' is missing"
+  expect refusal(opening + "end 2027-01-06")
+    == "the end, 2027-01-06, is before the start, 2027-01-07"
+  expect refusal(opening + "\ncash 5") == "line 4: 'cash' is given twice"
+  expect refusal(opening + "bill Gas: 1, monthly on 1\nbill gas: 2, monthly on 2")
+    == "line 4: 'gas' is listed twice, so give each its own name"
+}
+
+test "a line that can't be understood is refused by its number" {
+  line = each(
+    "bil Rent: 5, monthly on 1",
+    "bill Rent 5, monthly on 1",
+    "bill : 5, monthly on 1",
+    "bill Rent: 5",
+    "bill Rent: -5, monthly on 1",
+    "bill Rent: 5.001, monthly on 1",
+    "bill Rent: 1, 400, monthly on 1",
+    "bill Rent: 9..5, monthly on 1",
+    "bill Rent: 5, monthly on 1, soon",
+    "bill Rent: 5, monthly on 1, weekend later",
+    "bill Rent: 5, monthly on 1, weekend after, weekend before",
+    "bill \u{1B}[2J: 5, monthly on 1",
+  )
+  expect refusal(opening + line).starts_with("line 3: ")
+}
