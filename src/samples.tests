@@ -1,4 +1,14 @@
 // Helpers that several modules' tests share.
 import time { Date }
+import ./budget { Budget }
+import ./budget_file
+import ./money { Money }
 
 pub fn date(text: Str) -> Date { Date.parse(text) else panic("a test's date is valid") }
+
+// Reads a budget that starts on Thursday 7 January 2027.
+pub fn budget_of(cash: Money, lines: [Str]) -> Budget {
+  budget_file.parse("start 2027-01-07\ncash {cash}\n{lines.join("\n")}") catch _ {
+    panic("a test's budget is valid")
+  }
+}

@@ -1,0 +1,94 @@
+// Expands a budget's bills and income into single payments. A day is counted from the start, which
+// is day 0.
+import time { Date }
+import ./budget { AmountRange, Budget, Item, Kind }
+import ./money { Amount, Money }
+import ./schedule { Window }
+
+// Money that moves on one day. It's negative for a bill.
+pub data Change { day: Size, amount: Money }
+
+// One bill or one payday. Its days are those on which the money might move, after the weekend rule.
+pub data Payment {
+  item: Size,  // its position in the budget's items
+  kind: Kind,
+  amount: AmountRange,
+  earliest: Size,
+  latest: Size,
+  likely_day: Size,
+  likely_amount: Amount,
+} where earliest <= likely_day <= latest and amount.low <= likely_amount <= amount.high
+
+// The worst case has bills early and large, and income late and small.
+pub fn Payment.worst(self) -> Change {
+  match @kind {
+    :bill => Change { day: @earliest, amount: -@amount.high }
+    :income => Change { day: @latest, amount: @amount.low }
+  }
+}
+
+pub fn Payment.best(self) -> Change {
+  match @kind {
+    :bill => Change { day: @latest, amount: -@amount.low }
+    :income => Change { day: @earliest, amount: @amount.high }
+  }
+}
+
+pub fn Payment.expected(self) -> Change {
+  Change { day: @likely_day, amount: if @kind is :bill { -@likely_amount } else { @likely_amount } }
+}
+
+// The payments add up to more than can be counted in cents.
+pub data TooMuchMoney {}
+
+// A tenth of what Money can hold, so that sums and differences of balances fit too.
+const max_total: Money = 9_000_000_000_000_000
+
+// Lists every payment that might fall from the budget's start to `end`, in the order of its items.
+pub fn expand(budget: Budget, end: Date) -> List<Payment> {
+  var payments = List<Payment>(), total: Money = 0
+  for index, item in budget.items {
+    for payment in of_item(item, index, budget.start, end) {
+      total += payment.amount.high
+      if total > max_total { fail TooMuchMoney {} }
+      payments.push(payment)
+    }
+  }
+
+  payments
+}
+
+pub fn of_item(item: Item, index: Size, start: Date, end: Date) -> List<Payment> {
+  item.series
+    .flat_map(series => series.windows_between(start, end, item.weekend))
+    .map(window => payment_in(window, item, index, start))
+}
+
+fn payment_in(window: Window, item: Item, index: Size, start: Date) -> Payment {
+  earliest = time.days_between(start, item.weekend.apply(window.first))
+  likely_day = time.days_between(start, item.weekend.apply(middle_date(window, item.kind)))
+  latest = time.days_between(start, item.weekend.apply(window.last))
+
+  // A payment that might have come before the start might be in the cash already, and then there's
+  // nothing more to come.
+  Payment {
+    item: index,
+    kind: item.kind,
+    amount: if earliest < 0 { AmountRange { ..item.amount, low: 0 } } else { item.amount },
+    earliest: max(earliest, 0),
+    latest,
+    likely_day: max(likely_day, 0),
+    likely_amount: if likely_day < 0 { 0 } else { middle_amount(item.amount, item.kind) },
+  }
+}
+
+// Where the middle falls between two days or two cents, these take the more careful one.
+fn middle_date(window: Window, kind: Kind) -> Date {
+  spread = time.days_between(window.first, window.last)
+  schedule.add_days(window.first, if kind is :bill { spread / 2 } else { spread.ceil_div(2) })
+}
+
+fn middle_amount(amount: AmountRange, kind: Kind) -> Amount {
+  cents = amount.low.units + amount.high.units
+  Money.units(if kind is :bill { cents.ceil_div(2) } else { cents / 2 })
+}
