@@ -1,5 +1,6 @@
 // What a household says about its money.
 import time { Date }
+import zone
 import ./money { Amount, Money }
 import ./schedule { Series, WeekendRule }
 
@@ -28,3 +29,19 @@ pub data Budget {
 } where start <= end
 
 pub fn Budget.show(self, amount: Money) -> Text { money.show(amount, @currency) }
+
+// The number of days in the chart.
+pub fn Budget.days(self) -> Size { time.days_between(@start, @end) + 1 }
+
+pub fn Budget.date_of(self, day: Size) -> Date { schedule.add_days(@start, day) }
+
+// Names a day as in "Thu 7 Jan", with its year if the chart is long enough for that to be in doubt.
+pub fn Budget.day_name(self, day: Size) -> Text {
+  pattern = if @days() > 300 { "%a %-d %b %Y" } else { "%a %-d %b" }
+  zone.format(pattern, @date_of(day).start_of_day())
+}
+
+// The chart's dates, as in "7 Jan 2027 to 6 Feb 2027".
+pub fn Budget.period(self) -> Text {
+  [@start, @end].map(date => zone.format("%-d %b %Y", date.start_of_day())).join(" to ")
+}
