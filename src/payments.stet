@@ -3,7 +3,7 @@
 import time { Date }
 import ./budget { AmountRange, Budget, Item, Kind }
 import ./money { Amount, Money }
-import ./schedule { Window }
+import ./schedule { WeekendRule, Window }
 
 // Money that moves on one day. It's negative for a bill.
 pub data Change { day: Size, amount: Money }
@@ -69,15 +69,22 @@ fn payment_in(window: Window, item: Item, index: Size, start: Date) -> Payment {
   likely_day = time.days_between(start, item.weekend.apply(middle_date(window, item.kind)))
   latest = time.days_between(start, item.weekend.apply(window.last))
 
+  // With a weekend rule, a payment that's overdue on a Saturday still waits for Monday.
+  soonest = if item.weekend is :stay {
+    0
+  } else {
+    time.days_between(start, WeekendRule.after.apply(start))
+  }
+
   // A payment that might have come before the start might be in the cash already, and then there's
   // nothing more to come.
   Payment {
     item: index,
     kind: item.kind,
     amount: if earliest < 0 { AmountRange { ..item.amount, low: 0 } } else { item.amount },
-    earliest: max(earliest, 0),
+    earliest: max(earliest, soonest),
     latest,
-    likely_day: max(likely_day, 0),
+    likely_day: max(likely_day, soonest),
     likely_amount: if likely_day < 0 { 0 } else { middle_amount(item.amount, item.kind) },
   }
 }

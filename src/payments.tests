@@ -29,3 +29,12 @@ test "a total that can't be counted is refused" {
   budget = budget_of(0, ["bill Moon: 999,999,999,999.99, every day from 2027-01-07"])
   expect expand(budget, date("2099-01-01")) fails TooMuchMoney {}
 }
+
+test "a range that's open on a Saturday start still keeps its weekend rule" {
+  budget = Budget {
+    ..budget_of(0, ["bill Gas: 10, monthly on 1..12, weekend after"]),
+    start: date("2027-01-09"),
+  }
+
+  expect expand(budget, date("2027-01-31")).map(payment => payment.worst().day) == [2]
+}
