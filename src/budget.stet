@@ -9,6 +9,9 @@ pub type Kind = income | bill
 // The least and the most that one payment might be.
 pub data AmountRange { low: Amount, high: Amount } where low <= high
 
+// What the household says about a payment whose range of dates is open when the budget starts.
+pub type Status = unknown | paid | unpaid
+
 // A bill or a source of income.
 pub data Item {
   name: Text,
@@ -16,6 +19,15 @@ pub data Item {
   amount: AmountRange,
   series: List<Series>,
   weekend: WeekendRule = :stay,
+  status: Status = :unknown,
+}
+
+// Counts the item's payments that might have come before `start`, but might still be to come.
+pub fn Item.count_open(self, start: Date) -> Int {
+  @series.sum(series => {
+    series.windows_between(start, start, @weekend)
+      .count(window => @weekend.apply(window.first) < start)
+  })
 }
 
 // `cash` is what's there as `start` begins. The chart runs from `start` to `end`, including both.

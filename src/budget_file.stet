@@ -1,7 +1,7 @@
 // Reads a budget from the text that a household writes. README.md describes it.
 import time { Date }
 import unicode
-import ./budget { AmountRange, Budget, Item, Kind }
+import ./budget { AmountRange, Budget, Item, Kind, Status }
 import ./money { Amount, Money }
 import ./phrases { Mistake, mistake }
 import ./schedule { WeekendRule }
@@ -65,6 +65,14 @@ fn Draft.finish(self) -> Budget {
   cash = @cash else fail mistake("a line such as 'cash 850.00' is missing")
   end = @end else end_of_month_from(start)
   if end < start { fail mistake("the end, {end}, is before the start, {start}") }
+  for item in @items {
+    if item.status is not :unknown and item.count_open(start) != 1 {
+      fail mistake(
+        "'{item.name}' can only be marked {item.status.name} if the start is inside one of its ranges of dates"
+      )
+    }
+  }
+
   Budget {
     title: @title else "The month's low point",
     currency: @currency else "$",
@@ -89,11 +97,13 @@ fn parse_item(kind: Kind, text: Str) -> Item {
     fail mistake("expected '{kind.name} NAME: AMOUNT, WHEN', with a space after each comma")
   }
 
-  var weekend: WeekendRule? = none
+  var weekend: WeekendRule? = none, status: Status? = none
   for clause in clauses[2..] {
     match clause.words().list()[..] {
       ["weekend", rule] => set_once(edit weekend, parse_weekend_rule(rule), "weekend")
-      else => fail mistake("expected 'weekend RULE', but found '{clause}'")
+      ["paid"] => set_once(edit status, :paid, "paid or unpaid")
+      ["unpaid"] => set_once(edit status, :unpaid, "paid or unpaid")
+      else => fail mistake("expected 'weekend RULE', 'paid' or 'unpaid', but found '{clause}'")
     }
   }
 
@@ -103,6 +113,7 @@ fn parse_item(kind: Kind, text: Str) -> Item {
     amount: parse_amount_range(clauses[0]),
     series: phrases.parse_schedule(clauses[1]),
     weekend: weekend else :stay,
+    status: status else :unknown,
   }
 }
 

@@ -62,3 +62,8 @@ test "a line that can't be understood is refused by its number" {
   )
   expect refusal(opening + line).starts_with("line 3: ")
 }
+
+test "'paid' is refused where it would have no effect" {
+  expect refusal(opening + "bill Gas: 1, monthly on 7..9, paid")
+    == "'Gas' can only be marked paid if the start is inside one of its ranges of dates"
+}

@@ -16,6 +16,15 @@ pub fn Outlook.of(budget: Budget) -> Outlook {
   Outlook { budget, payments: due, forecast: cases, low: forecast.low_point(cases.worst) }
 }
 
+// Returns what a reader has to know about how the figures were worked out.
+pub fn Outlook.cautions(self) -> List<Text> {
+  @budget.items.filter(item => item.count_open(@budget.start) > 0).map(item => match item.status {
+    :unknown => "{item.name} may have been paid before the start, so the band covers both. Mark it 'paid' or 'unpaid'."
+    :paid => "{item.name} is marked as paid before the start."
+    :unpaid => "{item.name} is marked as still to come."
+  })
+}
+
 // Lists the payments on each of the chart's days, in the worst case.
 pub fn Outlook.worst_payments_by_day(self) -> List<List<Payment>> {
   var by_day = List.filled(@budget.days(), List<Payment>())

@@ -61,6 +61,7 @@ pub fn expand(budget: Budget, end: Date) -> List<Payment> {
 pub fn of_item(item: Item, index: Size, start: Date, end: Date) -> List<Payment> {
   item.series
     .flat_map(series => series.windows_between(start, end, item.weekend))
+    .filter(window => item.status is not :paid or item.weekend.apply(window.first) >= start)
     .map(window => payment_in(window, item, index, start))
 }
 
@@ -78,14 +79,19 @@ fn payment_in(window: Window, item: Item, index: Size, start: Date) -> Payment {
 
   // A payment that might have come before the start might be in the cash already, and then there's
   // nothing more to come.
+  is_in_doubt = earliest < 0 and item.status is :unknown
   Payment {
     item: index,
     kind: item.kind,
-    amount: if earliest < 0 { AmountRange { ..item.amount, low: 0 } } else { item.amount },
+    amount: if is_in_doubt { AmountRange { ..item.amount, low: 0 } } else { item.amount },
     earliest: max(earliest, soonest),
     latest,
     likely_day: max(likely_day, soonest),
-    likely_amount: if likely_day < 0 { 0 } else { middle_amount(item.amount, item.kind) },
+    likely_amount: if is_in_doubt and likely_day < 0 {
+      0
+    } else {
+      middle_amount(item.amount, item.kind)
+    },
   }
 }
 

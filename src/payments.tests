@@ -38,3 +38,9 @@ test "a range that's open on a Saturday start still keeps its weekend rule" {
 
   expect expand(budget, date("2027-01-31")).map(payment => payment.worst().day) == [2]
 }
+
+test "marking a payment paid or unpaid settles the doubt, for that payment alone" {
+  expect cases("income Pay: 10, monthly on 3..8, unpaid") == "1: 10.00, 0: 10.00, 0: 10.00"
+  expect cases("bill Gas: 10, every 2 weeks from 2027-01-06..2027-01-08, paid")
+    == "13: -10.00, 14: -10.00, 15: -10.00"
+}

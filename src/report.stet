@@ -12,7 +12,10 @@ pub fn render(outlook: Outlook) -> Text {
 fn summary(outlook: Outlook) -> Text {
   budget = outlook.budget
   low = outlook.low
-  "Lowest point: {budget.show(low.balance)} on {budget.day_name(low.day)}, in the worst case.\n"
+  var text =
+    "Lowest point: {budget.show(low.balance)} on {budget.day_name(low.day)}, in the worst case.\n"
+  for caution in outlook.cautions() { text += "Note: {caution}\n" }
+  text
 }
 
 fn daily_table(outlook: Outlook) -> Text {
