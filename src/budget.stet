@@ -37,6 +37,7 @@ pub data Budget {
   start: Date,
   end: Date,
   cash: Money,
+  cushion: Amount,  // what to keep in hand
   items: List<Item>,
 } where start <= end
 

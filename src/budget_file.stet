@@ -13,6 +13,7 @@ type Draft {
   start: Date? = none,
   end: Date? = none,
   cash: Money? = none,
+  cushion: Amount? = none,
   items: List<Item> = [],
   names: Set<Text> = Set(),
 }
@@ -39,10 +40,11 @@ fn Draft.add_line(edit self, line: Str) {
     "start" => set_once(edit @start, phrases.parse_date(value), keyword)
     "end" => set_once(edit @end, phrases.parse_date(value), keyword)
     "cash" => set_once(edit @cash, money.parse_balance(value) else fail bad_amount(value), keyword)
+    "cushion" => set_once(edit @cushion, parse_amount(value), keyword)
     "income" => @add_item(parse_item(:income, value))
     "bill" => @add_item(parse_item(:bill, value))
     else => fail mistake(
-      "expected start, end, cash, income, bill, title or currency, but found '{first_word}'"
+      "expected start, end, cash, cushion, income, bill, title or currency, but found '{first_word}'"
     )
   }
 }
@@ -79,6 +81,7 @@ fn Draft.finish(self) -> Budget {
     start,
     end,
     cash,
+    cushion: @cushion else 0,
     items: @items,
   }
 }

@@ -8,9 +8,8 @@ fn refusal(text: Str) -> Text {
 }
 
 test "a budget is read, with its comments, blank lines and Windows line endings" {
-  text =
-    "\u{FEFF}# Ours\r\nStart 2027-01-07\r\n\r\ncash\t-12.50\r\ncurrency £\r\ntitle The Lees\r\n"
-      + "bill Gas: unit #2: 1,090..1,160.25, Monthly on 18..21, weekend after\r\n"
+  text = "\u{FEFF}# Ours\r\nStart 2027-01-07\r\n\r\ncash\t-12.50\r\ncushion 50\r\ncurrency £\r\ntitle The Lees\r\n"
+    + "bill Gas: unit #2: 1,090..1,160.25, Monthly on 18..21, weekend after\r\n"
   gas = Item {
     name: "Gas: unit #2",
     kind: :bill,
@@ -25,6 +24,7 @@ test "a budget is read, with its comments, blank lines and Windows line endings"
     start: date("2027-01-07"),
     end: date("2027-02-06"),
     cash: -12.50,
+    cushion: 50,
     items: [gas],
   }
 }

@@ -1,28 +1,78 @@
 // All that's worked out from a budget. The report and the chart only present it.
 import ./budget { Budget }
 import ./forecast { Forecast, LowPoint }
+import ./money { Money }
 import ./payments { Payment }
+import ./schedule
+import ./spending
 
+// How far past the chart to look, so that a bill just beyond it isn't spent.
+const days_beyond = 35
+
+// `payments` and `forecast` run on past the chart, and the rest is for the chart's days.
 pub data Outlook {
   budget: Budget,
   payments: List<Payment>,
   forecast: Forecast,
-  low: LowPoint,  // of the worst case
+  low: LowPoint,            // of the worst case
+  allowances: List<Money>,  // what's safe to spend on each day
+  spare: List<Money>,       // what's safe to have spent in all, by the end of each day
 }
 
 pub fn Outlook.of(budget: Budget) -> Outlook {
-  due = payments.expand(budget, budget.end)
-  cases = Forecast.of(budget.cash, due, budget.days())
-  Outlook { budget, payments: due, forecast: cases, low: forecast.low_point(cases.worst) }
+  days = budget.days()
+  due = payments.expand(budget, schedule.add_days(budget.end, days_beyond))
+  cases = Forecast.of(budget.cash, due, days + days_beyond)
+  Outlook {
+    budget,
+    payments: due,
+    forecast: cases,
+    low: forecast.low_point(cases.worst[..days]),
+    allowances: spending.allowances(cases.worst, budget.cushion, days),
+    spare: spending.spare_by_day(cases.worst, budget.cushion)[..days],
+  }
+}
+
+// Days in a row that have the same allowance, including both ends.
+pub data Spell { first: Size, last: Size, allowance: Money }
+
+pub fn Outlook.spells(self) -> List<Spell> {
+  var spells = List<Spell>(), first = 0
+  for run in @allowances.chunks_by(allowance => allowance) {
+    spells.push(Spell { first, last: first + run.size - 1, allowance: run[0] })
+    first += run.size
+  }
+
+  spells
+}
+
+// Says how the lowest point compares with zero and with the cushion.
+pub fn Outlook.verdict(self) -> Text {
+  (balance, cushion) = (@low.balance, @budget.cushion)
+  if balance < 0 { return "You could run short by {@budget.show(-balance)}." }
+  if cushion == 0 { return "Every bill is covered." }
+  side = if balance < cushion { "below" } else { "above" }
+  "That's {@budget.show((balance - cushion).abs())} {side} your {@budget.show(cushion)} cushion."
 }
 
 // Returns what a reader has to know about how the figures were worked out.
 pub fn Outlook.cautions(self) -> List<Text> {
-  @budget.items.filter(item => item.count_open(@budget.start) > 0).map(item => match item.status {
-    :unknown => "{item.name} may have been paid before the start, so the band covers both. Mark it 'paid' or 'unpaid'."
-    :paid => "{item.name} is marked as paid before the start."
-    :unpaid => "{item.name} is marked as still to come."
-  })
+  var cautions = @budget.items
+    .filter(item => item.count_open(@budget.start) > 0)
+    .map(item => match item.status {
+      :unknown => "{item.name} may have been paid before the start, so the band covers both. Mark it 'paid' or 'unpaid'."
+      :paid => "{item.name} is marked as paid before the start."
+      :unpaid => "{item.name} is marked as still to come."
+    })
+
+  overall = forecast.low_point(@forecast.worst)
+  if overall.balance < @low.balance {
+    cautions.push(
+      "After {@budget.day_name(@budget.days() - 1)}, the worst case falls further, to {@budget.show(overall.balance)} on {@budget.day_name(overall.day)}. What's safe to spend allows for that."
+    )
+  }
+
+  cautions
 }
 
 // Lists the payments on each of the chart's days, in the worst case.

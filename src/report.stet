@@ -6,33 +6,48 @@ import ./payments { Payment }
 
 pub fn render(outlook: Outlook) -> Text {
   heading = "{outlook.budget.title}, {outlook.budget.period()}\n"
-  [heading, summary(outlook), daily_table(outlook)].join("\n")
+  [heading, summary(outlook), safe_to_spend(outlook), daily_table(outlook)].join("\n")
 }
 
 fn summary(outlook: Outlook) -> Text {
   budget = outlook.budget
   low = outlook.low
-  var text =
-    "Lowest point: {budget.show(low.balance)} on {budget.day_name(low.day)}, in the worst case.\n"
+  var text = "Lowest point: {budget.show(low.balance)} on {budget.day_name(low.day)}, in the worst case. {outlook.verdict()}\n"
   for caution in outlook.cautions() { text += "Note: {caution}\n" }
   text
+}
+
+fn safe_to_spend(outlook: Outlook) -> Text {
+  budget = outlook.budget
+  rows = outlook.spells().map(spell => {
+    days = budget.day_name(spell.first)
+      + if spell.last > spell.first { " to {budget.day_name(spell.last)}" } else { "" }
+    row: List<Text> = ["", "{budget.show(spell.allowance)} a day", days]
+    row
+  })
+
+  "Safe to spend, on top of what's listed:\n" + unicode.format_table(rows, [:left, :right])
 }
 
 fn daily_table(outlook: Outlook) -> Text {
   budget = outlook.budget
   forecast = outlook.forecast
-  var rows: List<List<Text>> = [["End of day", "Worst", "Expected", "Best", "In the worst case"]]
+  var rows: List<List<Text>> = [
+    ["End of day", "Worst", "Expected", "Best", "Safe a day", "Or in all", "In the worst case"],
+  ]
   for day, payments in outlook.worst_payments_by_day() {
     rows.push([
       budget.day_name(day),
       budget.show(forecast.worst[day]),
       budget.show(forecast.expected[day]),
       budget.show(forecast.best[day]),
+      budget.show(outlook.allowances[day]),
+      budget.show(outlook.spare[day]),
       payments.map(payment => worst_entry(payment, budget)).join(", "),
     ])
   }
 
-  unicode.format_table(rows, [:left, :right, :right, :right])
+  unicode.format_table(rows, [:left, :right, :right, :right, :right, :right])
 }
 
 fn worst_entry(payment: Payment, budget: Budget) -> Text {
