@@ -19,6 +19,9 @@ const small_report = """
       $0.00 a day  Thu 25 Feb to Mon 1 Mar
     $459.98 a day  Tue 2 Mar
 
+  Dips in the worst case:
+    1.  Sat 27 Feb  -$20.01  after Car $400.00, Gas $120.01
+
   End of day    Worst  Expected       Best  Safe a day  Or in all  In the worst case
   Thu 25 Feb  $500.00   $500.00    $500.00       $0.00      $0.00
   Fri 26 Feb  $100.00   $100.00    $100.00       $0.00      $0.00  Car -$400.00

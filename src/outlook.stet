@@ -1,5 +1,6 @@
 // All that's worked out from a budget. The report and the chart only present it.
 import ./budget { Budget }
+import ./dips { Dip }
 import ./forecast { Forecast, LowPoint }
 import ./money { Money }
 import ./payments { Payment }
@@ -9,12 +10,13 @@ import ./spending
 // How far past the chart to look, so that a bill just beyond it isn't spent.
 const days_beyond = 35
 
-// `payments` and `forecast` run on past the chart, and the rest is for the chart's days.
+// `forecast` runs on past the chart, and the rest is for the chart's days.
 pub data Outlook {
   budget: Budget,
-  payments: List<Payment>,
   forecast: Forecast,
-  low: LowPoint,            // of the worst case
+  payments: List<List<Payment>>,  // on each day, in the worst case
+  low: LowPoint,                  // of the worst case
+  dips: List<Dip>,
   allowances: List<Money>,  // what's safe to spend on each day
   spare: List<Money>,       // what's safe to have spent in all, by the end of each day
 }
@@ -23,11 +25,13 @@ pub fn Outlook.of(budget: Budget) -> Outlook {
   days = budget.days()
   due = payments.expand(budget, schedule.add_days(budget.end, days_beyond))
   cases = Forecast.of(budget.cash, due, days + days_beyond)
+  by_day = payments.by_worst_day(due, days)
   Outlook {
     budget,
-    payments: due,
     forecast: cases,
+    payments: by_day,
     low: forecast.low_point(cases.worst[..days]),
+    dips: dips.find(budget.cash, cases.worst[..days], by_day),
     allowances: spending.allowances(cases.worst, budget.cushion, days),
     spare: spending.spare_by_day(cases.worst, budget.cushion)[..days],
   }
@@ -73,14 +77,4 @@ pub fn Outlook.cautions(self) -> List<Text> {
   }
 
   cautions
-}
-
-// Lists the payments on each of the chart's days, in the worst case.
-pub fn Outlook.worst_payments_by_day(self) -> List<List<Payment>> {
-  var by_day = List.filled(@budget.days(), List<Payment>())
-  for payment in @payments {
-    if edit by_day.get(payment.worst().day) is some(on_day) { on_day.push(payment) }
-  }
-
-  by_day
 }

@@ -105,3 +105,13 @@ fn middle_amount(amount: AmountRange, kind: Kind) -> Amount {
   cents = amount.low.units + amount.high.units
   Money.units(if kind is :bill { cents.ceil_div(2) } else { cents / 2 })
 }
+
+// Lists the payments that the worst case has on each of the first `days` days.
+pub fn by_worst_day(payments: [Payment], days: Size) -> List<List<Payment>> {
+  var by_day = List.filled(days, List<Payment>())
+  for payment in payments {
+    if edit by_day.get(payment.worst().day) is some(on_day) { on_day.push(payment) }
+  }
+
+  by_day
+}

@@ -6,7 +6,14 @@ import ./payments { Payment }
 
 pub fn render(outlook: Outlook) -> Text {
   heading = "{outlook.budget.title}, {outlook.budget.period()}\n"
-  [heading, summary(outlook), safe_to_spend(outlook), daily_table(outlook)].join("\n")
+  sections = [
+    heading,
+    summary(outlook),
+    safe_to_spend(outlook),
+    dip_list(outlook),
+    daily_table(outlook),
+  ]
+  sections.filter(section => not section.is_empty()).join("\n")
 }
 
 fn summary(outlook: Outlook) -> Text {
@@ -29,13 +36,33 @@ fn safe_to_spend(outlook: Outlook) -> Text {
   "Safe to spend, on top of what's listed:\n" + unicode.format_table(rows, [:left, :right])
 }
 
+fn dip_list(outlook: Outlook) -> Text {
+  if outlook.dips.is_empty() { return "" }
+  budget = outlook.budget
+  var rows = List<List<Text>>()
+  for index, dip in outlook.dips {
+    causes = dip.causes.map(
+      cause => "{cause.label(budget.items[cause.item].name)} {budget.show(cause.total)}"
+    )
+    rows.push([
+      "",
+      "{index + 1}.",
+      budget.day_name(dip.day),
+      budget.show(dip.balance),
+      "after {causes.join(", ")}",
+    ])
+  }
+
+  "Dips in the worst case:\n" + unicode.format_table(rows, [:left, :right, :left, :right])
+}
+
 fn daily_table(outlook: Outlook) -> Text {
   budget = outlook.budget
   forecast = outlook.forecast
   var rows: List<List<Text>> = [
     ["End of day", "Worst", "Expected", "Best", "Safe a day", "Or in all", "In the worst case"],
   ]
-  for day, payments in outlook.worst_payments_by_day() {
+  for day, payments in outlook.payments {
     rows.push([
       budget.day_name(day),
       budget.show(forecast.worst[day]),
