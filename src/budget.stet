@@ -12,6 +12,9 @@ pub data AmountRange { low: Amount, high: Amount } where low <= high
 // What the household says about a payment whose range of dates is open when the budget starts.
 pub type Status = unknown | paid | unpaid
 
+// How many days later a bill could be due. It's 0 for one that can't move.
+pub type Delay = Int where 0 <= it <= 31
+
 // A bill or a source of income.
 pub data Item {
   name: Text,
@@ -20,6 +23,7 @@ pub data Item {
   series: List<Series>,
   weekend: WeekendRule = :stay,
   status: Status = :unknown,
+  max_delay: Delay = 0,
 }
 
 // Counts the item's payments that might have come before `start`, but might still be to come.
@@ -45,6 +49,14 @@ pub fn Budget.show(self, amount: Money) -> Text { money.show(amount, @currency) 
 
 // The number of days in the chart.
 pub fn Budget.days(self) -> Size { time.days_between(@start, @end) + 1 }
+
+// The forecast runs on for this many days past the chart, so that a bill just beyond it isn't
+// spent. That's enough to see where any delayed bill lands, even after a weekend.
+const days_beyond = 35
+
+pub fn Budget.forecast_days(self) -> Size { @days() + days_beyond }
+
+pub fn Budget.forecast_end(self) -> Date { schedule.add_days(@end, days_beyond) }
 
 pub fn Budget.date_of(self, day: Size) -> Date { schedule.add_days(@start, day) }
 

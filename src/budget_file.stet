@@ -1,7 +1,7 @@
 // Reads a budget from the text that a household writes. README.md describes it.
 import time { Date }
 import unicode
-import ./budget { AmountRange, Budget, Item, Kind, Status }
+import ./budget { AmountRange, Budget, Delay, Item, Kind, Status }
 import ./money { Amount, Money }
 import ./phrases { Mistake, mistake }
 import ./schedule { WeekendRule }
@@ -100,24 +100,40 @@ fn parse_item(kind: Kind, text: Str) -> Item {
     fail mistake("expected '{kind.name} NAME: AMOUNT, WHEN', with a space after each comma")
   }
 
-  var weekend: WeekendRule? = none, status: Status? = none
+  var weekend: WeekendRule? = none, status: Status? = none, max_delay: Delay? = none
   for clause in clauses[2..] {
     match clause.words().list()[..] {
       ["weekend", rule] => set_once(edit weekend, parse_weekend_rule(rule), "weekend")
+      ["movable"] => set_once(edit max_delay, default_delay, "movable")
+      ["movable", days, "days" | "day"] => set_once(edit max_delay, parse_delay(days), "movable")
       ["paid"] => set_once(edit status, :paid, "paid or unpaid")
       ["unpaid"] => set_once(edit status, :unpaid, "paid or unpaid")
-      else => fail mistake("expected 'weekend RULE', 'paid' or 'unpaid', but found '{clause}'")
+      else => fail mistake(
+        "expected 'weekend RULE', 'movable', 'movable N days', 'paid' or 'unpaid', but found '{clause}'"
+      )
     }
+  }
+
+  series = phrases.parse_schedule(clauses[1])
+  if max_delay is not none and (kind is :income or series.size > 1) {
+    fail mistake("only a bill with one due date at a time can be movable")
   }
 
   Item {
     name: name.trim(),
     kind,
     amount: parse_amount_range(clauses[0]),
-    series: phrases.parse_schedule(clauses[1]),
+    series,
     weekend: weekend else :stay,
     status: status else :unknown,
+    max_delay: max_delay else 0,
   }
+}
+
+const default_delay: Delay = 14
+
+fn parse_delay(days: Str) -> Delay {
+  Delay.of(phrases.parse_count(days)) else fail mistake("a bill can move by at most 31 days")
 }
 
 fn parse_weekend_rule(word: Str) -> WeekendRule {

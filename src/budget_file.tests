@@ -56,6 +56,9 @@ test "a line that can't be understood is refused by its number" {
     "bill Rent: 1, 400, monthly on 1",
     "bill Rent: 9..5, monthly on 1",
     "bill Rent: 5, monthly on 1, soon",
+    "bill Rent: 5, monthly on 1, movable 32 days",
+    "bill Rent: 5, monthly on 1 and 15, movable",
+    "income Pay: 5, monthly on 1, movable",
     "bill Rent: 5, monthly on 1, weekend later",
     "bill Rent: 5, monthly on 1, weekend after, weekend before",
     "bill \u{1B}[2J: 5, monthly on 1",
@@ -66,4 +69,9 @@ test "a line that can't be understood is refused by its number" {
 test "'paid' is refused where it would have no effect" {
   expect refusal(opening + "bill Gas: 1, monthly on 7..9, paid")
     == "'Gas' can only be marked paid if the start is inside one of its ranges of dates"
+}
+
+test "a movable bill can be up to 14 days later, unless it says otherwise" {
+  (clause, days) = each(("", 0), (", movable", 14), (", movable 5 days", 5))
+  expect parse(opening + "bill Gas: 1, monthly on 7{clause}").items[0].max_delay == days
 }

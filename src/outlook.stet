@@ -4,11 +4,7 @@ import ./dips { Dip }
 import ./forecast { Forecast, LowPoint }
 import ./money { Money }
 import ./payments { Payment }
-import ./schedule
 import ./spending
-
-// How far past the chart to look, so that a bill just beyond it isn't spent.
-const days_beyond = 35
 
 // `forecast` runs on past the chart, and the rest is for the chart's days.
 pub data Outlook {
@@ -23,8 +19,8 @@ pub data Outlook {
 
 pub fn Outlook.of(budget: Budget) -> Outlook {
   days = budget.days()
-  due = payments.expand(budget, schedule.add_days(budget.end, days_beyond))
-  cases = Forecast.of(budget.cash, due, days + days_beyond)
+  due = payments.expand(budget, budget.forecast_end())
+  cases = Forecast.of(budget.cash, due, budget.forecast_days())
   by_day = payments.by_worst_day(due, days)
   Outlook {
     budget,

@@ -66,9 +66,7 @@ fn parse_repeat(count: Interval, unit: Str) -> Repeat {
 
 fn parse_repeating(count: Interval, unit: Str, dates: Str) -> Series {
   series = Series { opening: parse_window(dates), repeat: parse_repeat(count, unit) }
-  if series.window(1) is some(second) and second.first <= series.opening.last {
-    fail mistake("the range {dates} runs into the next payment")
-  }
+  if series.overlaps() { fail mistake("the range {dates} runs into the next payment") }
 
   series
 }

@@ -54,6 +54,11 @@ pub fn Series.window(self, count: Size) -> Window? {
   }
 }
 
+// Whether the first payment's range of dates runs into the second's.
+pub fn Series.overlaps(self) -> Bool {
+  @window(1) is some(second) and second.first <= @opening.last
+}
+
 // Lists the windows of the payments whose money might move from `start` to `end`. That includes a
 // payment which is due outside those dates, if the weekend rule brings it inside.
 pub fn Series.windows_between(self, start: Date, end: Date, rule: WeekendRule) -> List<Window> {
