@@ -51,7 +51,7 @@ pub fn Budget.show(self, amount: Money) -> Text { money.show(amount, @currency) 
 pub fn Budget.days(self) -> Size { time.days_between(@start, @end) + 1 }
 
 // The forecast runs on for this many days past the chart, so that a bill just beyond it isn't
-// spent. That's enough to see where any delayed bill lands, even after a weekend.
+// spent. Five weeks takes in every monthly bill, even after a weekend.
 const days_beyond = 35
 
 pub fn Budget.forecast_days(self) -> Size { @days() + days_beyond }

@@ -1,0 +1,135 @@
+// Looks for the one change of date that most raises the lowest point. Paying sooner never raises a
+// balance, so it only tries later dates.
+import time { Date }
+import ./budget { Budget, Delay, Item }
+import ./forecast { LowPoint }
+import ./money { Money }
+import ./payments { Change, Payment }
+import ./schedule { Series, Window }
+
+// A bill's next payment is put off from `was_due` by `delay` days, and the rest follow in step.
+pub data Move { item: Size, was_due: Date, delay: Delay, series: Series }
+
+// `worst` and `low` are for the chart's days, once the move is made.
+pub data Suggestion { move: Move, worst: List<Money>, low: LowPoint }
+
+pub fn suggest(budget: Budget) -> Suggestion? {
+  // Only a movable bill is moved, and no further than it can be.
+  claim if succeeds and result is some(suggestion) { is_allowed(budget, suggestion.move) }
+
+  // With the move made, every day is above the old lowest point.
+  claim if succeeds and result is some(suggestion) {
+    suggestion.worst == charted_worst(after_move(budget, suggestion.move))
+      and suggestion.worst.all(
+        balance => balance > forecast.low_point(charted_worst(budget)).balance
+      )
+  }
+
+  // The search takes short cuts, so its answer is checked against a whole new forecast.
+  move = try best_move(budget)
+  worst = charted_worst(after_move(budget, move))
+  low = forecast.low_point(worst)
+  if not is_allowed(budget, move)
+      or low.balance <= forecast.low_point(charted_worst(budget)).balance {
+    panic("the search only returns an allowed move that raises the lowest point")
+  }
+
+  Suggestion { move, worst, low }
+}
+
+fn is_allowed(budget: Budget, move: Move) -> Bool {
+  budget.items.get(move.item) is some(item)
+    and item.kind is :bill
+    and 0 < move.delay <= item.max_delay
+}
+
+fn charted_worst(budget: Budget) -> List<Money> {
+  worst_steps(budget.cash, payments.expand(budget, budget.end), budget.days())
+}
+
+fn worst_steps(cash: Money, due: [Payment], days: Size) -> List<Money> {
+  forecast.balances(cash, due.map(payment => payment.worst()), days)
+}
+
+fn after_move(take budget: Budget, move: Move) -> Budget {
+  budget.items[move.item].series = [move.series]
+  budget
+}
+
+// A higher lowest point wins. Among equals, it's best not to race the pay into the bank on a
+// payday, and then to move the least.
+data Candidate { move: Move, low: Money, on_paydays: Int }
+
+fn best_move(budget: Budget) -> Move? {
+  days = budget.forecast_days()
+  due = payments.expand(budget, budget.forecast_end())
+  worst = worst_steps(budget.cash, due, days)
+  paydays = Set.of(due.filter(payment => payment.kind is :income).map(payment => payment.latest))
+
+  var candidates = List<Candidate>()
+  for index, item in budget.items {
+    moves = moves_of(item, index, budget)
+    if moves.is_empty() { continue }
+    before = payments.of_item(item, index, budget.start, budget.forecast_end())
+    charted = before.count(payment => payment.earliest < budget.days())
+    for move in moves {
+      moved = Item { ..item, series: [move.series] }
+      after = payments.of_item(moved, index, budget.start, budget.forecast_end())
+      steps = rescheduled(worst, before, after)
+
+      // A payment that's pushed off the chart still has to be made, so the move has to help as far
+      // as the day on which the last of them lands. If the forecast ends first, we can't tell.
+      landing = after.get(charted - 1) else continue
+      reach = max(budget.days(), landing.earliest + 1)
+      if is_raised(worst, steps, budget.days()) and is_raised(worst, steps, reach) {
+        candidates.push(Candidate {
+          move,
+          low: forecast.low_point(steps[..budget.days()]).balance,
+          on_paydays: after[..charted].count(payment => paydays.has(payment.earliest)),
+        })
+      }
+    }
+  }
+
+  candidates.min_by(candidate => (-candidate.low, candidate.on_paydays, candidate.move.delay))?.move
+}
+
+fn is_raised(before: [Money], after: [Money], days: Size) -> Bool {
+  forecast.low_point(after[..days]).balance > forecast.low_point(before[..days]).balance
+}
+
+// Returns the worst case with some payments taken out, and others put in.
+fn rescheduled(worst: [Money], removed: [Payment], added: [Payment]) -> List<Money> {
+  (less, more) = (worst_steps(0, removed, worst.size), worst_steps(0, added, worst.size))
+  List.filled_by(worst.size, day => worst[day] - less[day] + more[day])
+}
+
+// Lists the ways to put off an item whose next payment is on the chart.
+fn moves_of(item: Item, index: Size, budget: Budget) -> List<Move> {
+  // It's too late to move a payment that may already be on its way.
+  is_under_way = item.status is not :paid and item.count_open(budget.start) > 0
+  if item.max_delay == 0 or is_under_way { return [] }
+
+  [series] = item.series[..] else panic("a movable bill has one series")
+  coming = series.windows_between(budget.start, budget.forecast_end(), item.weekend)
+    .filter(window => item.weekend.apply(window.first) >= budget.start)
+  next = coming.first() else return []
+  if item.weekend.apply(next.first) > budget.end { return [] }
+
+  var moves = List<Move>()
+  for delay in 1..=item.max_delay {
+    opening = Window {
+      first: schedule.add_days(next.first, delay),
+      last: schedule.add_days(next.last, delay),
+    }
+
+    // Going as far as the following payment would skip one, and not move it.
+    if coming.get(1) is some(following) and opening.first >= following.first { break }
+    moved = Series { ..series, opening }
+    if not moved.overlaps() {
+      moves.push(Move { item: index, was_due: next.first, delay, series: moved })
+    }
+  }
+
+  moves
+}

@@ -1,0 +1,96 @@
+import ./budget_file
+import ./households { Household }
+import ./phrases
+import ./samples { budget_of }
+
+const pay = "income Pay: 2,000, monthly on 15"
+
+// Returns the bill, its new dates and the new lowest point, for a household that has 500.
+fn advice(lines: [Str]) -> Text {
+  budget = budget_of(500, lines)
+  Suggestion { move, low, .. } = suggest(budget) else return "none"
+  "{budget.items[move.item].name} {phrases.describe(move.series)}: {low.balance}"
+}
+
+test "the bill that helps most moves to the day after payday" {
+  lines = [
+    pay,
+    "bill Gas: 90, monthly on 9, movable",
+    "bill Car: 200..300, monthly on 10..12, movable",
+    "bill Rent: 400, monthly on 8",
+  ]
+  expect advice(lines) == "Car every month from 2027-01-16..2027-01-18: 10.00"
+}
+
+test "a bill moves to payday itself only if it can't go further" {
+  expect advice([pay, "bill Car: 600, monthly on 10, movable 5 days"])
+    == "Car every month from 2027-01-15: 500.00"
+  expect advice([pay, "bill Car: 600, monthly on 10, movable 4 days"]) == "none"
+}
+
+test "a move allows for late pay and for the weekend rule" {
+  expect advice(["income Pay: 2,000, monthly on 15..19", "bill Car: 600, monthly on 10, movable"])
+    == "Car every month from 2027-01-20: 500.00"
+  expect advice([pay, "bill Car: 600, monthly on 11, weekend before, movable"])
+    == "Car every month from 2027-01-18: 500.00"
+}
+
+test "a bill can move into the next month" {
+  expect advice(["income Pay: 2,000, monthly on 1", "bill Car: 600, monthly on 31, movable"])
+    == "Car every month from 2027-02-02: 500.00"
+}
+
+test "nothing is suggested unless it raises the lowest point" {
+  expect advice([pay, "bill Car: 600, monthly on 10"]) == "none"
+  expect advice([pay, "bill Car: 600, monthly on 10", "bill Gas: 90, monthly on 20, movable"])
+    == "none"
+
+  // The second dip is just as deep, and the move doesn't reach it.
+  expect advice([
+    pay,
+    "bill Car: 600, once on 2027-01-10, movable",
+    "bill Tax: 2,000, once on 2027-02-05",
+  ]) == "none"
+}
+
+test "pushing a bill off the chart doesn't count, unless pay comes first" {
+  expect advice(["bill Car: 600, monthly on 5, movable"]) == "none"
+  expect advice(["income Pay: 700, once on 2027-02-10", "bill Car: 600, monthly on 5, movable"])
+    == "Car every month from 2027-02-11: 500.00"
+}
+
+test "a payment that may be under way isn't moved" {
+  expect advice([pay, "bill Car: 600, monthly on 6..8, movable"]) == "none"
+  expect advice([pay, "bill Car: 600, monthly on 6..8, movable, unpaid"]) == "none"
+}
+
+test "a weekly bill isn't put off by a whole week" {
+  expect advice([pay, "bill Food: 600, weekly on friday, movable"]) == "none"
+}
+
+test "a suggestion holds when it's written into the budget, and lowers no day" (
+  household: Household,
+  delay: u8,
+) {
+  set_time_limit(120s)
+  lines = household.text().lines().map(line => if line.starts_with("bill") {
+    "{line}, movable {delay % 31 + 1} days"
+  } else {
+    Text(line)
+  })
+
+  budget = budget_file.parse(lines.join("\n"))
+  suggestion = suggest(budget) else return
+
+  var edited = copy lines
+  line_index = lines.find_where(line => line.starts_with("bill item{suggestion.move.item}:"))
+    else panic("it's a bill")
+  var clauses = lines[line_index].split_text(", ").map(clause => Text(clause))
+  clauses[1] = phrases.describe(suggestion.move.series)
+  edited[line_index] = clauses.join(", ")
+  expect charted_worst(budget_file.parse(edited.join("\n"))) == suggestion.worst
+
+  before = household.band(household.days).map(((least, _)) => Money.units(least))
+  for day, balance in before { expect suggestion.worst[day] >= balance }
+  expect suggestion.low.balance > forecast.low_point(before).balance
+}
