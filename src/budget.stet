@@ -60,10 +60,13 @@ pub fn Budget.forecast_end(self) -> Date { schedule.add_days(@end, days_beyond) 
 
 pub fn Budget.date_of(self, day: Size) -> Date { schedule.add_days(@start, day) }
 
-// Names a day as in "Thu 7 Jan", with its year if the chart is long enough for that to be in doubt.
-pub fn Budget.day_name(self, day: Size) -> Text {
+pub fn Budget.day_name(self, day: Size) -> Text { @date_name(@date_of(day)) }
+
+// Names a date as in "Thu 7 Jan", with its year if the chart is long enough for that to be in
+// doubt.
+pub fn Budget.date_name(self, date: Date) -> Text {
   pattern = if @days() > 300 { "%a %-d %b %Y" } else { "%a %-d %b" }
-  zone.format(pattern, @date_of(day).start_of_day())
+  zone.format(pattern, date.start_of_day())
 }
 
 // The chart's dates, as in "7 Jan 2027 to 6 Feb 2027".

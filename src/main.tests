@@ -7,13 +7,16 @@ const small_budget = """
   cash 500
   income Pay: 1,000, monthly on 1..2
   bill Car: 400, monthly on 31, weekend before
-  bill Gas: 80..120.01, monthly on 27..28
+  bill Gas: 80..120.01, monthly on 27..28, movable
   """
 
 const small_report = """
   The month's low point, 25 Feb 2027 to 2 Mar 2027
 
   Lowest point: -$20.01 on Sat 27 Feb, in the worst case. You could run short by $20.01.
+
+  Move Gas from Sat 27 Feb to Wed 3 Mar. The lowest point rises by $120.01, to $100.00.
+  To try it, change its dates to: every month from 2027-03-03..2027-03-04
 
   Safe to spend, on top of what's listed:
       $0.00 a day  Thu 25 Feb to Mon 1 Mar

@@ -3,6 +3,7 @@ import ./budget { Budget }
 import ./dips { Dip }
 import ./forecast { Forecast, LowPoint }
 import ./money { Money }
+import ./moves { Suggestion }
 import ./payments { Payment }
 import ./spending
 
@@ -15,6 +16,7 @@ pub data Outlook {
   dips: List<Dip>,
   allowances: List<Money>,  // what's safe to spend on each day
   spare: List<Money>,       // what's safe to have spent in all, by the end of each day
+  suggestion: Suggestion?,
 }
 
 pub fn Outlook.of(budget: Budget) -> Outlook {
@@ -30,6 +32,7 @@ pub fn Outlook.of(budget: Budget) -> Outlook {
     dips: dips.find(budget.cash, cases.worst[..days], by_day),
     allowances: spending.allowances(cases.worst, budget.cushion, days),
     spare: spending.spare_by_day(cases.worst, budget.cushion)[..days],
+    suggestion: moves.suggest(budget),
   }
 }
 
@@ -53,6 +56,24 @@ pub fn Outlook.verdict(self) -> Text {
   if cushion == 0 { return "Every bill is covered." }
   side = if balance < cushion { "below" } else { "above" }
   "That's {@budget.show((balance - cushion).abs())} {side} your {@budget.show(cushion)} cushion."
+}
+
+// Returns a heading and a sentence, about the bill to move or about why there's none.
+pub fn Outlook.advice(self) -> (Text, Text) {
+  suggestion = @suggestion else {
+    if @budget.items.any(item => item.max_delay > 0) {
+      return ("Keep your dates", "No single move that's allowed raises the lowest point.")
+    }
+
+    return ("No bill can move", "Mark a bill 'movable' to see if a later date would help.")
+  }
+
+  (move, low) = (suggestion.move, suggestion.low)
+  dates = "from {@budget.date_name(move.was_due)} to {@budget.date_name(move.series.opening.first)}"
+  (
+    "Move {@budget.items[move.item].name} {dates}",
+    "The lowest point rises by {@budget.show(low.balance - @low.balance)}, to {@budget.show(low.balance)}.",
+  )
 }
 
 // Returns what a reader has to know about how the figures were worked out.

@@ -57,3 +57,9 @@ test "the verdict compares the low point with zero and the cushion" {
   ]
   expect Outlook.of(budget_of(0, [])).verdict() == "Every bill is covered."
 }
+
+test "with no suggestion, the advice says why" {
+  expect Outlook.of(budget_of(0, ["bill Gas: 1, monthly on 9"])).advice().0 == "No bill can move"
+  expect Outlook.of(budget_of(0, ["bill Gas: 1, monthly on 9, movable"])).advice().0
+    == "Keep your dates"
+}

@@ -3,12 +3,14 @@ import unicode
 import ./budget { Budget }
 import ./outlook { Outlook }
 import ./payments { Payment }
+import ./phrases
 
 pub fn render(outlook: Outlook) -> Text {
   heading = "{outlook.budget.title}, {outlook.budget.period()}\n"
   sections = [
     heading,
     summary(outlook),
+    advice(outlook),
     safe_to_spend(outlook),
     dip_list(outlook),
     daily_table(outlook),
@@ -22,6 +24,12 @@ fn summary(outlook: Outlook) -> Text {
   var text = "Lowest point: {budget.show(low.balance)} on {budget.day_name(low.day)}, in the worst case. {outlook.verdict()}\n"
   for caution in outlook.cautions() { text += "Note: {caution}\n" }
   text
+}
+
+fn advice(outlook: Outlook) -> Text {
+  (heading, detail) = outlook.advice()
+  move = outlook.suggestion?.move else return "{heading}. {detail}\n"
+  "{heading}. {detail}\nTo try it, change its dates to: {phrases.describe(move.series)}\n"
 }
 
 fn safe_to_spend(outlook: Outlook) -> Text {
