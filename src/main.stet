@@ -1,24 +1,26 @@
-// lowpoint BUDGET
+// lowpoint BUDGET [--svg FILE]
 //
-// Reads a household's budget, and prints its outlook.
+// Reads a household's budget, and prints its outlook, and saves it as a chart if asked to.
 import cli
 import io
 import system
 import ./budget_file
+import ./chart
 import ./outlook { Outlook }
 import ./payments
 import ./phrases
 import ./report
 
-// Finds the month's lowest balance.
+// Finds a household's lowest balance, what's safe to spend, and a bill to move.
 data Options {
   budget: cli.FileOrDash,  // the cash, paydays and bills, or - for standard input
+  svg: cli.FileOrDash?,    // save the chart here, or with - print it in place of the report
 }
 
-Options is cli.Cli { budget as "BUDGET" }
+Options is cli.Cli { budget as "BUDGET", svg as "--svg FILE" }
 
 // The ways that a run can fail. Each one holds the message for the user.
-type Failure = bad_budget(Text) | read_failed(Text) | write_failed(Text)
+type Failure = bad_budget(Text) | would_overwrite | read_failed(Text) | write_failed(Text)
 
 fn read_outlook(file: cli.FileOrDash) -> Outlook {
   bytes = io.reader_or_stdin(file.path()).read_all() catch e { fail Failure.read_failed("{e}") }
@@ -31,9 +33,24 @@ fn read_outlook(file: cli.FileOrDash) -> Outlook {
   }
 }
 
+fn write_outputs(outlook: Outlook, options: Options) {
+  if options.svg is some(svg) {
+    if svg.path() is some(output)
+        and options.budget.path() is some(input)
+        and io.is_same_file(input, output) {
+      fail Failure.would_overwrite
+    }
+
+    io.save_or_print(svg.path(), add => add(chart.render(outlook)))
+    if svg.path() is none { return }
+  }
+
+  io.with_stdout(add => add(report.render(outlook)))
+}
+
 fn run(options: Options) {
   outlook = read_outlook(options.budget)
-  io.with_stdout(add => add(report.render(outlook))) catch e { fail Failure.write_failed("{e}") }
+  write_outputs(outlook, options) catch io.Error(e) { fail Failure.write_failed("{e}") }
 }
 
 // Prints the message on standard error, with any control characters escaped, and returns the code.
@@ -46,6 +63,7 @@ fn main() -> u8 {
   run(options) catch failure {
     return match failure {
       :bad_budget(message) => report_error(1, message)
+      :would_overwrite => report_error(2, "the chart would overwrite the budget")
       :read_failed(message) => report_error(2, message)
       :write_failed(message) => report_error(3, message)
     }

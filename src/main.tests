@@ -1,5 +1,5 @@
 // These tests run the real main on a simulated machine.
-import server/scenarios { CommandResult, run_command }
+import server/scenarios { CommandResult, read_file, run_command }
 
 const small_budget = """
   start 2027-02-25
@@ -43,6 +43,28 @@ test "it prints the report for a file or for standard input" with scenarios {
   with_tool(() => {
     expect run_command("budget.txt") == CommandResult { stdout: small_report }
     expect run_command("-", input: small_budget) == CommandResult { stdout: small_report }
+  })
+}
+
+test "--svg saves the chart, or prints it in place of the report" with scenarios {
+  with_tool(() => {
+    expect run_command("budget.txt --svg chart.svg") == CommandResult { stdout: small_report }
+    printed = run_command("budget.txt --svg -").stdout
+    expect printed.starts_with("<svg ") and read_file("chart.svg") == printed
+  })
+}
+
+test "the chart never replaces the budget" with scenarios {
+  with_tool(() => {
+    expect run_command("budget.txt --svg ./budget.txt")
+      == CommandResult { exit_code: 2, stderr: "lowpoint: the chart would overwrite the budget\n" }
+    expect read_file("budget.txt") == small_budget
+  })
+}
+
+test "a chart that can't be saved exits with 3" with scenarios {
+  with_tool(() => {
+    expect run_command("budget.txt --svg missing/chart.svg").exit_code == 3
   })
 }
 

@@ -1,0 +1,114 @@
+// The outlook as an SVG picture.
+import markup
+import zone
+import ./budget { Budget }
+import ./outlook { Outlook }
+import ./plot { Plot }
+import ./svg { Rect }
+
+const width = 1200.0
+const margin = 40.0
+const plot_area = Rect { left: 110, top: 350, right: width - margin, bottom: 690 }
+const dates_y = 244.0
+
+pub fn render(outlook: Outlook) -> Text {
+  budget = outlook.budget
+  days = budget.days()
+  (worst, best) = (outlook.forecast.worst[..days], outlook.forecast.best[..days])
+  plot = Plot.around(worst + best + [budget.cushion], plot_area, days)
+  layers = [
+    heading(budget),
+    date_axis(plot, budget),
+    money_axis(plot, budget),
+    svg.path("band", plot.band(worst, best)),
+    svg.path("expected", plot.step_line(outlook.forecast.expected[..days])),
+    svg.path("worst", plot.step_line(worst)),
+  ]
+
+  svg.document(width, plot_area.bottom + margin, budget.title, outlook.verdict(), layers)
+}
+
+fn heading(budget: Budget) -> Html {
+  Html.join([
+    svg.text("bold", margin, 56, 28, svg.fit(budget.title, 28, 740)),
+    svg.text("quiet end", width - margin, 56, 15, "Cash at the end of each day, {budget.period()}"),
+  ])
+}
+
+// Each day is numbered if there's room, and otherwise every so many weeks are.
+fn date_axis(plot: Plot, budget: Budget) -> Html {
+  var shapes = List<Html>()
+  if plot.day_width() >= 5 {
+    for day in 0..plot.days {
+      if budget.date_of(day).weekday() < 6 { continue }
+      shapes.push(svg.rect("weekend", Rect {
+        ..plot.area,
+        left: plot.x(day),
+        right: plot.x(day + 1),
+        top: dates_y - 12,
+      }))
+    }
+  }
+
+  shapes.push(
+    if plot.day_width() >= 16 { daily_dates(plot, budget) } else { weekly_dates(plot, budget) }
+  )
+  Html.join(shapes)
+}
+
+fn daily_dates(plot: Plot, budget: Budget) -> Html {
+  var shapes = List<Html>()
+  for day in 0..plot.days {
+    date = budget.date_of(day)
+    x = plot.middle_x(day)
+    if date.day == 1 or day == 0 {
+      shapes.push(
+        svg.text("bold", plot.x(day) + 2, dates_y - 18, 12, zone.format("%b", date.start_of_day()))
+      )
+    }
+
+    weekday = zone.format("%a", date.start_of_day())
+    shapes.push(
+      svg.text(
+        "quiet middle",
+        x,
+        dates_y,
+        10,
+        weekday.first_bytes(if plot.day_width() < 28 { 1 } else { 3 }),
+      )
+    )
+    shapes.push(svg.text("middle", x, dates_y + 16, 12, "{date.day}"))
+  }
+
+  Html.join(shapes)
+}
+
+fn weekly_dates(plot: Plot, budget: Budget) -> Html {
+  var shapes = List<Html>(), day = 0
+  while plot.x(day) + 90 < plot.area.right {
+    shapes.push(svg.line("grid", plot.x(day), dates_y, plot.x(day), plot.area.bottom))
+    shapes.push(svg.text("", plot.x(day) + 4, dates_y + 14, 12, budget.day_name(day)))
+    day += plot.days.ceil_div(9).round_up(7)
+  }
+
+  Html.join(shapes)
+}
+
+fn money_axis(plot: Plot, budget: Budget) -> Html {
+  Rect { left, right, .. } = plot.area
+  var shapes: List<Html> = [svg.rect("overdrawn", Rect { ..plot.area, top: plot.y(0) })]
+  for amount in plot.grid_amounts() {
+    y = plot.y(amount)
+    label = budget.show(amount).trim_suffix(".00")
+    shapes.push(svg.line(if amount == 0 { "zero" } else { "grid" }, left, y, right, y))
+    shapes.push(
+      svg.text("quiet end", left - 8, y + 4, svg.size_to_fit(label, 12, left - 12), label)
+    )
+  }
+
+  if budget.cushion > 0 {
+    shapes.push(svg.line("cushion", left, plot.y(budget.cushion), right, plot.y(budget.cushion)))
+  }
+
+  Html.join(shapes)
+}

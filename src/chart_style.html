@@ -1,0 +1,17 @@
+<style>
+text { font-family: Helvetica, Arial, sans-serif; fill: #1f2a37 }
+path { fill: none; stroke-linejoin: round }
+.bold { font-weight: bold }
+.middle { text-anchor: middle }
+.end { text-anchor: end }
+.quiet { fill: #606b79 }
+.paper { fill: #fdfcf9 }
+.weekend { fill: #f3f1ea }
+.overdrawn { fill: #c8372d; fill-opacity: 0.09 }
+.grid { stroke: #e2dfd6 }
+.zero { stroke: #606b79 }
+.cushion { stroke: #a8690a; stroke-dasharray: 2 4; stroke-width: 1.5 }
+.band { fill: #6ea4d6; fill-opacity: 0.38 }
+.expected { stroke: #3c7dbb; stroke-width: 1.5 }
+.worst { stroke: #16324f; stroke-width: 2.5 }
+</style>
