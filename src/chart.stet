@@ -2,6 +2,7 @@
 import markup
 import zone
 import ./budget { Budget }
+import ./chart_labels
 import ./outlook { Outlook }
 import ./plot { Plot }
 import ./svg { Rect }
@@ -16,16 +17,19 @@ pub fn render(outlook: Outlook) -> Text {
   days = budget.days()
   (worst, best) = (outlook.forecast.worst[..days], outlook.forecast.best[..days])
   plot = Plot.around(worst + best + [budget.cushion], plot_area, days)
+  dips = chart_labels.dips(outlook, plot)
   layers = [
     heading(budget),
     date_axis(plot, budget),
     money_axis(plot, budget),
+    chart_labels.paydays(outlook, plot),
     svg.path("band", plot.band(worst, best)),
     svg.path("expected", plot.step_line(outlook.forecast.expected[..days])),
     svg.path("worst", plot.step_line(worst)),
+    dips.shapes,
   ]
 
-  svg.document(width, plot_area.bottom + margin, budget.title, outlook.verdict(), layers)
+  svg.document(width, dips.bottom + margin, budget.title, outlook.verdict(), layers)
 }
 
 fn heading(budget: Budget) -> Html {

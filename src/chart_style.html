@@ -14,4 +14,11 @@ path { fill: none; stroke-linejoin: round }
 .band { fill: #6ea4d6; fill-opacity: 0.38 }
 .expected { stroke: #3c7dbb; stroke-width: 1.5 }
 .worst { stroke: #16324f; stroke-width: 2.5 }
+.good { fill: #1d7345 }
+.bad { fill: #c03128 }
+.payday { stroke: #1d7345; stroke-opacity: 0.55 }
+.leader { stroke: #98a1ad }
+.badge { fill: #16324f }
+.card { fill: #ffffff; stroke: #cfd3d9 }
+.lowest { stroke: #c03128; stroke-width: 1.5 }
 </style>

@@ -1,4 +1,5 @@
 // Finds the dips in the worst case, and the bills behind each.
+import ./budget { Budget }
 import ./money { Money }
 import ./payments { Payment }
 
@@ -45,6 +46,11 @@ fn causes_in(days: [List<Payment>]) -> List<Cause> {
 }
 
 // Names a cause as in "Rent", or "Groceries ×2" if it was paid twice.
-pub fn Cause.label(self, name: Str) -> Text {
+pub fn Cause.label(self, budget: Budget) -> Text {
+  name = budget.items[@item].name
   if @count == 1 { name } else { "{name} ×{@count}" }
+}
+
+pub fn Dip.describe_causes(self, budget: Budget) -> Text {
+  @causes.map(cause => "{cause.label(budget)} {budget.show(cause.total)}").join(", ")
 }

@@ -49,15 +49,12 @@ fn dip_list(outlook: Outlook) -> Text {
   budget = outlook.budget
   var rows = List<List<Text>>()
   for index, dip in outlook.dips {
-    causes = dip.causes.map(
-      cause => "{cause.label(budget.items[cause.item].name)} {budget.show(cause.total)}"
-    )
     rows.push([
       "",
       "{index + 1}.",
       budget.day_name(dip.day),
       budget.show(dip.balance),
-      "after {causes.join(", ")}",
+      "after {dip.describe_causes(budget)}",
     ])
   }
 
