@@ -15,4 +15,4 @@ bill Electric: 118..196, monthly on 12..14, movable
 bill Daycare: 410, every 2 weeks from 2027-01-08
 bill Phones: 94.60, monthly on 19, movable
 bill Insurance: 187.25, monthly on 31
-bill Dentist: 80..240, once on 2027-01-25..2027-01-27
+bill Dentist: 60..120, once on 2027-01-25..2027-01-27

@@ -2,34 +2,44 @@
 import markup
 import zone
 import ./budget { Budget }
-import ./chart_labels
+import ./chart_findings
+import ./chart_labels { Section }
 import ./outlook { Outlook }
 import ./plot { Plot }
 import ./svg { Rect }
 
 const width = 1200.0
 const margin = 40.0
-const plot_area = Rect { left: 110, top: 350, right: width - margin, bottom: 690 }
-const dates_y = 244.0
+const plot_area = Rect { left: 110, top: 340, right: width - margin, bottom: 720 }
+const panels_area = Rect { left: margin, top: 76, right: width - margin, bottom: 168 }
+const dates_y = 222.0
+const strip_top = 254.0
 
 pub fn render(outlook: Outlook) -> Text {
   budget = outlook.budget
   days = budget.days()
   (worst, best) = (outlook.forecast.worst[..days], outlook.forecast.best[..days])
-  plot = Plot.around(worst + best + [budget.cushion], plot_area, days)
+  var amounts = worst + best + [budget.cushion]
+  if outlook.suggestion is some(suggestion) { amounts.extend(suggestion.worst) }
+  plot = Plot.around(amounts, plot_area, days)
   dips = chart_labels.dips(outlook, plot)
+  foot = footer(outlook, dips.bottom + 30)
   layers = [
     heading(budget),
+    chart_findings.panels(outlook, panels_area),
     date_axis(plot, budget),
+    chart_findings.allowance_strip(outlook, plot, strip_top),
     money_axis(plot, budget),
     chart_labels.paydays(outlook, plot),
     svg.path("band", plot.band(worst, best)),
     svg.path("expected", plot.step_line(outlook.forecast.expected[..days])),
     svg.path("worst", plot.step_line(worst)),
+    chart_findings.moved_line(outlook, plot),
     dips.shapes,
+    foot.shapes,
   ]
 
-  svg.document(width, dips.bottom + margin, budget.title, outlook.verdict(), layers)
+  svg.document(width, foot.bottom + 26, budget.title, outlook.verdict(), layers)
 }
 
 fn heading(budget: Budget) -> Html {
@@ -37,6 +47,42 @@ fn heading(budget: Budget) -> Html {
     svg.text("bold", margin, 56, 28, svg.fit(budget.title, 28, 740)),
     svg.text("quiet end", width - margin, 56, 15, "Cash at the end of each day, {budget.period()}"),
   ])
+}
+
+// The key to the lines, and then notes on how to read them.
+fn footer(outlook: Outlook, top: F64) -> Section {
+  budget = outlook.budget
+  var keys: List<(Text, Text)> = [
+    ("worst", "Worst case"),
+    ("expected", "Expected"),
+    ("swatch", "Up to the best case"),
+    ("payday", "Payday"),
+  ]
+  if budget.cushion > 0 {
+    keys.push(("cushion", "{budget.show(budget.cushion)} cushion"))
+  }
+
+  if outlook.suggestion is not none { keys.push(("moved", "Worst case after the move")) }
+
+  var shapes = List<Html>(), x = plot_area.left, y = top
+  for (class, label) in keys {
+    shapes.push(svg.line(class, x, y - 4, x + 26, y - 4))
+    shapes.push(svg.text("", x + 32, y, 12, label))
+    x += svg.text_width(label, 12) + 48
+  }
+
+  y += 6
+  notes: List<Text> = [
+    "The worst case has every bill early and at its largest, and all pay late and at its smallest.",
+  ]
+  for note in notes + outlook.cautions() {
+    y += 20
+    shapes.push(
+      svg.text("quiet", plot_area.left, y, svg.size_to_fit(note, 12, width - plot_area.left), note)
+    )
+  }
+
+  Section { shapes: Html.join(shapes), bottom: y }
 }
 
 // Each day is numbered if there's room, and otherwise every so many weeks are.
@@ -65,7 +111,8 @@ fn daily_dates(plot: Plot, budget: Budget) -> Html {
   for day in 0..plot.days {
     date = budget.date_of(day)
     x = plot.middle_x(day)
-    if date.day == 1 or day == 0 {
+    is_crowded = plot.day_width() < 28 and budget.date_of(day + 1).day == 1
+    if date.day == 1 or (day == 0 and not is_crowded) {
       shapes.push(
         svg.text("bold", plot.x(day) + 2, dates_y - 18, 12, zone.format("%b", date.start_of_day()))
       )

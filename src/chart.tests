@@ -25,3 +25,24 @@ test "any household can be drawn, with each dip's date" (household: Household) {
   expect not picture.contains("NaN") and not picture.contains("width='-")
   expect outlook.dips.all(dip => picture.contains("<title>{outlook.budget.day_name(dip.day)}: "))
 }
+
+test "the picture has the lowest point, the allowances and the move" {
+  picture = render(Outlook.of(budget_of(500, [
+    "income Pay: 2,000, monthly on 15",
+    "bill Car: 600, monthly on 10, movable",
+  ])))
+  words = each(
+    "-$100.00 on Sun 10 Jan",
+    "Then $56.52 a day from Fri 15 Jan.",
+    "$56.52 a day",
+    "Suggestion: move Car",
+    "Sun 10 Jan → Sat 16 Jan",
+    "The lowest point rises by $600.00, to $500.00.",
+  )
+  expect picture.contains(">{words}</text>")
+}
+
+test "with no move that helps, none is drawn" {
+  picture = render(Outlook.of(budget_of(500, ["bill Car: 600, monthly on 10, movable"])))
+  expect picture.contains(">Keep your dates</text>") and not picture.contains("class='moved'")
+}

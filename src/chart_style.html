@@ -19,6 +19,11 @@ path { fill: none; stroke-linejoin: round }
 .payday { stroke: #1d7345; stroke-opacity: 0.55 }
 .leader { stroke: #98a1ad }
 .badge { fill: #16324f }
-.card { fill: #ffffff; stroke: #cfd3d9 }
+.card, .panel { fill: #ffffff; stroke: #cfd3d9 }
 .lowest { stroke: #c03128; stroke-width: 1.5 }
+.swatch { stroke: #6ea4d6; stroke-opacity: 0.38; stroke-width: 12 }
+.suggested { fill: #8a34b0 }
+.moved { stroke: #8a34b0; stroke-width: 2.5; stroke-dasharray: 6 4 }
+.spell { fill: #e6e3db; stroke: #fdfcf9; stroke-width: 2 }
+.safe { fill: #c5e6cf }
 </style>

@@ -53,7 +53,7 @@ pub fn Outlook.spells(self) -> List<Spell> {
 pub fn Outlook.verdict(self) -> Text {
   (balance, cushion) = (@low.balance, @budget.cushion)
   if balance < 0 { return "You could run short by {@budget.show(-balance)}." }
-  if cushion == 0 { return "Every bill is covered." }
+  if cushion == 0 { return "Every bill in these dates is covered." }
   side = if balance < cushion { "below" } else { "above" }
   "That's {@budget.show((balance - cushion).abs())} {side} your {@budget.show(cushion)} cushion."
 }

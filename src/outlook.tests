@@ -55,7 +55,7 @@ test "the verdict compares the low point with zero and the cushion" {
     "That's $50.00 below your $50.00 cushion.",
     "That's $10.00 above your $50.00 cushion.",
   ]
-  expect Outlook.of(budget_of(0, [])).verdict() == "Every bill is covered."
+  expect Outlook.of(budget_of(0, [])).verdict() == "Every bill in these dates is covered."
 }
 
 test "with no suggestion, the advice says why" {
