@@ -39,6 +39,18 @@ pub fn add_days(date: Date, days: Int) -> Date {
 // Returns the due date that's `count` repeats after `opening`, or none if there's no such repeat.
 // It always counts from the opening date, so that February can't turn every later 31st into a 28th.
 fn Repeat.advance(self, opening: Date, count: Size) -> Date? {
+  // A monthly date never skips a month or spills into the next. It keeps its day if the month has
+  // one, and otherwise takes the month's last.
+  claim if self is :months(interval) {
+    month = opening.year * 12 + opening.month + interval * count
+    if result is some(due) {
+      due.year * 12 + due.month == month
+        and due.day == min(opening.day, time.days_in_month(due.year, due.month))
+    } else {
+      month > 9999 * 12 + 12
+    }
+  }
+
   match self {
     :once => if count == 0 { opening } else { none }
     :days(interval) => opening.plus_days(interval * count)
