@@ -14,7 +14,7 @@ import ./report
 // Finds a household's lowest balance, what's safe to spend, and a bill to move.
 data Options {
   budget: cli.FileOrDash,  // the cash, paydays and bills, or - for standard input
-  svg: cli.FileOrDash?,    // save the chart here, or with - print it in place of the report
+  svg: cli.FileOrDash?,    // where to write the chart
 }
 
 Options is cli.Cli { budget as "BUDGET", svg as "--svg FILE" }

@@ -25,13 +25,15 @@ const small_report = """
   Dips in the worst case:
     1.  Sat 27 Feb  -$20.01  after Car $400.00, Gas $120.01
 
-  End of day    Worst  Expected       Best  Safe a day  Or in all  In the worst case
-  Thu 25 Feb  $500.00   $500.00    $500.00       $0.00      $0.00
-  Fri 26 Feb  $100.00   $100.00    $100.00       $0.00      $0.00  Car -$400.00
-  Sat 27 Feb  -$20.01    -$0.01    $100.00       $0.00      $0.00  Gas -$120.01
-  Sun 28 Feb  -$20.01    -$0.01     $20.00       $0.00      $0.00
-  Mon 1 Mar   -$20.01    -$0.01  $1,020.00       $0.00      $0.00
-  Tue 2 Mar   $979.99   $999.99  $1,020.00     $459.98    $459.98  Pay +$1,000.00
+  End of day    Worst  Expected       Best  Safe a day  Safe in all  In the worst case
+  Thu 25 Feb  $500.00   $500.00    $500.00       $0.00        $0.00
+  Fri 26 Feb  $100.00   $100.00    $100.00       $0.00        $0.00  Car -$400.00
+  Sat 27 Feb  -$20.01    -$0.01    $100.00       $0.00        $0.00  Gas -$120.01
+  Sun 28 Feb  -$20.01    -$0.01     $20.00       $0.00        $0.00
+  Mon 1 Mar   -$20.01    -$0.01  $1,020.00       $0.00        $0.00
+  Tue 2 Mar   $979.99   $999.99  $1,020.00     $459.98      $459.98  Pay +$1,000.00
+
+  'Safe in all' is the most you can have spent by that day, in place of the daily amounts.
 
   """
 
@@ -43,6 +45,14 @@ test "it prints the report for a file or for standard input" with scenarios {
   with_tool(() => {
     expect run_command("budget.txt") == CommandResult { stdout: small_report }
     expect run_command("-", input: small_budget) == CommandResult { stdout: small_report }
+  })
+}
+
+test "moving a bill that's marked paid starts with its next payment" with scenarios {
+  budget = "start 2027-01-07\nend 2027-02-20\ncash 0\nincome Pay: 9, once on 2027-02-10\nbill Gas: 5, monthly on 6..8, paid, movable"
+  with_tool(() => {
+    expect run_command("-", input: budget).stdout
+      .contains("remove 'paid' and change its dates to: every month from 2027-02-11..2027-02-13\n")
   })
 }
 

@@ -29,7 +29,8 @@ fn summary(outlook: Outlook) -> Text {
 fn advice(outlook: Outlook) -> Text {
   (heading, detail) = outlook.advice()
   move = outlook.suggestion?.move else return "{heading}. {detail}\n"
-  "{heading}. {detail}\nTo try it, change its dates to: {phrases.describe(move.series)}\n"
+  unmark = if outlook.budget.items[move.item].status is :paid { "remove 'paid' and " } else { "" }
+  "{heading}. {detail}\nTo try it, {unmark}change its dates to: {phrases.describe(move.series)}\n"
 }
 
 fn safe_to_spend(outlook: Outlook) -> Text {
@@ -65,7 +66,7 @@ fn daily_table(outlook: Outlook) -> Text {
   budget = outlook.budget
   forecast = outlook.forecast
   var rows: List<List<Text>> = [
-    ["End of day", "Worst", "Expected", "Best", "Safe a day", "Or in all", "In the worst case"],
+    ["End of day", "Worst", "Expected", "Best", "Safe a day", "Safe in all", "In the worst case"],
   ]
   for day, payments in outlook.payments {
     rows.push([
@@ -80,6 +81,7 @@ fn daily_table(outlook: Outlook) -> Text {
   }
 
   unicode.format_table(rows, [:left, :right, :right, :right, :right, :right])
+    + "\n'Safe in all' is the most you can have spent by that day, in place of the daily amounts.\n"
 }
 
 fn worst_entry(payment: Payment, budget: Budget) -> Text {
