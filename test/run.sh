@@ -26,6 +26,25 @@ END
 expect_exit 0 "$PROGRAM" budget.txt
 expect_text out 'Lowest point: -$0.01 on Sun 28 Feb'
 
+expect_exit 0 "$PROGRAM" budget.txt --svg chart.svg
+expect_text chart.svg '>-$0.01 on Sun 28 Feb</text>'
+
+# The longest chart there can be. Each of its 13,200 months leaves one cent over.
+cat > centuries.txt <<'END'
+start 1900-01-01
+end 2999-12-31
+cash 0
+income Pay: 1,000.01, monthly on last
+bill Rent: 1,000, monthly on 27, movable
+END
+expect_exit 0 "$PROGRAM" centuries.txt --svg chart.svg
+expect_text out 'Move Rent from Sat 27 Jan 1900 to Thu 1 Feb 1900'
+grep -q '^Tue 31 Dec 2999  *\$132.00 ' out
+expect_text chart.svg '</svg>'
+
+expect_exit 1 "$PROGRAM" chart.svg
+expect_text err 'line 1: expected start'
+
 expect_exit 2 "$PROGRAM" missing
 expect_text err 'no such file or folder'
 
