@@ -12,3 +12,17 @@
 4. If I spend what I'm told is safe, that never takes me below my cushion, even in the worst case.
 5. I'm only told to move a bill that I said can move, and only if that raises my lowest point.
 6. A line of my budget that can't be understood is refused, and never skipped or guessed at.
+
+## Other rules
+- The expected case takes the middle of each range. Half a day or half a cent goes against the household.
+- Weekend rules know nothing of public holidays.
+- A payment that was wholly due before the start is taken to be in the cash.
+- A repeating payment's range of dates can't run into its next one, and no two payments' lines can share a name.
+- The daily amount is level until the tightest day is past, and then rises. Odd cents wait until then. It's for the dates as they are, before any suggested move.
+- If the worst case goes lower in the five weeks after the chart, a note says so. The lowest point is still the chart's own.
+- A dip is a fall in the worst case that lasts until the next rise, or the chart's end. Its bills are those from the day of the last rise to the bottom.
+- The chart gives the six deepest dips a card, where the smallest bills may share a row, and gives each other dip a line. The report names every bill.
+- A move puts off a bill's next payment, and the later ones follow. It never reaches the following due date, and isn't offered while a payment may be under way, or for a bill with "and" in its dates.
+- A move that pushes a payment off the chart also has to raise the lowest point up to the day on which that payment lands.
+- Among moves that help equally, the one that lands on the fewest paydays wins, then the shortest, then the first in the budget.
+- A budget whose payments add up to more than 9 quadrillion is refused, since its cents couldn't be counted.
