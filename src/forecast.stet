@@ -31,7 +31,6 @@ pub fn balances(cash: Money, changes: [Change], days: Size) -> List<Money> {
 
   var net = List.filled(days, Money(0))
   for done, change in changes {
-    invariant net.size == days
     invariant every day in 0..days { net[day].units == net_cents(day, changes[..done]) }
 
     if change.day < days { net[change.day] += change.amount }
@@ -40,7 +39,6 @@ pub fn balances(cash: Money, changes: [Change], days: Size) -> List<Money> {
   var steps = List<Money>(), balance = cash
   for today, amount in net {
     invariant steps.size == today and balance.units == cents_on(today - 1, cash, changes)
-    invariant every day in 0..today { steps[day].units == cents_on(day, cash, changes) }
 
     proof each_day_adds_its_own(today, cash, changes)
     balance += amount

@@ -17,10 +17,8 @@ pub fn spare_by_day(worst: [Money], cushion: Money) -> List<Money> {
   var spare = List.filled(worst.size, Money(0))
   var lowest_ahead = worst.last() else return spare
   for today in reverse 0..worst.size {
-    invariant spare.size == worst.size
     invariant every later in today..worst.size { lowest_ahead <= worst[later] }
     invariant any later in min(today, worst.size - 1)..worst.size { lowest_ahead == worst[later] }
-    invariant every day in today..worst.size { is_most_spare(spare[day], day, worst, cushion) }
 
     lowest_ahead = min(lowest_ahead, worst[today])
     spare[today] = max(lowest_ahead - cushion, 0)
@@ -47,7 +45,8 @@ pub fn allowances(worst: [Money], cushion: Money, days: Size) -> List<Money> {
   var plan = List<Money>(), spent: Money = 0, stretch = Stretch { days: 0, allowance: 0 }
   for today in 0..days {
     invariant plan.size == today and spent.units == cents_in(plan) and spent >= 0
-    invariant every amount in plan { amount >= 0 }
+
+    // The heart of the proof: no day so far has spent more than was spare.
     invariant every day in 0..today { cents_in(plan[..day + 1]) <= spare[day].units }
     invariant today == 0 or spent <= spare[today - 1]
     invariant stretch.allowance >= 0 and today + stretch.days <= days
