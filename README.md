@@ -64,7 +64,7 @@ and are under a trillion. Dates are in the years 1900 to 2999.
 Proved, for any list of payments:
 - Each day's balance is exactly the cash, plus what has come in, less what has gone out.
 - Whatever day and amount each payment takes within its ranges, every day's balance is between the
-  worst case and the best.
+  worst case and the best. Both of those could really happen.
 - The lowest point is the smallest of the balances, on the first day that has it.
 - Spending every daily amount never takes the worst case below the cushion, and nothing is spent on
   or before a day that's below it already. "Safe in all" is safe too, and one cent more wouldn't be.

@@ -60,11 +60,22 @@ spec fn could_all_be(payments: [Payment], outcome: [Change]) -> Bool {
     and every i in 0..payments.size { could_be(payments[i], outcome[i]) }
 }
 
+spec fn is_outcome(steps: [Money], cash: Money, payments: [Payment], outcome: [Change]) -> Bool {
+  could_all_be(payments, outcome)
+    and every day in 0..steps.size { steps[day].units == cents_on(day, cash, outcome) }
+}
+
 pub data Forecast { worst: List<Money>, expected: List<Money>, best: List<Money> }
   where worst.size == expected.size == best.size
 
 pub fn Forecast.of(cash: Money, payments: [Payment], days: Size) -> Forecast {
   claim result.worst.size == days
+
+  // Each line is the exact balance of one way that the payments could turn out, so the band is no
+  // wider than it has to be.
+  claim is_outcome(result.worst, cash, payments, payments.map(payment => payment.worst()))
+  claim is_outcome(result.expected, cash, payments, payments.map(payment => payment.expected()))
+  claim is_outcome(result.best, cash, payments, payments.map(payment => payment.best()))
 
   // However the payments turn out, each day's balance is inside the band.
   claim every outcome: List<Change> {
