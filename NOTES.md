@@ -17,7 +17,7 @@
 - The expected case takes the middle of each range. Half a day or half a cent goes against the household.
 - Weekend rules know nothing of public holidays.
 - A payment that was wholly due before the start is taken to be in the cash.
-- A repeating payment's range of dates can't run into its next one, and no two payments' lines can share a name.
+- A repeating payment's range of dates can't run into its next one, and no two payments' lines can share a name. So days that are joined by "and" can't overlap. If a short month brings two payments onto its last day, both are made.
 - The daily amount is level until the tightest day is past, and then rises. Odd cents wait until then. It's for the dates as they are, before any suggested move.
 - If the worst case goes lower in the five weeks after the chart, a note says so. The lowest point is still the chart's own.
 - A dip is a fall in the worst case that lasts until the next rise, or the chart's end. Its bills are those from the day of the last rise to the bottom.

@@ -71,18 +71,32 @@ fn parse_repeating(count: Interval, unit: Str, dates: Str) -> Series {
   series
 }
 
+// Reads days such as "1..3 and 15". A day that's named twice would be charged twice.
+fn parse_joined(text: Str, parse_range: fn(Str, Str) -> Series fails Mistake) -> List<Series> {
+  var joined = List<Series>()
+  for days in text.split_text(" and ") {
+    (first, last) = range_ends(days)
+    series = parse_range(first, last)
+    if joined.any(earlier => earlier.meets(series)) { fail mistake("'{text}' names a day twice") }
+
+    joined.push(series)
+  }
+
+  joined
+}
+
 // Reads a phrase in lower case. It returns a series for each day that's joined by "and".
 pub fn parse_schedule(phrase: Str) -> List<Series> {
   words = phrase.words().list()
   match words[..] {
-    ["monthly", "on", _, ..] => words[2..].join(" ").split_text(" and ").map(days => {
-      (first, last) = range_ends(days)
-      schedule.monthly(parse_day_of_month(first), parse_day_of_month(last))
-    })
-    ["weekly", "on", _, ..] => words[2..].join(" ").split_text(" and ").map(days => {
-      (first, last) = range_ends(days)
-      schedule.weekly(parse_weekday(first), parse_weekday(last))
-    })
+    ["monthly", "on", _, ..] => parse_joined(
+      words[2..].join(" "),
+      (first, last) => schedule.monthly(parse_day_of_month(first), parse_day_of_month(last)),
+    )
+    ["weekly", "on", _, ..] => parse_joined(
+      words[2..].join(" "),
+      (first, last) => schedule.weekly(parse_weekday(first), parse_weekday(last)),
+    )
     ["once", "on", dates] => [Series { opening: parse_window(dates), repeat: :once }]
     ["every", unit, "from", dates] => [parse_repeating(1, unit, dates)]
     ["every", count, unit, "from", dates] => [parse_repeating(parse_count(count), unit, dates)]

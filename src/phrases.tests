@@ -42,6 +42,25 @@ test "a phrase that would need a guess is refused" {
   expect parse_schedule(phrase) fails Mistake { .. }
 }
 
+test "days that are joined by 'and' can't name a day twice" {
+  phrase = each(
+    "monthly on 31 and last",
+    "monthly on 1..10 and 10..15",
+    "monthly on 2 and 15 and 28..2",
+    "monthly on 28..2 and 1",
+    "weekly on fri and friday",
+    "weekly on sat..mon and mon",
+    "weekly on tue and sun..wed",
+  )
+  expect parse_schedule(phrase) fails Mistake { .. }
+}
+
+test "days that are joined by 'and' can be next to each other" {
+  phrase =
+    each("monthly on 30 and 31", "monthly on 28..2 and 3..27", "weekly on sat..mon and tue..fri")
+  expect parse_schedule(phrase).size == 2
+}
+
 test "a series reads back as it was described" (offset: u16, repeat: Repeat) {
   first = schedule.add_days(date("2000-01-01"), offset)
   series = Series { opening: Window { first, last: first }, repeat }

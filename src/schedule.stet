@@ -71,6 +71,20 @@ pub fn Series.overlaps(self) -> Bool {
   @window(1) is some(second) and second.first <= @opening.last
 }
 
+// Whether two series that both come from `monthly`, or both from `weekly`, can be due on one day of
+// a full month or week.
+pub fn Series.meets(self, other: Series) -> Bool {
+  @reaches(other.opening) or other.reaches(@opening)
+}
+
+fn Series.reaches(self, other: Window) -> Bool {
+  [0, 1].any(
+    count => @window(count) is some(window)
+      and window.first <= other.last
+      and other.first <= window.last
+  )
+}
+
 // Lists the windows of the payments whose money might move from `start` to `end`. That includes a
 // payment which is due outside those dates, if the weekend rule brings it inside.
 pub fn Series.windows_between(self, start: Date, end: Date, rule: WeekendRule) -> List<Window> {
