@@ -1,15 +1,28 @@
-// Generated households. Each can write its own budget file, and work out its own balances slowly,
-// by walking the calendar, without any of the program's code.
+// Generated households, which use every kind of date and option that a budget can have.
 import time { Date }
+import ./model { Dates, Line, Mark, Model, Rule, Step, plus }
 
 pub type Cents = Int where 0 <= it <= 200_000
+pub type Cash = Int where -50_000 <= it <= 200_000
 pub type Offset = Int where 0 <= it <= 800
 pub type Length = Int where 1 <= it <= 70
 pub type Small = Int where 0 <= it <= 4
 pub type MonthDay = Int where 1 <= it <= 31
+pub type Weekday = Int where 1 <= it <= 7
 
-pub type Rule = stay | before | after | nearest
-pub type Timing = monthly(MonthDay, MonthDay) | weekly(Small) | fortnightly(Length) | once(Length)
+// A first date, whose series comes round for the `repeats`th time in about the start's month.
+pub data FirstDate { extra_interval: Small, repeats: Small, months_ahead: Small, day: MonthDay }
+
+pub type Timing =
+  | monthly(MonthDay, MonthDay)
+  | twice_monthly(MonthDay, Length)
+  | weekly(Weekday)
+  | twice_weekly(Weekday, Small)
+  | fortnightly(Length)
+  | every_few_days(Length, Length)
+  | by_months(FirstDate)
+  | by_years(FirstDate)
+  | once(Length)
 
 // `spread` is how many days late it may be, unless it's monthly.
 pub data Entry {
@@ -19,98 +32,72 @@ pub data Entry {
   timing: Timing,
   spread: Small,
   rule: Rule,
+  mark: Mark,
 }
 
-pub data Household { offset: Offset, days: Length, cash: Cents, entries: List<Entry> }
+pub data Household {
+  offset: Offset,
+  days: Length,
+  cash: Cash,
+  cushion: Cents,
+  entries: List<Entry>,
+}
 
-fn plus(date: Date, days: Int) -> Date { date.plus_days(days) else panic("it's near 2027") }
+fn wrap(day: Int, period: Int) -> Int { (day - 1) % period + 1 }
 
-fn dollars(cents: Int) -> Text { "{cents / 100}.{(cents % 100).zero_pad(2)}" }
+// Dates that are given by a day open up to ten days before the start.
+fn Entry.from_day(self, start: Date, day: Length, step: Step) -> Dates {
+  :from(plus(start, day - 11), plus(start, day - 11 + @spread), step)
+}
 
-pub fn Household.start(self) -> Date { plus(Date { year: 2027, month: 1, day: 1 }, @offset) }
+fn Entry.from_month(self, start: Date, opening: FirstDate, unit: Int, step: Step) -> Dates {
+  months = opening.months_ahead - 1 - opening.repeats * (opening.extra_interval + 1) * unit
+  month = start.with_day(1).plus_months(months) else panic("it's near 2027")
+  first = model.walk_to(month, 0, opening.day)
+  :from(first, plus(first, @spread), step)
+}
 
-const weekday_names: [Str; 7] = ["mon", "tue", "wed", "thu", "fri", "sat", "sun"]
-
-// Dated entries open up to ten days before the start.
-fn opening(start: Date, day: Length) -> Date { plus(start, day - 11) }
-
-fn Entry.phrase(self, start: Date) -> Text {
+// The program refuses ranges that run into each other, so these never do.
+fn Entry.dates(self, start: Date) -> List<Dates> {
   match @timing {
-    :monthly(first, last) => "monthly on {first}..{last}"
-    :weekly(day) => "weekly on {weekday_names[day + 2]}..{weekday_names[(day + 2 + @spread) % 7]}"
-    :fortnightly(day) => "every 2 weeks from {@dates(opening(start, day))}"
-    :once(day) => "once on {@dates(opening(start, day))}"
+    :monthly(first, last) => [:month_days(first, last)]
+    :twice_monthly(day, gap) => [day, day + @spread + wrap(gap, 30 - 2 * @spread)].map(
+      first => Dates.month_days(wrap(first, 31), wrap(first + @spread, 31))
+    )
+    :weekly(day) => [:weekdays(day, wrap(day + @spread, 7))]
+    :twice_weekly(day, gap) => [day, day + @spread / 2 + wrap(gap + 1, 6 - @spread / 2 * 2)].map(
+      first => Dates.weekdays(wrap(first, 7), wrap(first + @spread / 2, 7))
+    )
+    :fortnightly(day) => [@from_day(start, day, :weeks(2))]
+    :every_few_days(day, gap) => [@from_day(start, day, :days(@spread + gap))]
+    :by_months(opening) => [@from_month(start, opening, 1, :months(opening.extra_interval + 1))]
+    :by_years(opening) => [@from_month(start, opening, 12, :years(opening.extra_interval + 1))]
+    :once(day) => [@from_day(start, day, :once)]
   }
 }
 
-fn Entry.dates(self, first: Date) -> Text { "{first}..{plus(first, @spread)}" }
-
-pub fn Household.text(self) -> Text {
-  var text = "start {@start()}\nend {plus(@start(), @days - 1)}\ncash {dollars(@cash)}\n"
-  for index, entry in @entries {
-    text += if entry.is_bill { "bill" } else { "income" }
-    text += " item{index}: {dollars(entry.cents)}..{dollars(entry.cents + entry.extra)}"
-    text += ", {entry.phrase(@start())}, weekend {entry.rule.name}\n"
+// The entry's mark is only written where the program allows one.
+fn Entry.line(self, name: Str, start: Date) -> Line {
+  line = Line {
+    name,
+    is_bill: @is_bill,
+    least: @cents,
+    most: @cents + @extra,
+    dates: @dates(start),
+    rule: @rule,
   }
 
-  text
-}
-
-fn is_due(date: Date, day: MonthDay) -> Bool {
-  date.day == day or (date.day < day and plus(date, 1).day == 1)
-}
-
-// If a payment's range opens on `date`, returns the date on which it closes.
-fn Entry.closing(self, date: Date, start: Date) -> Date? {
-  is_opening = match @timing {
-    :monthly(first, last) => {
-      if not is_due(date, first) { return none }
-      var closing = date
-      while not is_due(closing, last) or (last < first and closing.month == date.month) {
-        closing = plus(closing, 1)
-      }
-
-      return closing
-    }
-    :weekly(day) => date.weekday() == day + 3
-    :fortnightly(day) =>
-      date >= opening(start, day) and time.days_between(opening(start, day), date) % 14 == 0
-    :once(day) => date == opening(start, day)
+  if line.dues(start, 0).count(due => due.is_open()) == 1 {
+    Line { ..line, mark: @mark }
+  } else {
+    line
   }
-
-  if is_opening { plus(date, @spread) } else { none }
 }
 
-fn Rule.settle(self, due: Date) -> Date {
-  if self is :stay { return due }
-  step = if self is :before or (self is :nearest and due.weekday() == 6) { -1 } else { 1 }
-  var date = due
-  while date.weekday() >= 6 { date = plus(date, step) }
-  date
+pub fn Household.model(self) -> Model {
+  start = plus(Date { year: 2027, month: 1, day: 1 }, @offset)
+  lines = List.filled_by(@entries.size, index => @entries[index].line("item{index}", start))
+  Model { start, days: @days, cash: @cash, cushion: @cushion, lines }
 }
 
-// Returns each day's least and greatest balance in cents, by trying every date and both amounts of
-// every payment.
-pub fn Household.band(self, days: Size) -> List<(Int, Int)> {
-  start = @start()
-  var band = List.filled(days, (Int(@cash), Int(@cash)))
-  for entry in @entries {
-    sign = if entry.is_bill { -1 } else { 1 }
-    for first in plus(start, -40).through(plus(start, days + 5)) {
-      last = entry.closing(first, start) else continue
-      paid_on = first.through(last).map(due => time.days_between(start, entry.rule.settle(due)))
-      for day in 0..days {
-        var effects = List<Int>()
-        if paid_on.any(paid => paid < 0 or paid > day) { effects.push(0) }
-        if paid_on.any(paid => 0 <= paid <= day) {
-          effects.extend([sign * entry.cents, sign * (entry.cents + entry.extra)])
-        }
-
-        effects.sort()
-        band[day] = (band[day].0 + effects[0], band[day].1 + effects[effects.size - 1])
-      }
-    }
-  }
-
-  band
-}
+pub fn Household.text(self) -> Text { @model().text() }

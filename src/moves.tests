@@ -73,11 +73,13 @@ test "a suggestion holds when it's written into the budget, and lowers no day" (
   delay: u8,
 ) {
   set_time_limit(120s)
-  lines = household.text().lines().map(line => if line.starts_with("bill") {
-    "{line}, movable {delay % 31 + 1} days"
-  } else {
-    Text(line)
-  })
+  lines = household.text()
+    .lines()
+    .map(line => if line.starts_with("bill") and not line.contains(" and ") {
+      "{line}, movable {delay % 31 + 1} days"
+    } else {
+      Text(line)
+    })
 
   budget = budget_file.parse(lines.join("\n"))
   suggestion = suggest(budget) else return
@@ -87,10 +89,11 @@ test "a suggestion holds when it's written into the budget, and lowers no day" (
     else panic("it's a bill")
   var clauses = lines[line_index].split_text(", ").map(clause => Text(clause))
   clauses[1] = phrases.describe(suggestion.move.series)
+  clauses.retain(clause => clause != "paid")  // The report says to remove it.
   edited[line_index] = clauses.join(", ")
   expect charted_worst(budget_file.parse(edited.join("\n"))) == suggestion.worst
 
-  before = household.band(household.days).map(((least, _)) => Money.units(least))
+  before = household.model().worst(household.days).map(least => Money.units(least))
   for day, balance in before { expect suggestion.worst[day] >= balance }
   expect suggestion.low.balance > forecast.low_point(before).balance
 }

@@ -1,13 +1,54 @@
 import ./budget_file
 import ./households { Household }
-import ./samples { budget_of }
+import ./model { Dates, Line, Mark, Model, Rule }
+import ./samples { budget_of, date }
+
+// The forecast runs on for five weeks after the chart.
+fn expect_same_balances(model: Model) {
+  forecast = Outlook.of(budget_file.parse(model.text())).forecast
+  band = List.filled_by(
+    forecast.worst.size,
+    day => (forecast.worst[day].units, forecast.best[day].units),
+  )
+  expect band == model.band(model.days + 35)
+  expect forecast.expected.map(balance => balance.units) == model.expected(model.days + 35)
+  for day, (least, greatest) in band { expect least <= forecast.expected[day].units <= greatest }
+}
 
 test "the band matches a walk through the calendar, to the cent" (household: Household) {
   set_time_limit(120s)
-  forecast = Outlook.of(budget_file.parse(household.text())).forecast
-  for day, (least, greatest) in household.band(household.days) {
-    expect (forecast.worst[day].units, forecast.best[day].units) == (least, greatest)
-    expect least <= forecast.expected[day].units <= greatest
+  expect_same_balances(household.model())
+}
+
+// Generated households seldom start inside a short range, or have a date that short months lack.
+test "a range around a leap day matches the calendar, from each start and with each mark" {
+  set_time_limit(120s)
+  dates = each(
+    Dates.from(date("2024-02-29"), date("2024-03-03"), :years(1)),
+    Dates.from(date("2026-08-31"), date("2026-09-02"), :months(3)),
+    Dates.from(date("2026-12-27"), date("2026-12-31"), :months(2)),
+  )
+  rule = each(Rule.all)
+  for start in date("2027-02-25").through(date("2027-03-04"))
+      + date("2028-02-26").through(date("2028-03-04")) {
+    for is_bill in [true, false] {
+      line = Line { name: "Due", is_bill, least: 100, most: 201, dates: [dates], rule }
+      marks: List<Mark> = if line.dues(start, 0).any(due => due.is_open()) {
+        Mark.all
+      } else {
+        [:unmarked]
+      }
+
+      for mark in marks {
+        expect_same_balances(Model {
+          start,
+          days: 7,
+          cash: 0,
+          cushion: 0,
+          lines: [Line { ..line, mark }],
+        })
+      }
+    }
   }
 }
 
@@ -34,16 +75,13 @@ test "rent that's due the day after the chart isn't spent" {
   ]
 }
 
-test "spending every allowance never causes or deepens a shortfall" (
-  household: Household,
-  cushion: u8,
-) {
+test "spending every allowance never causes or deepens a shortfall" (household: Household) {
   set_time_limit(120s)
-  outlook = Outlook.of(budget_file.parse(household.text() + "cushion {cushion}"))
+  outlook = Outlook.of(budget_file.parse(household.text()))
   var spent = 0
-  for day, (least, _) in household.band(household.days + 35) {
+  for day, least in household.model().worst(household.days + 35) {
     if day < household.days { spent += outlook.allowances[day].units }
-    expect least - spent >= min(least, Int(cushion) * 100)
+    expect least - spent >= min(least, household.cushion)
   }
 }
 
