@@ -8,6 +8,7 @@ pub type Offset = Int where 0 <= it <= 800
 pub type Length = Int where 1 <= it <= 70
 pub type Small = Int where 0 <= it <= 4
 pub type MonthDay = Int where 1 <= it <= 31
+pub type Delay = Int where 0 <= it <= 31
 pub type Weekday = Int where 1 <= it <= 7
 
 // A first date, whose series comes round for the `repeats`th time in about the start's month.
@@ -33,6 +34,7 @@ pub data Entry {
   spread: Small,
   rule: Rule,
   mark: Mark,
+  max_delay: Delay,
 }
 
 pub data Household {
@@ -76,9 +78,9 @@ fn Entry.dates(self, start: Date) -> List<Dates> {
   }
 }
 
-// The entry's mark is only written where the program allows one.
+// The entry's mark and delay are only written where the program allows them.
 fn Entry.line(self, name: Str, start: Date) -> Line {
-  line = Line {
+  var line = Line {
     name,
     is_bill: @is_bill,
     least: @cents,
@@ -87,11 +89,9 @@ fn Entry.line(self, name: Str, start: Date) -> Line {
     rule: @rule,
   }
 
-  if line.dues(start, 0).count(due => due.is_open()) == 1 {
-    Line { ..line, mark: @mark }
-  } else {
-    line
-  }
+  if line.dues(start, 0).count(due => due.is_open()) == 1 { line.mark = @mark }
+  if @is_bill and line.dates.size == 1 { line.max_delay = @max_delay }
+  line
 }
 
 pub fn Household.model(self) -> Model {

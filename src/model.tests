@@ -18,6 +18,7 @@ pub data Line {
   dates: List<Dates>,  // joined by "and"
   rule: Rule,
   mark: Mark = :unmarked,
+  max_delay: Int = 0,
 }
 
 pub data Model { start: Date, days: Size, cash: Int, cushion: Int, lines: List<Line> }
@@ -57,6 +58,7 @@ fn Line.text(self) -> Text {
     "weekend {@rule.name}",
   ]
   if @mark is not :unmarked { clauses.push(@mark.name) }
+  if @max_delay > 0 { clauses.push("movable {@max_delay} days") }
   "{if @is_bill { "bill" } else { "income" }} {@name}: {clauses.join(", ")}\n"
 }
 

@@ -1,7 +1,9 @@
 import ./budget_file
-import ./households { Household }
+import ./households { Household, Length }
+import ./model { Line, Model, plus }
+import ./move_model
 import ./phrases
-import ./samples { budget_of }
+import ./samples { budget_of, date }
 
 const pay = "income Pay: 2,000, monthly on 15"
 
@@ -68,19 +70,66 @@ test "a weekly bill isn't put off by a whole week" {
   expect advice([pay, "bill Food: 600, weekly on friday, movable"]) == "none"
 }
 
+test "every delay up to 31 days is tried, and none past the bill's limit" {
+  wait = each(1..=31)
+  payday = "income Pay: 900, once on {schedule.add_days(date("2027-01-08"), wait)}"
+  for limit in 1..=31 {
+    budget = budget_of(0, [payday, "bill Tax: 600, once on 2027-01-08, movable {limit} days"])
+    expect suggest(budget)?.move.delay == if limit < wait { none } else { min(wait + 1, limit) }
+  }
+}
+
+test "among moves that help equally, the shortest wins, and then the first" {
+  expect advice([
+    pay,
+    "bill Car: 300, monthly on 10, movable",
+    "bill Gas: 300, monthly on 12, movable",
+  ]) == "Gas every month from 2027-01-16: 200.00"
+  expect advice([
+    pay,
+    "bill Car: 300, monthly on 10, movable",
+    "bill Gas: 300, monthly on 10, movable",
+  ]) == "Car every month from 2027-01-16: 200.00"
+}
+
+fn expect_best_move(model: Model) {
+  found = suggest(budget_file.parse(model.text())).map(suggestion => {
+    Move { item, was_due, delay, .. } = suggestion.move
+    (item, was_due, Int(delay), suggestion.worst.map(balance => balance.units))
+  })
+
+  expect found == move_model.best_move(model)
+    .map(best => (best.line, best.was_due, best.delay, best.after.worst(model.days)))
+}
+
+test "the suggested move is the best of all that the calendar allows" (household: Household) {
+  set_time_limit(120s)
+  expect_best_move(household.model())
+}
+
+// In most generated households no move helps, so these get pay that's worth waiting for.
+test "the suggested move is the best, when pay is on its way" (household: Household, wait: Length) {
+  set_time_limit(120s)
+  var model = household.model()
+  payday = plus(model.start, wait)
+  model.lines.retain(line => line.is_bill)
+  model.lines.push(Line {
+    name: "Pay",
+    is_bill: false,
+    least: 90_000_000,
+    most: 90_000_000,
+    dates: [:from(payday, payday, :weeks(2))],
+    rule: :stay,
+  })
+
+  expect_best_move(model)
+}
+
 test "a suggestion holds when it's written into the budget, and lowers no day" (
   household: Household,
-  delay: u8,
 ) {
   set_time_limit(120s)
-  lines = household.text()
-    .lines()
-    .map(line => if line.starts_with("bill") and not line.contains(" and ") {
-      "{line}, movable {delay % 31 + 1} days"
-    } else {
-      Text(line)
-    })
-
+  lines = household.text().lines().map(line => Text(line))
   budget = budget_file.parse(lines.join("\n"))
   suggestion = suggest(budget) else return
 

@@ -1,0 +1,77 @@
+// Finds the best move slowly, by the rules in NOTES.md. It tries each delay of each bill in a whole
+// new walk through the calendar.
+import time { Date }
+import ./model { Dates, Due, Line, Model, Step, plus }
+
+// `after` is the budget with the move written into it.
+pub data ModelMove { line: Size, was_due: Date, delay: Int, after: Model }
+
+fn lowest(balances: [Int]) -> Int { balances.min() else panic("a chart has a day") }
+
+fn step_of(dates: Dates) -> Step {
+  match dates {
+    :month_days(_, _) => :months(1)
+    :weekdays(_, _) => :weeks(1)
+    :from(_, _, step) => step
+  }
+}
+
+// The payments that can't have happened yet, and might happen in the first `days` days.
+fn coming(line: Line, start: Date, days: Size) -> List<Due> {
+  line.dues(start, days).filter(due => 0 <= due.paid_on[0] < days)
+}
+
+fn allowed_moves(model: Model, index: Size) -> List<ModelMove> {
+  line = model.lines[index]
+  if line.max_delay == 0 or coming(line, model.start, model.days).is_empty() { return [] }
+  if line.mark is not :paid and line.dues(model.start, 0).any(due => due.is_open()) { return [] }
+
+  dues = coming(line, model.start, model.days + 70)
+  var moves = List<ModelMove>()
+  for delay in 1..=line.max_delay {
+    (first, last) = (plus(dues[0].first, delay), plus(dues[0].last, delay))
+    moved = Line { ..line, dates: [:from(first, last, step_of(line.dates[0]))], mark: :unmarked }
+    if dues.size > 1 and first >= dues[1].first { continue }
+    if moved.dues(first, 40).count(due => due.first <= last) > 1 { continue }
+
+    var after = copy model
+    after.lines[index] = moved
+    moves.push(ModelMove { line: index, was_due: dues[0].first, delay, after })
+  }
+
+  moves
+}
+
+// Returns a rank that's smaller for a better move, or none if the move doesn't help.
+fn rank(model: Model, worst: [Int], move: ModelMove) -> (Int, Int, Int, Int)? {
+  charted = coming(model.lines[move.line], model.start, model.days).size
+  landings = coming(move.after.lines[move.line], model.start, worst.size).map(due => due.paid_on[0])
+  reach = max(model.days, try landings.get(charted - 1) + 1)
+  moved = move.after.worst(reach)
+  if [model.days, reach].any(days => lowest(moved[..days]) <= lowest(worst[..days])) { return none }
+
+  paydays = model.lines
+    .filter(line => not line.is_bill)
+    .flat_map(
+      line => line.dues(model.start, worst.size).filter_map(due => line.possible_days(due).max())
+    )
+  (
+    -lowest(moved[..model.days]),
+    landings[..charted].count(day => paydays.has(day)),
+    move.delay,
+    move.line,
+  )
+}
+
+pub fn best_move(model: Model) -> ModelMove? {
+  worst = model.worst(model.days + 35)
+  var ranked = List<((Int, Int, Int, Int), ModelMove)>()
+  for index in 0..model.lines.size {
+    for move in allowed_moves(model, index) {
+      if rank(model, worst, move) is some(key) { ranked.push((key, move)) }
+    }
+  }
+
+  (_, best) = try ranked.min_by(((key, _)) => key)
+  best
+}
