@@ -1,10 +1,10 @@
 import zone
 import ./budget_file
 import ./households { Household }
-import ./model { Model, plus }
+import ./model { Model, plus, shown }
 import ./move_model
 import ./read_chart { Picture, is_near }
-import ./samples { budget_of, date, day_name }
+import ./samples { budget_of, date }
 
 test "names can't break the picture" {
   picture = render(Outlook.of(budget_of(5, ["title <b>", "bill A&E <script>: 1, monthly on 9"])))
@@ -106,11 +106,107 @@ test "each date is written over its own day, and each weekend is shaded" {
         and weekday.starts_with(above[0].words)
         and above[1].words == "{today.day}"
     } else if picture.shapes.first_where(
-      shape => shape.class() == "" and shape.words == day_name(today)
+      shape => shape.class() == "" and shape.words == model.day_name(day)
     ) is some(label) {
       expect is_near(label.number("x") - 4, picture.x(day))
     } else {
       expect day > 0
     }
   }
+}
+
+fn expect_paydays(picture: Picture, model: Model) {
+  income = model.worst_payments(model.days).filter(payment => payment.cents > 0)
+  paydays = Set.of(income.map(payment => payment.day)).keys().sorted()
+  marked = picture.paths("payday").map(path => picture.day_at(path.strokes()[0].x1))
+  expect marked.sorted() == paydays
+
+  var labels = picture.shapes.filter(shape => shape.class() is "good" | "good bold")
+  for index, day in paydays {
+    today = income.filter(payment => payment.day == day)
+    room = picture.x(paydays.get(index + 1) else model.days) - picture.x(day)
+    here = labels.filter(label => is_near(label.number("x") - 5, picture.x(day)))
+    labels.retain(label => not here.has(label))
+    if here.is_empty() and room < 100 { continue }
+
+    names = today.map(payment => model.lines[payment.line].name).join(", ")
+    expect here.size == 2 and here[1].words == "+{shown(today.sum(payment => payment.cents))}"
+    expect here[0].words == names
+      or (here[0].words.strip_suffix("…") is some(cut) and names.starts_with(cut))
+  }
+
+  expect labels.is_empty()
+}
+
+// The blocks cover the days in order, and only a very narrow one goes without its amount.
+fn expect_blocks(picture: Picture, allowances: [Int]) {
+  var day = 0
+  for index, block in picture.shapes {
+    if not block.has_class("spell") { continue }
+    (x, wide) = (block.number("x"), block.number("width"))
+    (end, cents) = (picture.day_at(x + wide), allowances[day])
+    expect picture.day_at(x) == day and allowances[day..end].all(each => each == cents)
+    expect allowances.get(end) != cents and block.has_class("safe") == (cents > 0)
+
+    label = picture.shapes[index + 1]
+    if label.tag == "text" or wide >= 45 {
+      expect label.words.trim_suffix(" a day") == shown(cents)
+      expect is_near(label.number("x"), x + wide / 2)
+    }
+
+    day = end
+  }
+
+  expect day == allowances.size
+}
+
+fn expect_dips(picture: Picture, model: Model) {
+  (shapes, dips) = (picture.shapes, model.dips())
+  lowest = model.worst(model.days).find_min_by(cents => cents)
+  var numbered = 0, on_cards = List<Int>()
+  for index, shape in shapes {
+    // A badge is a title, a disc and a number, and those on the plot hang just below their dips.
+    if shape.tag == "title" and shapes[index + 1].tag == "rect" {
+      (disc, number) = (shapes[index + 1], shapes[index + 2].words.to_int() else 0)
+      dip = dips[number - 1]
+      expect shape.words == "{model.day_name(dip.day)}: {shown(dip.cents)} after {dip.causes()}"
+      expect disc.has_class("bad") == (lowest == dip.day)
+      if disc.number("y") < picture.bottom + 10 {
+        numbered += 1
+        expect number == numbered and picture.is_level(disc.number("y") - 5, dip.cents)
+        expect is_near(disc.number("x") + 10, picture.middle_x(dip.day))
+      }
+    }
+
+    // A card comes after the two lines that lead to it, and has a badge and then its rows.
+    if shape.has_class("card") {
+      on_cards.push((shapes[index + 3].words.to_int() else 0) - 1)
+      dip = dips[on_cards[on_cards.size - 1]]
+      (down, across) = (shapes[index - 2].strokes()[0], shapes[index - 1].strokes()[0])
+      expect is_near(down.x1, picture.middle_x(dip.day)) and picture.is_level(down.y1, dip.cents)
+      expect (across.x1, across.y1) == (down.x2, down.y2)
+      expect 0 < across.x2 - shape.number("x") < shape.number("width")
+
+      words = shapes[index + 5..].map(row => row.words)
+      expect words[0] == model.day_name(dip.day) and words[1] == shown(dip.cents)
+      for row, (label, cents) in dip.bills.first_items(5) {
+        expect label.starts_with(words[2 + 2 * row].trim_suffix("…"))
+          and words[3 + 2 * row] == shown(cents)
+      }
+    }
+  }
+
+  expect numbered == dips.size
+  expect on_cards.map(index => dips[index].cents).sorted()
+    == dips.map(dip => dip.cents).sorted().first_items(6)
+}
+
+test "each payday, safe amount and dip is labeled on its own days" (household: Household) {
+  set_time_limit(120s)
+  model = household.model()
+  outlook = Outlook.of(budget_file.parse(model.text()))
+  picture = read_chart.read(render(outlook), model.days)
+  expect_paydays(picture, model)
+  expect_blocks(picture, outlook.allowances.map(amount => amount.units))
+  expect_dips(picture, model)
 }

@@ -2,6 +2,7 @@
 // walking the calendar, without any of the program's code. Amounts are in cents, and day 0 is the
 // start.
 import time { Date }
+import zone
 
 pub type Rule = stay | before | after | nearest
 pub type Mark = unmarked | paid | unpaid
@@ -25,9 +26,7 @@ pub data Model { start: Date, days: Size, cash: Int, cushion: Int, lines: List<L
 
 pub fn plus(date: Date, days: Int) -> Date { date.plus_days(days) else panic("it's near 2027") }
 
-fn dollars(cents: Int) -> Text {
-  "{if cents < 0 { "-" } else { "" }}{cents.abs() / 100}.{(cents.abs() % 100).zero_pad(2)}"
-}
+fn dollars(cents: Int) -> Text { shown(cents).replace("$", "") }
 
 const weekday_names: [Str; 7] = ["mon", "tue", "wed", "thu", "fri", "sat", "sun"]
 
@@ -200,4 +199,62 @@ pub fn Model.expected(self, days: Size) -> List<Int> {
   }
 
   balances
+}
+
+// A payment on the day and at the amount that the worst case has for it. A bill's is negative.
+pub data WorstPayment { line: Size, day: Size, cents: Int }
+
+// Lists the worst case's payments in the order of their lines. Pay that may be in the cash already
+// comes to nothing.
+pub fn Model.worst_payments(self, days: Size) -> List<WorstPayment> {
+  var found = List<WorstPayment>()
+  for index, line in @lines {
+    for due in line.dues(@start, days) {
+      possible = line.possible_days(due)
+      ahead = possible.filter(day => day >= 0)
+      day = (if line.is_bill { ahead.min() } else { ahead.max() }) else continue
+      cents = if line.is_bill { -line.most } else if ahead == possible { line.least } else { 0 }
+      if day < days { found.push(WorstPayment { line: index, day, cents }) }
+    }
+  }
+
+  found
+}
+
+// `bills` has each bill's label and total, largest first.
+pub data ModelDip { day: Size, cents: Int, bills: List<(Text, Int)> }
+
+// A dip ends on a day that falls, if the next change after it isn't another fall.
+pub fn Model.dips(self) -> List<ModelDip> {
+  (worst, payments) = (@worst(@days), @worst_payments(@days))
+  changes = List.filled_by(@days, day => worst[day] - if day == 0 { @cash } else { worst[day - 1] })
+  var dips = List<ModelDip>()
+  for day, change in changes {
+    if change >= 0 or (changes[day + 1..].first_where(later => later != 0) else 0) < 0 { continue }
+    since = changes[..day].find_last_where(earlier => earlier > 0) else 0
+    behind = payments.filter(payment => payment.cents < 0 and since <= payment.day <= day)
+    var bills = List<(Text, Int)>()
+    for payment in behind.sorted_by(payment => payment.day) {
+      same = behind.filter(other => other.line == payment.line)
+      label = @lines[payment.line].name + if same.size > 1 { " ×{same.size}" } else { "" }
+      bills.push_unique((label, -same.sum(other => other.cents)))
+    }
+
+    dips.push(ModelDip { day, cents: worst[day], bills: bills.sorted_by(((_, cents)) => -cents) })
+  }
+
+  dips
+}
+
+pub fn Model.day_name(self, day: Int) -> Text {
+  zone.format("%a %-d %b", plus(@start, day).start_of_day())
+}
+
+// Writes cents as the program shows them.
+pub fn shown(cents: Int) -> Text {
+  "{if cents < 0 { "-" } else { "" }}${(cents.abs() / 100).with_commas()}.{(cents.abs() % 100).zero_pad(2)}"
+}
+
+pub fn ModelDip.causes(self) -> Text {
+  @bills.map(((label, cents)) => "{label} {shown(cents)}").join(", ")
 }

@@ -1,13 +1,10 @@
 // Helpers that several modules' tests share.
 import time { Date }
-import zone
 import ./budget { Budget }
 import ./budget_file
 import ./money { Money }
 
 pub fn date(text: Str) -> Date { Date.parse(text) else panic("a test's date is valid") }
-
-pub fn day_name(day: Date) -> Text { zone.format("%a %-d %b", day.start_of_day()) }
 
 // Reads a budget that starts on Thursday 7 January 2027.
 pub fn budget_of(cash: Money, lines: [Str]) -> Budget {
