@@ -51,16 +51,9 @@ test "with no move that helps, none is drawn" {
   expect picture.contains(">Keep your dates</text>") and not picture.contains("class='moved'")
 }
 
-fn picture_of(model: Model) -> Picture {
-  read_chart.read(render(Outlook.of(budget_file.parse(model.text()))), model.days)
-}
-
 fn alone(amounts: [Int]) -> List<List<Int>> { amounts.map(cents => List.filled(1, cents)) }
 
-test "each line is drawn at its own balance on every day" (household: Household) {
-  set_time_limit(120s)
-  model = household.model()
-  picture = picture_of(model)
+fn expect_lines(picture: Picture, model: Model) {
   worst = model.worst(model.days)
   picture.expect_levels("worst", alone(worst))
   picture.expect_levels("expected", alone(model.expected(model.days)))
@@ -84,7 +77,7 @@ test "each line is drawn at its own balance on every day" (household: Household)
 test "each date is written over its own day, and each weekend is shaded" {
   (offset, days) = (each(0, 24, 51), each(1, 31, 65, 66, 210))
   model = Model { start: plus(date("2027-01-07"), offset), days, cash: 0, cushion: 0, lines: [] }
-  picture = picture_of(model)
+  picture = read_chart.read(render(Outlook.of(budget_file.parse(model.text()))), days)
   dates = model.start.through(plus(model.start, days - 1))
   shaded = picture.shapes.filter(shape => shape.has_class("weekend")).map(shape => {
     day = picture.day_at(shape.number("x"))
@@ -201,12 +194,42 @@ fn expect_dips(picture: Picture, model: Model) {
     == dips.map(dip => dip.cents).sorted().first_items(6)
 }
 
-test "each payday, safe amount and dip is labeled on its own days" (household: Household) {
-  set_time_limit(120s)
-  model = household.model()
+// Each panel has a caption, a figure and a sentence.
+fn expect_panels(picture: Picture, model: Model, allowances: [Int]) {
+  first = picture.shapes.find_where(shape => shape.has_class("panel")) else panic("it has three")
+  words = picture.shapes[first..].filter(shape => shape.tag == "text").map(shape => shape.words)
+  worst = model.worst(model.days)
+  low = worst.find_min_by(cents => cents) else panic("a chart has a day")
+  expect words[1] == "{shown(worst[low])} on {model.day_name(low)}"
+  expect words[4] == "{shown(allowances[0])} a day"
+  expect words[5]
+    == if allowances.find_where(cents => cents != allowances[0]) is some(day) {
+      "Then {shown(allowances[day])} a day from {model.day_name(day)}."
+    } else {
+      "Through {model.day_name(model.days - 1)}."
+    }
+}
+
+fn expect_true_picture(model: Model) -> Picture {
   outlook = Outlook.of(budget_file.parse(model.text()))
   picture = read_chart.read(render(outlook), model.days)
+  allowances = outlook.allowances.map(amount => amount.units)
+  expect_lines(picture, model)
   expect_paydays(picture, model)
-  expect_blocks(picture, outlook.allowances.map(amount => amount.units))
+  expect_blocks(picture, allowances)
   expect_dips(picture, model)
+  expect_panels(picture, model, allowances)
+  picture
+}
+
+test "each line, payday, safe amount and dip is drawn where it belongs" (household: Household) {
+  set_time_limit(120s)
+  _ = expect_true_picture(household.model())
+}
+
+test "a busy household's chart has everything where it belongs" {
+  picture = expect_true_picture(households.busy())
+  expect picture.shapes.count(shape => shape.has_class("spell")) >= 3
+  expect picture.shapes.any(shape => shape.words == "+$1,570.00")
+  expect picture.paths("moved").size == 1 and households.busy().dips().size > 6
 }

@@ -101,3 +101,23 @@ pub fn Household.model(self) -> Model {
 }
 
 pub fn Household.text(self) -> Text { @model().text() }
+
+fn line(name: Str, is_bill: Bool, least: Int, most: Int, take dates: List<Dates>) -> Line {
+  Line { name, is_bill, least: least * 100, most: most * 100, dates, rule: :stay }
+}
+
+// A quick run of the tests only draws a few small households. This one has something of everything
+// that's shown: uncertain pay, a shared payday, more dips than cards, several safe amounts and a
+// long move.
+pub fn busy() -> Model {
+  start = Date { year: 2027, month: 1, day: 7 }
+  lines = [
+    line("Pay", false, 1420, 1510, [:month_days(24, 26)]),
+    line("Tips", false, 150, 190, [:weekdays(2, 2)]),
+    Line { ..line("Loan", true, 342, 342, [:month_days(8, 8)]), max_delay: 25 },
+    Line { ..line("Gas", true, 60, 95, [:month_days(5, 12)]), rule: :after, mark: :unpaid },
+    line("Food", true, 70, 90, [:weekdays(4, 4), :weekdays(6, 7)]),
+    line("Rent", true, 525, 525, [:from(plus(start, 24), plus(start, 24), :months(1))]),
+  ]
+  Model { start, days: 52, cash: 70_001, cushion: 10_000, lines }
+}

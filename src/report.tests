@@ -53,9 +53,7 @@ fn spell_rows(model: Model, allowances: [Int]) -> List<Text> {
   rows
 }
 
-test "each figure in the report is the model's, on its own day" (household: Household) {
-  set_time_limit(120s)
-  model = household.model()
+fn expect_true_report(model: Model) {
   outlook = Outlook.of(budget_file.parse(model.text()))
   report = render(outlook)
   expect_table(report, model, outlook)
@@ -74,3 +72,10 @@ test "each figure in the report is the model's, on its own day" (household: Hous
     "\nLowest point: {shown(worst[low])} on {model.day_name(low)}, in the worst case."
   )
 }
+
+test "each figure in the report is the model's, on its own day" (household: Household) {
+  set_time_limit(120s)
+  expect_true_report(household.model())
+}
+
+test "a busy household's report has the model's figures" { expect_true_report(households.busy()) }
