@@ -1,6 +1,8 @@
 // When a bill or a payday comes round.
 import time { Date }
 
+part proofs/schedule
+
 // A budget's dates are in these years, which keeps every date worked out from them on the calendar.
 pub const first_year = 1900
 pub const last_year = 2999
@@ -27,13 +29,55 @@ table weekend_shift(rule: WeekendRule, weekday: Int) -> Int {
   _                  | _ => 0
 }
 
+// The day on which the money moves. Claims count days from Thursday 1 January 1970, as
+// `time.epoch_day` does.
+pub spec fn WeekendRule.paid_day(self, due: Int) -> Int {
+  since_friday = (due + 3).floor_mod(7) - 4
+  if self is :stay or since_friday <= 0 { return due }
+  friday = due - since_friday
+  if self is :before or (self is :nearest and since_friday == 1) { friday } else { friday + 3 }
+}
+
 // Returns the date on which the money moves.
 pub fn WeekendRule.apply(self, due: Date) -> Date {
+  claim time.epoch_day(result) == @paid_day(time.epoch_day(due))
+  claim if self is :stay or due.weekday() <= 5 {
+    time.days_between(due, result) == 0
+  } else {
+    result.weekday() is 1 | 5
+  }
+
   add_days(due, weekend_shift(self, due.weekday()))
 }
 
 pub fn add_days(date: Date, days: Int) -> Date {
+  claim time.epoch_day(result) == time.epoch_day(date) + days
+
+  proof time.date_round_trip_from_day(time.epoch_day(date) + days)
   date.plus_days(days) else panic("a budget's dates are far from the ends of the calendar")
+}
+
+// The day after 31 December 9999, which stands for a repeat that never comes.
+const past_calendar = 2_932_897
+
+// The calendar has this many days, so no series has more payments.
+pub const max_repeats = 3_652_425
+
+// The day that's `count` repeats after `opening`.
+pub spec fn Repeat.due_day(self, opening: Date, count: Int) -> Int {
+  match self {
+    :once => if count == 0 { time.epoch_day(opening) } else { past_calendar }
+    :days(interval) => min(time.epoch_day(opening) + interval * count, past_calendar)
+    :months(interval) =>
+      day_in_month(opening.year * 12 + opening.month - 1 + interval * count, opening.day)
+  }
+}
+
+// A day of a month that's counted from January of the year 0, or that month's last if it's shorter.
+spec fn day_in_month(months: Int, day: DayOfMonth) -> Int {
+  if not (0 <= months < 10_000 * 12) { return past_calendar }
+  (year, month) = (months / 12, months % 12 + 1)
+  time.epoch_day(Date { year, month, day: min(day, time.month_length(year, month)) })
 }
 
 // Returns the due date that's `count` repeats after `opening`, or none if there's no such repeat.
@@ -51,6 +95,9 @@ fn Repeat.advance(self, opening: Date, count: Size) -> Date? {
     }
   }
 
+  claim @due_day(opening, count)
+    == if result is some(due) { time.epoch_day(due) } else { past_calendar }
+
   match self {
     :once => if count == 0 { opening } else { none }
     :days(interval) => opening.plus_days(interval * count)
@@ -58,8 +105,24 @@ fn Repeat.advance(self, opening: Date, count: Size) -> Date? {
   }
 }
 
+// Payments are numbered from 0. These are the two ends of one's range of due dates.
+pub spec fn Series.first_day(self, count: Int) -> Int { @repeat.due_day(@opening.first, count) }
+pub spec fn Series.last_day(self, count: Int) -> Int { @repeat.due_day(@opening.last, count) }
+
+pub spec fn Series.has_payment(self, count: Int) -> Bool {
+  count >= 0 and @first_day(count) < past_calendar and @last_day(count) < past_calendar
+}
+
+pub spec fn Series.is_window(self, count: Int, window: Window) -> Bool {
+  time.epoch_day(window.first) == @first_day(count)
+    and time.epoch_day(window.last) == @last_day(count)
+}
+
 // Returns the window of the payment that's `count` repeats after the first.
 pub fn Series.window(self, count: Size) -> Window? {
+  claim (result is not none) == @has_payment(count)
+  claim if result is some(window) { @is_window(count, window) }
+
   Window {
     first: try @repeat.advance(@opening.first, count),
     last: try @repeat.advance(@opening.last, count),
@@ -85,17 +148,43 @@ fn Series.reaches(self, other: Window) -> Bool {
   )
 }
 
+pub spec fn Series.might_move(self, count: Int, start: Date, end: Date, rule: WeekendRule) -> Bool {
+  @has_payment(count)
+    and rule.paid_day(@first_day(count)) <= time.epoch_day(end)
+    and rule.paid_day(@last_day(count)) >= time.epoch_day(start)
+}
+
+// The numbers of the payments whose money might move from `start` to `end`, each once and in order.
+pub spec fn Series.counts_between(self, start: Date, end: Date, rule: WeekendRule) -> [Int] {
+  range_list(0, max_repeats).filter(count => @might_move(count, start, end, rule))
+}
+
 // Lists the windows of the payments whose money might move from `start` to `end`. That includes a
 // payment which is due outside those dates, if the weekend rule brings it inside.
 pub fn Series.windows_between(self, start: Date, end: Date, rule: WeekendRule) -> List<Window> {
+  // No payment goes missing, none is listed twice, and none is made up.
+  spec counts = @counts_between(start, end, rule)
+  claim result.size == counts.size
+  claim every index, window in result { @is_window(counts[index], window) }
+
   var windows = List<Window>(), count = 0
   while @window(count) is some(window) {
+    invariant 0 <= count <= max_repeats
+      and lists(
+        self,
+        range_list(0, count).filter(done => @might_move(done, start, end, rule)),
+        windows,
+      )
+
+    proof repeats_fit(self, count)
+
     // A long interval can jump to the very end of the calendar, where a date can't be shifted.
     if window.first.year > end.year + 1 or rule.apply(window.first) > end { break }
     if rule.apply(window.last) >= start { windows.push(window) }
     count += 1
   }
 
+  proof none_is_left(self, count, start, end, rule)
   windows
 }
 
@@ -106,6 +195,9 @@ fn long_ago(month: Int, day: DayOfMonth) -> Date {
 
 // A payment that's due each month between two days. From 28 to 3 runs into the next month.
 pub fn monthly(first: DayOfMonth, last: DayOfMonth) -> Series {
+  claim result.repeat == :months(1) and result.opening.last.year < first_year
+  claim result.opening.first.day == first and result.opening.last.day == last
+
   opening = Window {
     first: long_ago(7, first),
     last: long_ago(if last < first { 8 } else { 7 }, last),

@@ -1,0 +1,84 @@
+part of schedule
+
+spec fn lists(series: Series, counts: [Int], windows: [Window]) -> Bool {
+  windows.size == counts.size
+    and every index, window in windows { series.is_window(counts[index], window) }
+}
+
+proof fn later_month_is_later(months: Int, later: Int, day: DayOfMonth) {
+  require 0 <= months < later
+  claim day_in_month(months, day) <= past_calendar
+  claim day_in_month(later, day) >= min(day_in_month(months, day) + 1, past_calendar)
+
+  if months < 10_000 * 12 {
+    (year, month) = (months / 12, months % 12 + 1)
+    first = Date { year, month, day: min(day, time.month_length(year, month)) }
+    time.epoch_day_round_trip(first)
+    if later < 10_000 * 12 {
+      (later_year, later_month) = (later / 12, later % 12 + 1)
+      time.epoch_day_is_monotonic(first, Date {
+        year: later_year,
+        month: later_month,
+        day: min(day, time.month_length(later_year, later_month)),
+      })
+    }
+  }
+}
+
+// Each repeat is at least a day after the one before.
+proof fn repeats_advance(repeat: Repeat, opening: Date, count: Int, later: Int) {
+  require 0 <= count <= later
+  decreases later - count
+  claim repeat.due_day(opening, later)
+    >= min(repeat.due_day(opening, count) + later - count, past_calendar)
+
+  time.epoch_day_round_trip(opening)
+  if count < later {
+    repeats_advance(repeat, opening, count, later - 1)
+    if repeat is :months(interval) {
+      months = opening.year * 12 + opening.month - 1
+      later_month_is_later(months + interval * (later - 1), months + interval * later, opening.day)
+    }
+  }
+}
+
+proof fn repeats_fit(series: Series, count: Int) {
+  claim if series.has_payment(count) { count < max_repeats }
+
+  if count >= 0 {
+    time.epoch_day_round_trip(series.opening.first)
+    repeats_advance(series.repeat, series.opening.first, 0, count)
+  }
+}
+
+// A weekend rule never changes the order of two days.
+pub proof fn paid_in_order(rule: WeekendRule, due: Int, later: Int) {
+  require due <= later
+  claim rule.paid_day(due) <= rule.paid_day(later)
+}
+
+// The search can stop at the first payment that's past the end.
+proof fn none_is_left(series: Series, count: Int, start: Date, end: Date, rule: WeekendRule) {
+  require 0 <= count <= max_repeats
+  require not series.has_payment(count)
+    or rule.paid_day(series.first_day(count)) > time.epoch_day(end)
+  claim series.counts_between(start, end, rule)
+    == range_list(0, count).filter(done => series.might_move(done, start, end, rule))
+
+  prove every later in count..max_repeats { not series.might_move(later, start, end, rule) } by {
+    repeats_advance(series.repeat, series.opening.first, count, later)
+    repeats_advance(series.repeat, series.opening.last, count, later)
+    if series.has_payment(later) {
+      paid_in_order(rule, series.first_day(count), series.first_day(later))
+    }
+  }
+
+  prove range_list(0, max_repeats) == range_list(0, count) + range_list(count, max_repeats)
+
+  filter_join(
+    range_list(0, count),
+    range_list(count, max_repeats),
+    done => series.might_move(done, start, end, rule),
+  )
+  filter_none(range_list(count, max_repeats), done => series.might_move(done, start, end, rule))
+}
