@@ -2,8 +2,12 @@
 // is day 0.
 import time { Date }
 import ./budget { AmountRange, Budget, Item, Kind }
+import ./cases { Case }
+import ./forecast
 import ./money { Amount, Money }
-import ./schedule { WeekendRule, Window }
+import ./schedule { Series, WeekendRule, Window }
+
+part proofs/payments
 
 // Money that moves on one day. It's negative for a bill.
 pub data Change { day: Size, amount: Money }
@@ -38,6 +42,15 @@ pub fn Payment.expected(self) -> Change {
   Change { day: @likely_day, amount: if @kind is :bill { -@likely_amount } else { @likely_amount } }
 }
 
+// What a payment has added to the balance by the end of a day, in cents.
+pub spec fn Payment.cents_by(self, case: Case, day: Int) -> Int {
+  forecast.cents_by(if case is :worst { @worst() } else { @best() }, day)
+}
+
+pub spec fn total_by(payments: [Payment], case: Case, day: Int) -> Int {
+  payments.sum(payment => payment.cents_by(case, day))
+}
+
 // The payments add up to more than can be counted in cents.
 pub data TooMuchMoney {}
 
@@ -46,26 +59,101 @@ const max_total: Money = 9_000_000_000_000_000
 
 // Lists every payment that might fall from the budget's start to `end`, in the order of its items.
 pub fn expand(budget: Budget, end: Date) -> List<Payment> {
+  // Up to `end`, they come to just what the budget says, with each payment counted once.
+  claim if succeeds {
+    every case: Case {
+      every day in 0..=time.days_between(budget.start, end) {
+        budget.cash.units + total_by(result, case, day) == cases.balance(case, budget, day)
+      }
+    }
+  }
+
   var payments = List<Payment>(), total: Money = 0
   for index, item in budget.items {
-    for payment in of_item(item, index, budget.start, end) {
+    invariant every case: Case {
+      every day in 0..=time.days_between(budget.start, end) {
+        total_by(payments, case, day)
+          == budget.items[..index].sum(done => cases.item_total(case, done, budget.start, day))
+      }
+    }
+
+    due = of_item(item, index, budget.start, end)
+    for payment in due {
       total += payment.amount.high
       if total > max_total { fail TooMuchMoney {} }
-      payments.push(payment)
     }
+
+    payments.append(due)
   }
 
   payments
 }
 
 pub fn of_item(item: Item, index: Size, start: Date, end: Date) -> List<Payment> {
-  item.series
-    .flat_map(series => series.windows_between(start, end, item.weekend))
-    .filter(window => item.status is not :paid or item.weekend.apply(window.first) >= start)
-    .map(window => payment_in(window, item, index, start))
+  claim every case: Case {
+    every day in 0..=time.days_between(start, end) {
+      total_by(result, case, day) == cases.item_total(case, item, start, day)
+    }
+  }
+
+  var payments = List<Payment>()
+  for done, series in item.series {
+    invariant every case: Case {
+      every day in 0..=time.days_between(start, end) {
+        total_by(payments, case, day)
+          == item.series[..done].sum(each => cases.series_total(case, item, each, start, day))
+      }
+    }
+
+    payments.append(of_series(series, item, index, start, end))
+  }
+
+  payments
+}
+
+fn of_series(series: Series, item: Item, index: Size, start: Date, end: Date) -> List<Payment> {
+  claim every case: Case {
+    every day in 0..=time.days_between(start, end) {
+      total_by(result, case, day) == cases.series_total(case, item, series, start, day)
+    }
+  }
+
+  windows = series.windows_between(start, end, item.weekend)
+  var payments = List<Payment>()
+  for done, window in windows {
+    invariant every case: Case {
+      every day: Size {
+        total_by(payments, case, day)
+          == windows[..done].sum(each => window_total(case, item, each, start, day))
+      }
+    }
+
+    if item.status is not :paid or item.weekend.apply(window.first) >= start {
+      payments.push(payment_in(window, item, index, start))
+    }
+  }
+
+  prove every case: Case {
+    every day in 0..=time.days_between(start, end) {
+      windows.sum(each => window_total(case, item, each, start, day))
+        == cases.series_total(case, item, series, start, day)
+    }
+  } by {
+    no_other_payment_counts(case, item, series, windows, start, end, day)
+  }
+
+  payments
 }
 
 fn payment_in(window: Window, item: Item, index: Size, start: Date) -> Payment {
+  claim if item.status is not :paid or item.weekend.apply(window.first) >= start {
+    every case: Case {
+      every day: Size {
+        result.cents_by(case, day) == window_total(case, item, window, start, day)
+      }
+    }
+  }
+
   earliest = time.days_between(start, item.weekend.apply(window.first))
   likely_day = time.days_between(start, item.weekend.apply(middle_date(window, item.kind)))
   latest = time.days_between(start, item.weekend.apply(window.last))

@@ -75,9 +75,14 @@ pub spec fn Repeat.due_day(self, opening: Date, count: Int) -> Int {
 
 // A day of a month that's counted from January of the year 0, or that month's last if it's shorter.
 spec fn day_in_month(months: Int, day: DayOfMonth) -> Int {
-  if not (0 <= months < 10_000 * 12) { return past_calendar }
+  if 0 <= months < 10_000 * 12 { time.epoch_day(date_in_month(months, day)) } else { past_calendar }
+}
+
+spec fn date_in_month(months: Int, day: DayOfMonth) -> Date {
+  require 0 <= months < 10_000 * 12
+
   (year, month) = (months / 12, months % 12 + 1)
-  time.epoch_day(Date { year, month, day: min(day, time.month_length(year, month)) })
+  Date { year, month, day: min(day, time.month_length(year, month)) }
 }
 
 // Returns the due date that's `count` repeats after `opening`, or none if there's no such repeat.

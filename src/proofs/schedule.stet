@@ -10,18 +10,9 @@ proof fn later_month_is_later(months: Int, later: Int, day: DayOfMonth) {
   claim day_in_month(months, day) <= past_calendar
   claim day_in_month(later, day) >= min(day_in_month(months, day) + 1, past_calendar)
 
-  if months < 10_000 * 12 {
-    (year, month) = (months / 12, months % 12 + 1)
-    first = Date { year, month, day: min(day, time.month_length(year, month)) }
-    time.epoch_day_round_trip(first)
-    if later < 10_000 * 12 {
-      (later_year, later_month) = (later / 12, later % 12 + 1)
-      time.epoch_day_is_monotonic(first, Date {
-        year: later_year,
-        month: later_month,
-        day: min(day, time.month_length(later_year, later_month)),
-      })
-    }
+  if months < 10_000 * 12 { time.epoch_day_round_trip(date_in_month(months, day)) }
+  if later < 10_000 * 12 {
+    time.epoch_day_is_monotonic(date_in_month(months, day), date_in_month(later, day))
   }
 }
 
@@ -81,4 +72,20 @@ proof fn none_is_left(series: Series, count: Int, start: Date, end: Date, rule: 
     done => series.might_move(done, start, end, rule),
   )
   filter_none(range_list(count, max_repeats), done => series.might_move(done, start, end, rule))
+}
+
+// A short month can bring the two ends of a range together, but never swaps them.
+pub proof fn ends_in_order(series: Series, count: Int) {
+  require series.has_payment(count)
+  claim series.first_day(count) <= series.last_day(count)
+
+  Window { first, last } = series.opening
+  time.epoch_day_is_monotonic(last, first)
+  if series.repeat is :months(interval) {
+    (early, late) = (first.year * 12 + first.month - 1, last.year * 12 + last.month - 1)
+    time.epoch_day_is_monotonic(
+      date_in_month(late + interval * count, last.day),
+      date_in_month(early + interval * count, first.day),
+    )
+  }
 }
