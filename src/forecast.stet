@@ -1,6 +1,6 @@
 // The balance at the end of each day, in the worst, expected and best case.
 import ./money { Money }
-import ./payments { Change, Payment }
+import ./payments { Change, Payment, total_by }
 
 // What a change has added to the balance, in cents, by the end of a day.
 pub spec fn cents_by(change: Change, day: Int) -> Int {
@@ -76,6 +76,12 @@ pub fn Forecast.of(cash: Money, payments: [Payment], days: Size) -> Forecast {
   claim is_outcome(result.worst, cash, payments, payments.map(payment => payment.worst()))
   claim is_outcome(result.expected, cash, payments, payments.map(payment => payment.expected()))
   claim is_outcome(result.best, cash, payments, payments.map(payment => payment.best()))
+
+  claim every day in 0..days {
+    result.worst[day].units == cash.units + total_by(payments, :worst, day)
+      and result.best[day].units == cash.units + total_by(payments, :best, day)
+      and result.worst[day] <= result.expected[day] <= result.best[day]
+  }
 
   // However the payments turn out, each day's balance is inside the band.
   claim every outcome: List<Change> {

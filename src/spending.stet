@@ -2,7 +2,7 @@
 import ./money { Money }
 
 // Having spent `amount` by the end of a day does no harm then or later, and one more cent would.
-spec fn is_most_spare(amount: Money, day: Size, worst: [Money], cushion: Money) -> Bool {
+pub spec fn is_most_spare(amount: Money, day: Size, worst: [Money], cushion: Money) -> Bool {
   amount >= 0
     and (amount == 0 or every later in day..worst.size { worst[later] - amount >= cushion })
     and any later in day..worst.size { worst[later] - amount <= cushion }
@@ -63,7 +63,7 @@ pub fn allowances(worst: [Money], cushion: Money, days: Size) -> List<Money> {
   plan
 }
 
-spec fn cents_in(amounts: [Money]) -> Int { amounts.sum(amount => amount.units) }
+pub spec fn cents_in(amounts: [Money]) -> Int { amounts.sum(amount => amount.units) }
 
 data Stretch { days: Size, allowance: Money }
 
