@@ -24,7 +24,7 @@ pub data Item {
   weekend: WeekendRule = :stay,
   status: Status = :unknown,
   max_delay: Delay = 0,
-}
+} where max_delay == 0 or (kind is :bill and series.size == 1)
 
 // Counts the item's payments that might have come before `start`, but might still be to come.
 pub fn Item.count_open(self, start: Date) -> Int {

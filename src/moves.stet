@@ -2,6 +2,7 @@
 // balance, so it only tries later dates.
 import time { Date }
 import ./budget { Budget, Delay, Item }
+import ./cases
 import ./forecast { LowPoint }
 import ./money { Money }
 import ./payments { Change, Payment }
@@ -14,46 +15,86 @@ pub data Move { item: Size, was_due: Date, delay: Delay, series: Series }
 pub data Suggestion { move: Move, worst: List<Money>, low: LowPoint }
 
 pub fn suggest(budget: Budget) -> Suggestion? {
-  // Only a movable bill is moved, and no further than it can be.
-  claim if succeeds and result is some(suggestion) { is_allowed(budget, suggestion.move) }
+  claim if succeeds and result is some(suggestion) { is_sound(suggestion, budget) }
 
-  // With the move made, every day is above the old lowest point.
-  claim if succeeds and result is some(suggestion) {
-    suggestion.worst == charted_worst(after_move(budget, suggestion.move))
-      and suggestion.worst.all(
-        balance => balance > forecast.low_point(charted_worst(budget)).balance
-      )
-  }
-
-  // The search takes short cuts, so its answer is checked against a whole new forecast.
   move = try best_move(budget)
   worst = charted_worst(after_move(budget, move))
-  low = forecast.low_point(worst)
-  if not is_allowed(budget, move)
-      or low.balance <= forecast.low_point(charted_worst(budget)).balance {
-    panic("the search only returns an allowed move that raises the lowest point")
-  }
-
-  Suggestion { move, worst, low }
+  Suggestion { move, worst, low: forecast.low_point(worst) }
 }
 
-fn is_allowed(budget: Budget, move: Move) -> Bool {
+// The figures are those of the budget with the move made, and every one of them is above the old
+// lowest point.
+pub spec fn is_sound(suggestion: Suggestion, budget: Budget) -> Bool {
+  Suggestion { move, worst, low } = suggestion
+  is_allowed(budget, move)
+    and worst.size == budget.days()
+    and every day, balance in worst {
+      balance.units == worst_after(budget, move, day) and balance >= low.balance
+    }
+    and worst.get(low.day) == low.balance
+    and any day in 0..budget.days() { cases.balance(:worst, budget, day) < low.balance.units }
+}
+
+// Only a movable bill is moved, and no further than it can be.
+spec fn is_allowed(budget: Budget, move: Move) -> Bool {
   budget.items.get(move.item) is some(item)
     and item.kind is :bill
     and 0 < move.delay <= item.max_delay
 }
 
+// The worst case, with the bill's new dates in place of its old ones.
+spec fn worst_after(budget: Budget, move: Move, day: Int) -> Int {
+  item = budget.items.get(move.item) else return 0
+  cases.balance(:worst, budget, day)
+    - cases.item_total(:worst, item, budget.start, day)
+    + cases.series_total(:worst, item, move.series, budget.start, day)
+}
+
+spec fn helps(budget: Budget, move: Move) -> Bool {
+  any lowest in 0..budget.days() {
+    every day in 0..budget.days() {
+      worst_after(budget, move, day) > cases.balance(:worst, budget, lowest)
+    }
+  }
+}
+
 fn charted_worst(budget: Budget) -> List<Money> {
+  claim if succeeds {
+    result.size == budget.days()
+      and every day, balance in result { balance.units == cases.balance(:worst, budget, day) }
+  }
+
   worst_steps(budget.cash, payments.expand(budget, budget.end), budget.days())
 }
 
 fn worst_steps(cash: Money, due: [Payment], days: Size) -> List<Money> {
+  claim result.size == days
+  claim every day, balance in result {
+    balance.units == cash.units + payments.total_by(due, :worst, day)
+  }
+
   forecast.balances(cash, due.map(payment => payment.worst()), days)
 }
 
 fn after_move(take budget: Budget, move: Move) -> Budget {
-  budget.items[move.item].series = [move.series]
+  claim result.start == (old budget).start and result.end == (old budget).end
+  claim every day: Size {
+    cases.balance(:worst, result, day) == worst_after(old budget, move, day)
+  }
+
+  budget.items[move.item] = with_series(budget.items[move.item], move.series)
   budget
+}
+
+fn with_series(item: Item, series: Series) -> Item {
+  claim every start: Date {
+    every day: Size {
+      cases.item_total(:worst, result, start, day)
+        == cases.series_total(:worst, item, series, start, day)
+    }
+  }
+
+  Item { ..item, series: [series] }
 }
 
 // A higher lowest point wins. Among equals, it's best not to race the pay into the bank on a
@@ -61,6 +102,8 @@ fn after_move(take budget: Budget, move: Move) -> Budget {
 data Candidate { move: Move, low: Money, on_paydays: Int }
 
 fn best_move(budget: Budget) -> Move? {
+  claim if succeeds and result is some(move) { is_allowed(budget, move) and helps(budget, move) }
+
   days = budget.forecast_days()
   due = payments.expand(budget, budget.forecast_end())
   worst = worst_steps(budget.cash, due, days)
@@ -68,14 +111,24 @@ fn best_move(budget: Budget) -> Move? {
 
   var candidates = List<Candidate>()
   for index, item in budget.items {
+    invariant every candidate in candidates {
+      is_allowed(budget, candidate.move) and helps(budget, candidate.move)
+    }
+
     moves = moves_of(item, index, budget)
     if moves.is_empty() { continue }
     before = payments.of_item(item, index, budget.start, budget.forecast_end())
     charted = before.count(payment => payment.earliest < budget.days())
     for move in moves {
-      moved = Item { ..item, series: [move.series] }
+      invariant every candidate in candidates {
+        is_allowed(budget, candidate.move) and helps(budget, candidate.move)
+      }
+
+      moved = with_series(item, move.series)
       after = payments.of_item(moved, index, budget.start, budget.forecast_end())
       steps = rescheduled(worst, before, after)
+      prove every day in 0..days { worst[day].units == cases.balance(:worst, budget, day) }
+      prove every day in 0..days { steps[day].units == worst_after(budget, move, day) }
 
       // A payment that's pushed off the chart still has to be made, so the move has to help as far
       // as the day on which the last of them lands. If the forecast ends first, we can't tell.
@@ -95,17 +148,33 @@ fn best_move(budget: Budget) -> Move? {
 }
 
 fn is_raised(before: [Money], after: [Money], days: Size) -> Bool {
+  claim if result {
+    any lowest in 0..days {
+      every day in 0..days { after[day] > before[lowest] }
+    }
+  }
+
   forecast.low_point(after[..days]).balance > forecast.low_point(before[..days]).balance
 }
 
 // Returns the worst case with some payments taken out, and others put in.
 fn rescheduled(worst: [Money], removed: [Payment], added: [Payment]) -> List<Money> {
+  claim result.size == worst.size
+  claim every day, balance in result {
+    balance.units
+      == worst[day].units
+        - payments.total_by(removed, :worst, day)
+        + payments.total_by(added, :worst, day)
+  }
+
   (less, more) = (worst_steps(0, removed, worst.size), worst_steps(0, added, worst.size))
   List.filled_by(worst.size, day => worst[day] - less[day] + more[day])
 }
 
 // Lists the ways to put off an item whose next payment is on the chart.
 fn moves_of(item: Item, index: Size, budget: Budget) -> List<Move> {
+  claim every move in result { move.item == index and 0 < move.delay <= item.max_delay }
+
   // It's too late to move a payment that may already be on its way.
   is_under_way = item.status is not :paid and item.count_open(budget.start) > 0
   if item.max_delay == 0 or is_under_way { return [] }

@@ -68,6 +68,8 @@ pub fn Outlook.of(budget: Budget) -> Outlook {
     }
   }
 
+  claim if succeeds and result.suggestion is some(suggestion) { moves.is_sound(suggestion, budget) }
+
   days = budget.days()
   due = payments.expand(budget, budget.forecast_end())
   band = Forecast.of(budget.cash, due, budget.forecast_days())
