@@ -40,6 +40,31 @@ spec fn is_allowed(budget: Budget, move: Move) -> Bool {
   budget.items.get(move.item) is some(item)
     and item.kind is :bill
     and 0 < move.delay <= item.max_delay
+    and item.series[..] is [series]
+    and puts_off_next(move, series, item, budget.start)
+}
+
+// The new dates are those of the next payment, `delay` days later. Changing to them drops no
+// payment, since each other one was made before the start, or is due after the new date.
+spec fn puts_off_next(move: Move, series: Series, item: Item, start: Date) -> Bool {
+  move.series.repeat == series.repeat and any next in 0..schedule.max_repeats {
+    is_next(next, series, item, start)
+      and time.epoch_day(move.was_due) == series.first_day(next)
+      and time.epoch_day(move.series.opening.first) == series.first_day(next) + move.delay
+      and time.epoch_day(move.series.opening.last) == series.last_day(next) + move.delay
+      and (not series.has_payment(next + 1)
+        or series.first_day(next + 1) > series.first_day(next) + move.delay)
+  }
+}
+
+// This payment can't have been made yet, and all those before it have been.
+spec fn is_next(next: Int, series: Series, item: Item, start: Date) -> Bool {
+  series.has_payment(next)
+    and item.weekend.paid_day(series.first_day(next)) >= time.epoch_day(start)
+    and every count in 0..next {
+      due = if item.status is :paid { series.first_day(count) } else { series.last_day(count) }
+      item.weekend.paid_day(due) < time.epoch_day(start)
+    }
 }
 
 // The worst case, with the bill's new dates in place of its old ones.
@@ -174,17 +199,15 @@ fn rescheduled(worst: [Money], removed: [Payment], added: [Payment]) -> List<Mon
 // Lists the ways to put off an item whose next payment is on the chart.
 fn moves_of(item: Item, index: Size, budget: Budget) -> List<Move> {
   claim every move in result { move.item == index and 0 < move.delay <= item.max_delay }
+  claim every move in result { puts_off_next(move, item.series[0], item, budget.start) }
 
-  // It's too late to move a payment that may already be on its way.
-  is_under_way = item.status is not :paid and item.count_open(budget.start) > 0
-  if item.max_delay == 0 or is_under_way { return [] }
-
-  [series] = item.series[..] else panic("a movable bill has one series")
-  coming = series.windows_between(budget.start, budget.forecast_end(), item.weekend)
-    .filter(window => item.weekend.apply(window.first) >= budget.start)
-  next = coming.first() else return []
+  if item.max_delay == 0 { return [] }
+  series = item.series[0]
+  count = next_payment(series, item, budget.start) else return []
+  next = series.window(count) else panic("the next payment is one of the series")
   if item.weekend.apply(next.first) > budget.end { return [] }
 
+  following = series.window(count + 1)
   var moves = List<Move>()
   for delay in 1..=item.max_delay {
     opening = Window {
@@ -193,7 +216,7 @@ fn moves_of(item: Item, index: Size, budget: Budget) -> List<Move> {
     }
 
     // Going as far as the following payment would skip one, and not move it.
-    if coming.get(1) is some(following) and opening.first >= following.first { break }
+    if following is some(window) and opening.first >= window.first { break }
     moved = Series { ..series, opening }
     if not moved.overlaps() {
       moves.push(Move { item: index, was_due: next.first, delay, series: moved })
@@ -201,4 +224,20 @@ fn moves_of(item: Item, index: Size, budget: Budget) -> List<Move> {
   }
 
   moves
+}
+
+// Returns the number of the first payment that's still to come. It's none if one may already be on
+// its way, since it's too late to move that.
+fn next_payment(series: Series, item: Item, start: Date) -> Size? {
+  claim if result is some(next) {
+    next < schedule.max_repeats and is_next(next, series, item, start)
+  }
+
+  for count in 0..schedule.max_repeats {
+    window = try series.window(count)
+    if item.weekend.apply(window.first) >= start { return count }
+    if item.status is not :paid and item.weekend.apply(window.last) >= start { return none }
+  }
+
+  none
 }
