@@ -22,7 +22,9 @@ pub fn parse(text: Str) -> Budget {
   var draft = Draft {}
   for index, untrimmed in text.trim_prefix("\u{FEFF}").lines() {
     line = unicode.trim(untrimmed).replace("\t", " ")
-    if line.is_empty() or line.starts_with("#") { continue }
+
+    // An editor shows a lone CR as a new line, so a comment that has one could be hiding a bill.
+    if line.is_empty() or (line.starts_with("#") and not line.contains("\r")) { continue }
     draft.add_line(line) catch e { fail mistake("line {index + 1}: {e.message}") }
   }
 

@@ -61,6 +61,7 @@ test "a line that can't be understood is refused by its number" {
     "income Pay: 5, monthly on 1, movable",
     "bill Rent: 5, monthly on 1, weekend later",
     "bill Rent: 5, monthly on 1, weekend after, weekend before",
+    "# Home\rbill Rent: 5, monthly on 1",
     "bill \u{1B}[2J: 5, monthly on 1",
   )
   expect refusal(opening + line).starts_with("line 3: ")
