@@ -98,9 +98,6 @@ pub proof fn no_payment_leaves_the_band(
     <= real_total(item, due, cents, start, day)
   claim payment_total(:best, item, first, last, start, day)
     >= real_total(item, due, cents, start, day)
-
-  schedule.paid_in_order(item.weekend, first, due)
-  schedule.paid_in_order(item.weekend, due, last)
 }
 
 // Neither case is made up. Each payment has a date and an amount that give it, on every day.

@@ -95,8 +95,6 @@ pub fn Outlook.spells(self) -> List<Spell> {
 
   var spells = List<Spell>()
   for today, allowance in @allowances {
-    invariant are_spells(spells, @allowances[..today])
-
     if today > 0 and allowance == @allowances[today - 1] {
       spells[spells.size - 1].last = today
     } else {

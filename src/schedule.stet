@@ -53,7 +53,6 @@ pub fn WeekendRule.apply(self, due: Date) -> Date {
 pub fn add_days(date: Date, days: Int) -> Date {
   claim time.epoch_day(result) == time.epoch_day(date) + days
 
-  proof time.date_round_trip_from_day(time.epoch_day(date) + days)
   date.plus_days(days) else panic("a budget's dates are far from the ends of the calendar")
 }
 
@@ -182,6 +181,9 @@ pub fn Series.windows_between(self, start: Date, end: Date, rule: WeekendRule) -
       )
 
     proof repeats_fit(self, count)
+
+    // This step spares the prover a long search.
+    proof whole_year_between(end, window.first)
 
     // A long interval can jump to the very end of the calendar, where a date can't be shifted.
     if window.first.year > end.year + 1 or rule.apply(window.first) > end { break }

@@ -5,17 +5,6 @@ spec fn lists(series: Series, counts: [Int], windows: [Window]) -> Bool {
     and every index, window in windows { series.is_window(counts[index], window) }
 }
 
-proof fn later_month_is_later(months: Int, later: Int, day: DayOfMonth) {
-  require 0 <= months < later
-  claim day_in_month(months, day) <= past_calendar
-  claim day_in_month(later, day) >= min(day_in_month(months, day) + 1, past_calendar)
-
-  if months < 10_000 * 12 { time.epoch_day_round_trip(date_in_month(months, day)) }
-  if later < 10_000 * 12 {
-    time.epoch_day_is_monotonic(date_in_month(months, day), date_in_month(later, day))
-  }
-}
-
 // Each repeat is at least a day after the one before.
 proof fn repeats_advance(repeat: Repeat, opening: Date, count: Int, later: Int) {
   require 0 <= count <= later
@@ -23,23 +12,16 @@ proof fn repeats_advance(repeat: Repeat, opening: Date, count: Int, later: Int) 
   claim repeat.due_day(opening, later)
     >= min(repeat.due_day(opening, count) + later - count, past_calendar)
 
-  time.epoch_day_round_trip(opening)
-  if count < later {
-    repeats_advance(repeat, opening, count, later - 1)
-    if repeat is :months(interval) {
-      months = opening.year * 12 + opening.month - 1
-      later_month_is_later(months + interval * (later - 1), months + interval * later, opening.day)
-    }
-  }
+  if count < later { repeats_advance(repeat, opening, count, later - 1) }
 }
 
 proof fn repeats_fit(series: Series, count: Int) {
   claim if series.has_payment(count) { count < max_repeats }
+}
 
-  if count >= 0 {
-    time.epoch_day_round_trip(series.opening.first)
-    repeats_advance(series.repeat, series.opening.first, 0, count)
-  }
+// No weekend rule can bring a payment back across a whole year.
+proof fn whole_year_between(end: Date, due: Date) {
+  claim if due.year > end.year + 1 { time.epoch_day(due) > time.epoch_day(end) + 2 }
 }
 
 // A weekend rule never changes the order of two days.
@@ -78,14 +60,4 @@ proof fn none_is_left(series: Series, count: Int, start: Date, end: Date, rule: 
 pub proof fn ends_in_order(series: Series, count: Int) {
   require series.has_payment(count)
   claim series.first_day(count) <= series.last_day(count)
-
-  Window { first, last } = series.opening
-  time.epoch_day_is_monotonic(last, first)
-  if series.repeat is :months(interval) {
-    (early, late) = (first.year * 12 + first.month - 1, last.year * 12 + last.month - 1)
-    time.epoch_day_is_monotonic(
-      date_in_month(late + interval * count, last.day),
-      date_in_month(early + interval * count, first.day),
-    )
-  }
 }
