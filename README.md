@@ -61,20 +61,37 @@ and are under a trillion. Dates are in the years 1900 to 2999.
 
 ## How sure the figures are
 
-Proved, for any list of payments:
-- Each day's balance is exactly the cash, plus what has come in, less what has gone out.
-- Whatever day and amount each payment takes within its ranges, every day's balance is between the
-  worst case and the best. Both of those could really happen.
-- The lowest point is the smallest of the balances, on the first day that has it.
-- Spending every daily amount never takes the worst case below the cushion, and nothing is spent on
-  or before a day that's below it already. "Safe in all" is safe too, and one cent more wouldn't be.
+Proved, for any budget once it has been read. src/cases.stet defines the worst and best case that
+these are measured against.
+- Each day's worst and best balance is exactly the cash, plus what has come in, less what has gone
+  out. Every repeat of every bill and payday is counted once, by its weekend rule and any `paid` or
+  `unpaid`. That holds for five weeks past the chart too.
 - A date that repeats by months lands in the right month, on its own day or else that month's last.
+- Whatever day and amount each payment takes within its ranges, every day's balance is between the
+  worst case and the best. Both of those could really happen, and the expected case is between them.
+- The lowest point is the smallest of the chart's worst-case balances, on the first day that has it.
+- Spending every daily amount never takes the worst case below the budget's cushion, on the chart or
+  in the five weeks after it, and nothing is spent on or before a day that's below it already. "Safe
+  in all" is safe too, and one cent more wouldn't be. Each run of days under "Safe to spend" has the
+  daily amount of all its days.
+- If a move is suggested, it puts off a movable bill's next payment, by no more days than the bill
+  allows. It doesn't reach the following due date, or drop a payment that may be under way. The new
+  lowest point is that of the worst case with the new dates, and is higher than the old one.
 
-Checked on every run: a suggested move is of a movable bill, by no more days than it allows, and
-raises the lowest point in a whole new forecast.
+The proofs start after the budget's text is read, and stop before a figure is written or drawn. They
+are about runs that finish, so they don't rule out a crash or a refusal. No rule above rests on a
+check at run time.
 
-Only tested:
-- Reading the budget, and turning it into the list of payments, with the weekend rules. The band is
-  compared with a separate model that walks the calendar, on generated households.
-- That the daily amounts are as large as they can evenly be, and that the suggested move is the best.
-- Which bills are behind each dip, and that the report and the chart show the right figures.
+Only tested, mostly against a separate model that walks the calendar (src/model.tests), on generated
+households that use every kind of date and option:
+- Reading the budget. That a line which can't be understood is refused is tested by examples.
+- That the expected case takes the middle of each range.
+- That the daily amounts are as large as they can evenly be.
+- That a move is suggested whenever an allowed one helps, that it's the best, and that one which
+  leaves the chart still helps until it's paid. The model tries every delay of every bill.
+- Which days are dips, and which bills are behind each.
+- That the report shows each figure on its day, and that the chart draws its lines, dates, paydays,
+  safe amounts and dips in the right places. The tests read those back from the SVG, by its own axes.
+  The wording of the advice and the notes is tested by examples.
+
+Nothing checks the chart's colors, or that its labels don't overlap.
