@@ -145,7 +145,7 @@ fn best_move(budget: Budget) -> Move? {
     before = payments.of_item(item, index, budget.start, budget.forecast_end())
     charted = before.count(payment => payment.earliest < budget.days())
     for move in moves {
-      // The prover can find this again by itself, but only by a long search.
+      // A move is only kept if it's allowed, and raises the chart's lowest point.
       invariant every candidate in candidates {
         is_allowed(budget, candidate.move) and helps(budget, candidate.move)
       }
