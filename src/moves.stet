@@ -23,7 +23,7 @@ pub fn suggest(budget: Budget) -> Suggestion? {
 }
 
 // The figures are those of the budget with the move made, and every one of them is above the old
-// lowest point.
+// lowest point. The new lowest point holds until the bill is paid, even if that's off the chart.
 pub spec fn is_sound(suggestion: Suggestion, budget: Budget) -> Bool {
   Suggestion { move, worst, low } = suggestion
   is_allowed(budget, move)
@@ -33,6 +33,17 @@ pub spec fn is_sound(suggestion: Suggestion, budget: Budget) -> Bool {
     }
     and worst.get(low.day) == low.balance
     and any day in 0..budget.days() { cases.balance(:worst, budget, day) < low.balance.units }
+    and any last in budget.days() - 1..budget.forecast_days() {
+      is_paid_up(budget, move, last)
+        and every day in 0..=last { worst_after(budget, move, day) >= low.balance.units }
+    }
+}
+
+// By the end of this day, the moved bill has taken all that it used to take on the chart.
+spec fn is_paid_up(budget: Budget, move: Move, day: Int) -> Bool {
+  item = budget.items.get(move.item) else return false
+  cases.series_total(:worst, item, move.series, budget.start, day)
+    <= cases.item_total(:worst, item, budget.start, budget.days() - 1)
 }
 
 // Only a movable bill is moved, and no further than it can be.
