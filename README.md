@@ -75,8 +75,9 @@ these are measured against.
   in all" is safe too, and one cent more wouldn't be. Each run of days under "Safe to spend" has the
   daily amount of all its days.
 - If a move is suggested, it puts off a movable bill's next payment, by no more days than the bill
-  allows. It doesn't reach the following due date, or drop a payment that may be under way. The new
-  lowest point is that of the worst case with the new dates, and is higher than the old one.
+  allows. It doesn't reach the following due date, or drop a payment that may be under way. It raises
+  the chart's lowest point. The old and new lowest points in the advice are the worst case's, over
+  the chart and on until any payment that's pushed off it has been made.
 
 The proofs start after the budget's text is read, and stop before a figure is written or drawn. They
 are about runs that finish, so they don't rule out a crash or a refusal. No rule above rests on a
@@ -87,8 +88,8 @@ households that use every kind of date and option:
 - Reading the budget. That a line which can't be understood is refused is tested by examples.
 - That the expected case takes the middle of each range.
 - That the daily amounts are as large as they can evenly be.
-- That a move is suggested whenever an allowed one helps, that it's the best, and that one which
-  leaves the chart still helps until it's paid. The model tries every delay of every bill.
+- That a move is suggested whenever an allowed one helps, and that it's the best. The model tries
+  every delay of every bill.
 - Which days are dips, and which bills are behind each.
 - That the report shows each figure on its day, and that the chart draws its lines, dates, paydays,
   safe amounts and dips in the right places. The tests read those back from the SVG, by its own axes.

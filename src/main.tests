@@ -15,7 +15,7 @@ const small_report = """
 
   Lowest point: -$20.01 on Sat 27 Feb, in the worst case. You could run short by $20.01.
 
-  Move Gas from Sat 27 Feb to Wed 3 Mar. The lowest point rises by $120.01, to $100.00.
+  Move Gas from Sat 27 Feb to Wed 3 Mar. Up to Wed 3 Mar, the lowest point rises by $120.01, to $100.00.
   To try it, change its dates to: every month from 2027-03-03..2027-03-04
 
   Safe to spend, on top of what's listed:

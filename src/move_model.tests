@@ -6,7 +6,7 @@ import ./model { Dates, Due, Line, Model, Step, plus }
 // `after` is the budget with the move written into it.
 pub data ModelMove { line: Size, was_due: Date, delay: Int, after: Model }
 
-fn lowest(balances: [Int]) -> Int { balances.min() else panic("a chart has a day") }
+pub fn lowest(balances: [Int]) -> Int { balances.min() else panic("a chart has a day") }
 
 fn step_of(dates: Dates) -> Step {
   match dates {
@@ -42,25 +42,32 @@ fn allowed_moves(model: Model, index: Size) -> List<ModelMove> {
   moves
 }
 
+// The days on which the payments that were on the chart now land, or none if one is too far off.
+fn ModelMove.landings(self, model: Model) -> List<Int>? {
+  charted = coming(model.lines[@line], model.start, model.days).size
+  dues = coming(@after.lines[@line], model.start, model.days + 35)
+  if dues.size < charted { return none }
+  dues[..charted].map(due => due.paid_on[0])
+}
+
+// How many days it takes for the chart to end and for those payments to land.
+pub fn ModelMove.reach(self, model: Model) -> Int? {
+  max(model.days, try (try @landings(model)).last() + 1)
+}
+
 // Returns a rank that's smaller for a better move, or none if the move doesn't help.
 fn rank(model: Model, worst: [Int], move: ModelMove) -> (Int, Int, Int, Int)? {
-  charted = coming(model.lines[move.line], model.start, model.days).size
-  landings = coming(move.after.lines[move.line], model.start, worst.size).map(due => due.paid_on[0])
-  reach = max(model.days, try landings.get(charted - 1) + 1)
+  (landings, reach) = (try move.landings(model), try move.reach(model))
   moved = move.after.worst(reach)
-  if [model.days, reach].any(days => lowest(moved[..days]) <= lowest(worst[..days])) { return none }
+  gain = lowest([model.days, reach].map(days => lowest(moved[..days]) - lowest(worst[..days])))
+  if gain <= 0 { return none }
 
   paydays = model.lines
     .filter(line => not line.is_bill)
     .flat_map(
       line => line.dues(model.start, worst.size).filter_map(due => line.possible_days(due).max())
     )
-  (
-    -lowest(moved[..model.days]),
-    landings[..charted].count(day => paydays.has(day)),
-    move.delay,
-    move.line,
-  )
+  (-gain, landings.count(day => paydays.has(day)), move.delay, move.line)
 }
 
 pub fn best_move(model: Model) -> ModelMove? {

@@ -3,7 +3,7 @@
 import time { Date }
 import ./budget { Budget, Delay, Item }
 import ./cases
-import ./forecast { LowPoint }
+import ./forecast
 import ./money { Money }
 import ./payments { Change, Payment }
 import ./schedule { Series, Window }
@@ -11,32 +11,41 @@ import ./schedule { Series, Window }
 // A bill's next payment is put off from `was_due` by `delay` days, and the rest follow in step.
 pub data Move { item: Size, was_due: Date, delay: Delay, series: Series }
 
-// `worst` and `low` are for the chart's days, once the move is made.
-pub data Suggestion { move: Move, worst: List<Money>, low: LowPoint }
+// The lowest point of the first `days` days, before and after a move.
+pub data Rise { days: Size, before: Money, after: Money }
+
+pub fn Rise.amount(self) -> Money { @after - @before }
+
+// `worst` is for the chart's days, once the move is made. `rise` is for those days too, and goes on
+// until any payment that's pushed off the chart has been made.
+pub data Suggestion { move: Move, worst: List<Money>, rise: Rise }
 
 pub fn suggest(budget: Budget) -> Suggestion? {
   claim if succeeds and result is some(suggestion) { is_sound(suggestion, budget) }
 
-  move = try best_move(budget)
-  worst = charted_worst(after_move(budget, move))
-  Suggestion { move, worst, low: forecast.low_point(worst) }
+  Candidate { move, rise, .. } = try best_candidate(budget)
+  Suggestion { move, worst: charted_worst(after_move(budget, move)), rise }
 }
 
-// The figures are those of the budget with the move made, and every one of them is above the old
-// lowest point. The new lowest point holds until the bill is paid, even if that's off the chart.
+// The figures are those of the budget with the move made.
 pub spec fn is_sound(suggestion: Suggestion, budget: Budget) -> Bool {
-  Suggestion { move, worst, low } = suggestion
+  Suggestion { move, worst, rise } = suggestion
   is_allowed(budget, move)
+    and helps(budget, move)
+    and is_true_rise(rise, budget, move)
     and worst.size == budget.days()
-    and every day, balance in worst {
-      balance.units == worst_after(budget, move, day) and balance >= low.balance
-    }
-    and worst.get(low.day) == low.balance
-    and any day in 0..budget.days() { cases.balance(:worst, budget, day) < low.balance.units }
-    and any last in budget.days() - 1..budget.forecast_days() {
-      is_paid_up(budget, move, last)
-        and every day in 0..=last { worst_after(budget, move, day) >= low.balance.units }
-    }
+    and every day, balance in worst { balance.units == worst_after(budget, move, day) }
+}
+
+// The new lowest point holds until the bill is paid, even if that's off the chart.
+spec fn is_true_rise(rise: Rise, budget: Budget, move: Move) -> Bool {
+  rise.days >= budget.days()
+    and is_paid_up(budget, move, rise.days - 1)
+    and rise.after > rise.before
+    and every day in 0..rise.days { cases.balance(:worst, budget, day) >= rise.before.units }
+    and any day in 0..rise.days { cases.balance(:worst, budget, day) == rise.before.units }
+    and every day in 0..rise.days { worst_after(budget, move, day) >= rise.after.units }
+    and any day in 0..rise.days { worst_after(budget, move, day) == rise.after.units }
 }
 
 // By the end of this day, the moved bill has taken all that it used to take on the chart.
@@ -86,6 +95,7 @@ spec fn worst_after(budget: Budget, move: Move, day: Int) -> Int {
     + cases.series_total(:worst, item, move.series, budget.start, day)
 }
 
+// Every day on the chart is above the chart's old lowest point.
 spec fn helps(budget: Budget, move: Move) -> Bool {
   any lowest in 0..budget.days() {
     every day in 0..budget.days() {
@@ -133,79 +143,75 @@ fn with_series(item: Item, series: Series) -> Item {
   Item { ..item, series: [series] }
 }
 
-// A higher lowest point wins. Among equals, it's best not to race the pay into the bank on a
-// payday, and then to move the least.
-data Candidate { move: Move, low: Money, on_paydays: Int }
+// The largest gain wins. Among equals, it's best not to race the pay into the bank on a payday, and
+// then to move the least.
+data Candidate { move: Move, rise: Rise, gain: Money, on_paydays: Int }
 
-fn best_move(budget: Budget) -> Move? {
-  claim if succeeds and result is some(move) { is_allowed(budget, move) and helps(budget, move) }
+spec fn is_fit(candidate: Candidate, budget: Budget) -> Bool {
+  is_allowed(budget, candidate.move)
+    and helps(budget, candidate.move)
+    and is_true_rise(candidate.rise, budget, candidate.move)
+}
 
-  days = budget.forecast_days()
+fn best_candidate(budget: Budget) -> Candidate? {
+  claim if succeeds and result is some(best) { is_fit(best, budget) }
+
+  (days, last_charted) = (budget.forecast_days(), budget.days() - 1)
   due = payments.expand(budget, budget.forecast_end())
   worst = worst_steps(budget.cash, due, days)
   paydays = Set.of(due.filter(payment => payment.kind is :income).map(payment => payment.latest))
 
   var candidates = List<Candidate>()
   for index, item in budget.items {
-    invariant every candidate in candidates {
-      is_allowed(budget, candidate.move) and helps(budget, candidate.move)
-    }
+    invariant every candidate in candidates { is_fit(candidate, budget) }
 
     moves = moves_of(item, index, budget)
     if moves.is_empty() { continue }
     before = payments.of_item(item, index, budget.start, budget.forecast_end())
-    charted = before.count(payment => payment.earliest < budget.days())
+    old_share = worst_steps(0, before, days)
     for move in moves {
-      // A move is only kept if it's allowed, and raises the chart's lowest point.
-      invariant every candidate in candidates {
-        is_allowed(budget, candidate.move) and helps(budget, candidate.move)
-      }
+      invariant every candidate in candidates { is_fit(candidate, budget) }
 
       moved = with_series(item, move.series)
       after = payments.of_item(moved, index, budget.start, budget.forecast_end())
-      steps = rescheduled(worst, before, after)
+      new_share = worst_steps(0, after, days)
+      steps = List.filled_by(days, day => worst[day] - old_share[day] + new_share[day])
       prove every day in 0..days { worst[day].units == cases.balance(:worst, budget, day) }
       prove every day in 0..days { steps[day].units == worst_after(budget, move, day) }
 
-      // A payment that's pushed off the chart still has to be made, so the move has to help as far
-      // as the day on which the last of them lands. If the forecast ends first, we can't tell.
-      landing = after.get(charted - 1) else continue
-      reach = max(budget.days(), landing.earliest + 1)
-      if is_raised(worst, steps, budget.days()) and is_raised(worst, steps, reach) {
-        candidates.push(Candidate {
-          move,
-          low: forecast.low_point(steps[..budget.days()]).balance,
-          on_paydays: after[..charted].count(payment => paydays.has(payment.earliest)),
-        })
+      // A payment that's pushed off the chart still has to be made, so a move only gains what's
+      // left of its rise by then. If the forecast ends first, we can't tell.
+      overrun = new_share[last_charted..].find_where(share => share <= old_share[last_charted])
+        else continue
+      rise = rise_in(worst, steps, budget.days() + overrun)
+      gain = min(rise.amount(), rise_in(worst, steps, budget.days()).amount())
+      if gain > 0 {
+        prove is_allowed(budget, move)
+        prove helps(budget, move)
+        prove is_paid_up(budget, move, rise.days - 1)
+        prove is_true_rise(rise, budget, move)
+
+        on_paydays =
+          after.count(payment => payment.earliest < rise.days and paydays.has(payment.earliest))
+        candidates.push(Candidate { move, rise, gain, on_paydays })
       }
     }
   }
 
-  candidates.min_by(candidate => (-candidate.low, candidate.on_paydays, candidate.move.delay))?.move
+  candidates.min_by(candidate => (-candidate.gain, candidate.on_paydays, candidate.move.delay))
 }
 
-fn is_raised(before: [Money], after: [Money], days: Size) -> Bool {
-  claim if result {
-    any lowest in 0..days {
-      every day in 0..days { after[day] > before[lowest] }
-    }
+fn rise_in(before: [Money], after: [Money], days: Size) -> Rise {
+  claim result.days == days and days <= before.size and days <= after.size
+  claim every day in 0..days { before[day] >= result.before and after[day] >= result.after }
+  claim any day in 0..days { before[day] == result.before }
+  claim any day in 0..days { after[day] == result.after }
+
+  Rise {
+    days,
+    before: forecast.low_point(before[..days]).balance,
+    after: forecast.low_point(after[..days]).balance,
   }
-
-  forecast.low_point(after[..days]).balance > forecast.low_point(before[..days]).balance
-}
-
-// Returns the worst case with some payments taken out, and others put in.
-fn rescheduled(worst: [Money], removed: [Payment], added: [Payment]) -> List<Money> {
-  claim result.size == worst.size
-  claim every day, balance in result {
-    balance.units
-      == worst[day].units
-        - payments.total_by(removed, :worst, day)
-        + payments.total_by(added, :worst, day)
-  }
-
-  (less, more) = (worst_steps(0, removed, worst.size), worst_steps(0, added, worst.size))
-  List.filled_by(worst.size, day => worst[day] - less[day] + more[day])
 }
 
 // Lists the ways to put off an item whose next payment is on the chart.

@@ -10,8 +10,8 @@ const pay = "income Pay: 2,000, monthly on 15"
 // Returns the bill, its new dates and the new lowest point, for a household that has 500.
 fn advice(lines: [Str]) -> Text {
   budget = budget_of(500, lines)
-  Suggestion { move, low, .. } = suggest(budget) else return "none"
-  "{budget.items[move.item].name} {phrases.describe(move.series)}: {low.balance}"
+  Suggestion { move, rise, .. } = suggest(budget) else return "none"
+  "{budget.items[move.item].name} {phrases.describe(move.series)}: {rise.after}"
 }
 
 test "the bill that helps most moves to the day after payday" {
@@ -95,11 +95,16 @@ test "among moves that help equally, the shortest wins, and then the first" {
 fn expect_best_move(model: Model) {
   found = suggest(budget_file.parse(model.text())).map(suggestion => {
     Move { item, was_due, delay, .. } = suggestion.move
-    (item, was_due, Int(delay), suggestion.worst.map(balance => balance.units))
+    Rise { days, before, after } = suggestion.rise
+    steps = suggestion.worst.map(balance => balance.units)
+    (item, was_due, Int(delay), steps, (Int(days), before.units, after.units))
   })
 
-  expect found == move_model.best_move(model)
-    .map(best => (best.line, best.was_due, best.delay, best.after.worst(model.days)))
+  expect found == move_model.best_move(model).map(best => {
+    days = best.reach(model) else panic("the best move is paid")
+    lows = (days, move_model.lowest(model.worst(days)), move_model.lowest(best.after.worst(days)))
+    (best.line, best.was_due, best.delay, best.after.worst(model.days), lows)
+  })
 }
 
 test "the suggested move is the best of all that the calendar allows" (household: Household) {
@@ -144,5 +149,5 @@ test "a suggestion holds when it's written into the budget, and lowers no day" (
 
   before = household.model().worst(household.days).map(least => Money.units(least))
   for day, balance in before { expect suggestion.worst[day] >= balance }
-  expect suggestion.low.balance > forecast.low_point(before).balance
+  expect forecast.low_point(suggestion.worst).balance > forecast.low_point(before).balance
 }

@@ -137,11 +137,17 @@ pub fn Outlook.advice(self) -> (Text, Text) {
     return ("No bill can move", "Mark a bill 'movable' to see if a later date would help.")
   }
 
-  (move, low) = (suggestion.move, suggestion.low)
+  (move, rise) = (suggestion.move, suggestion.rise)
   dates = "from {@budget.date_name(move.was_due)} to {@budget.date_name(move.series.opening.first)}"
+  opening = if rise.days > @budget.days() {
+    "Up to {@budget.day_name(rise.days - 1)}, the"
+  } else {
+    "The"
+  }
+
   (
     "Move {@budget.items[move.item].name} {dates}",
-    "The lowest point rises by {@budget.show(low.balance - @low.balance)}, to {@budget.show(low.balance)}.",
+    "{opening} lowest point rises by {@budget.show(rise.amount())}, to {@budget.show(rise.after)}.",
   )
 }
 
