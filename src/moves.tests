@@ -151,3 +151,14 @@ test "a suggestion holds when it's written into the budget, and lowers no day" (
   for day, balance in before { expect suggestion.worst[day] >= balance }
   expect forecast.low_point(suggestion.worst).balance > forecast.low_point(before).balance
 }
+
+// 25 February to 7 March is ten days, but 25 March to 7 April is thirteen.
+test "a short month doesn't let later payments be put off past the bill's limit" {
+  lines = [
+    "end 2027-04-10",
+    "income Pay: 600, every month from 2027-03-07",
+    "bill Loan: 600, every month from 2027-02-25, movable",
+  ].join("\n")
+  expect advice([lines + " 10 days"]) == "none"
+  expect advice([lines + " 13 days"]) == "Loan every month from 2027-03-07: 500.00"
+}
