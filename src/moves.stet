@@ -72,8 +72,19 @@ spec fn puts_off_next(move: Move, series: Series, item: Item, start: Date) -> Bo
       and time.epoch_day(move.was_due) == series.first_day(next)
       and time.epoch_day(move.series.opening.first) == series.first_day(next) + move.delay
       and time.epoch_day(move.series.opening.last) == series.last_day(next) + move.delay
+      and keeps_limit(move.series, series, next, item.max_delay)
       and (not series.has_payment(next + 1)
         or series.first_day(next + 1) > series.first_day(next) + move.delay)
+  }
+}
+
+// The limit holds for later payments too, although months differ in length.
+spec fn keeps_limit(moved: Series, series: Series, next: Int, limit: Int) -> Bool {
+  every count in 0..48 {
+    if moved.has_payment(count) and series.has_payment(next + count) {
+      moved.first_day(count) <= series.first_day(next + count) + limit
+        and moved.last_day(count) <= series.last_day(next + count) + limit
+    }
   }
 }
 

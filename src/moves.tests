@@ -1,3 +1,4 @@
+import time
 import ./budget_file
 import ./households { Household, Length }
 import ./model { Line, Model, plus }
@@ -161,4 +162,34 @@ test "a short month doesn't let later payments be put off past the bill's limit"
   ].join("\n")
   expect advice([lines + " 10 days"]) == "none"
   expect advice([lines + " 13 days"]) == "Loan every month from 2027-03-07: 500.00"
+}
+
+type Offset = Int where 0 <= it <= 1500
+type Months = Int where 1 <= it <= 60
+
+// The claims stop at the 48th payment. The calendar starts again after 4,800 months, and these
+// dates are either side of 2100, which isn't a leap year.
+test "no payment is ever brought forward, or put off past the limit" (
+  offset: Offset,
+  spread: households.Small,
+  months: Months,
+  limit: Delay,
+) {
+  set_time_limit(120s)
+  for first in [date("2027-02-20"), date("2096-01-20")].map(day => plus(day, offset)) {
+    series = Series {
+      opening: Window { first, last: plus(first, spread) },
+      repeat: :months(months),
+    }
+
+    budget = Budget { ..budget_of(0, ["bill Loan: 1, monthly on 1"]), start: first, end: first }
+    item = Item { ..budget.items[0], series: [series], max_delay: limit }
+    for move in moves_of(item, 0, budget) {
+      for count in 0..4800 / months.gcd(4800) {
+        (some(was), some(now)) = (series.window(count), move.series.window(count)) else break
+        expect 0 <= time.days_between(was.first, now.first) <= limit
+        expect 0 <= time.days_between(was.last, now.last) <= limit
+      }
+    }
+  }
 }
