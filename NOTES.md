@@ -10,7 +10,7 @@
 2. No bill goes missing or is charged twice. One that's due on the 31st is due on the last day of a shorter month.
 3. However my bills and pay fall within their ranges, I never have less than the worst case or more than the best.
 4. If I spend what I'm told is safe, that never takes me below my cushion, even in the worst case.
-5. I'm only told to move a bill that I said can move, and only if that raises my lowest point.
+5. I'm only told to move a bill that I said can move, no further than I said, and only if that raises my lowest point.
 6. A line of my budget that can't be understood is refused, and never skipped or guessed at.
 
 ## Other rules
@@ -22,7 +22,7 @@
 - If the worst case goes lower in the five weeks after the chart, a note says so. The lowest point is still the chart's own.
 - A dip is a fall in the worst case that lasts until the next rise, or the chart's end. Its bills are those from the day of the last rise to the bottom.
 - The chart gives the six deepest dips a card, where the smallest bills may share a row, and gives each other dip a line. The report names every bill.
-- A move puts off a bill's next payment, and the later ones follow. Monthly ones keep the new day of the month, so they may shift by a few days more or fewer. It never reaches the following due date, and isn't offered while a payment may be under way, or for a bill with "and" in its dates.
+- A move puts off a bill's next payment, and the later ones follow. Monthly ones keep the new day of the month, so they may shift by a few days more or fewer, but never past the bill's limit. It never reaches the following due date, and isn't offered while a payment may be under way, or for a bill with "and" in its dates.
 - A move that pushes a payment off the chart also has to raise the lowest point up to the day on which that payment lands. The advice then gives its figures up to that day, and the move is ranked by the smaller of its two rises.
 - Among moves that help equally, the one that lands on the fewest paydays wins, then the shortest, then the first in the budget.
 - A comment that has a lone carriage return in it is refused, since an editor shows what follows as a line of its own.

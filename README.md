@@ -56,7 +56,7 @@ and are under a trillion. Dates are in the years 1900 to 2999.
 | Option | Meaning |
 |-|-|
 | `weekend before`, `weekend after`, `weekend nearest` | If it's due on a weekend, it's paid on Friday, on Monday or on the nearer one. Without this, or with `weekend stay`, it isn't shifted. |
-| `movable`, `movable 10 days` | The bill's due date could be put off by up to 14 days, or by the number given, up to 31. |
+| `movable`, `movable 10 days` | Each of the bill's due dates could be put off by up to 14 days, or by the number given, up to 31. |
 | `paid`, `unpaid` | If the start is inside the payment's range of dates, this says whether it has happened. Without it, the band covers both. |
 
 ## How sure the figures are
@@ -74,8 +74,8 @@ these are measured against.
   in the five weeks after it, and nothing is spent on or before a day that's below it already. "Safe
   in all" is safe too, and one cent more wouldn't be. Each run of days under "Safe to spend" has the
   daily amount of all its days.
-- If a move is suggested, it puts off a movable bill's next payment, by no more days than the bill
-  allows. It doesn't reach the following due date, or drop a payment that may be under way. It raises
+- If a move is suggested, it puts off a movable bill's next payment. None of its next 48
+  payments is put off by more days than the bill allows. It doesn't reach the following due date, or drop a payment that may be under way. It raises
   the chart's lowest point. The old and new lowest points in the advice are the worst case's, over
   the chart and on until any payment that's pushed off it has been made.
 
@@ -90,6 +90,7 @@ households that use every kind of date and option:
 - That the daily amounts are as large as they can evenly be.
 - That a move is suggested whenever an allowed one helps, and that it's the best. The model tries
   every delay of every bill.
+- That a move keeps to the bill's limit after its 48th payment too.
 - Which days are dips, and which bills are behind each.
 - That the report shows each figure on its day, and that the chart draws its lines, dates, paydays,
   safe amounts and dips in the right places. The tests read those back from the SVG, by its own axes.

@@ -21,6 +21,33 @@ fn coming(line: Line, start: Date, days: Size) -> List<Due> {
   line.dues(start, days).filter(due => 0 <= due.paid_on[0] < days)
 }
 
+// A day of the month that's `months` after the date's, or that month's last.
+fn day_in(date: Date, months: Int, day: Int) -> Date {
+  month = date.with_day(1).plus_months(months) else panic("it's near 2027")
+  month.with_day(min(day, time.days_in_month(month.year, month.month)))
+}
+
+// The most that any of the next hundred payments is put off, if `next` is put off by `delay`.
+fn longest_delay(dates: Dates, next: Due, delay: Int) -> Int {
+  (first_day, last_day, months) = match dates {
+    :month_days(first, last) => (first, last, 1)
+    :from(first, last, :months(count)) => (Int(first.day), Int(last.day), count)
+    :from(first, last, :years(count)) => (Int(first.day), Int(last.day), 12 * count)
+    else => return delay
+  }
+
+  var longest = delay
+  for (due, day) in [(next.first, first_day), (next.last, last_day)] {
+    moved = plus(due, delay)
+    for count in 1..100 {
+      (was, now) = (day_in(due, count * months, day), day_in(moved, count * months, moved.day))
+      longest = max(longest, time.days_between(was, now))
+    }
+  }
+
+  longest
+}
+
 fn allowed_moves(model: Model, index: Size) -> List<ModelMove> {
   line = model.lines[index]
   if line.max_delay == 0 or coming(line, model.start, model.days).is_empty() { return [] }
@@ -31,6 +58,7 @@ fn allowed_moves(model: Model, index: Size) -> List<ModelMove> {
   for delay in 1..=line.max_delay {
     (first, last) = (plus(dues[0].first, delay), plus(dues[0].last, delay))
     moved = Line { ..line, dates: [:from(first, last, step_of(line.dates[0]))], mark: :unmarked }
+    if longest_delay(line.dates[0], dues[0], delay) > line.max_delay { continue }
     if dues.size > 1 and first >= dues[1].first { continue }
     if moved.dues(first, 40).count(due => due.first <= last) > 1 { continue }
 

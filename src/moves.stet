@@ -247,12 +247,31 @@ fn moves_of(item: Item, index: Size, budget: Budget) -> List<Move> {
     // Going as far as the following payment would skip one, and not move it.
     if following is some(window) and opening.first >= window.first { break }
     moved = Series { ..series, opening }
-    if not moved.overlaps() {
+    if not moved.overlaps() and is_within_limit(moved, series, count, item.max_delay) {
       moves.push(Move { item: index, was_due: next.first, delay, series: moved })
     }
   }
 
   moves
+}
+
+// Whatever a series' interval, its months and leap years have all come round after this many
+// payments.
+const payments_in_cycle = 12 * 4
+
+// A monthly bill keeps its new day, so from 25 February to 7 March is 10 days, but is 13 in March.
+fn is_within_limit(moved: Series, series: Series, next: Size, limit: Delay) -> Bool {
+  claim if result { keeps_limit(moved, series, next, limit) }
+
+  for count in 0..payments_in_cycle {
+    (some(now), some(was)) = (moved.window(count), series.window(next + count)) else continue
+    if time.days_between(was.first, now.first) > limit
+        or time.days_between(was.last, now.last) > limit {
+      return false
+    }
+  }
+
+  true
 }
 
 // Returns the number of the first payment that's still to come. It's none if one may already be on
