@@ -72,6 +72,14 @@ test "the chart never replaces the budget" with scenarios {
   })
 }
 
+test "the chart never replaces a budget that was read from standard input" with scenarios {
+  with_tool(() => {
+    expect run_command("- --svg budget.txt", input: small_budget)
+      == CommandResult { exit_code: 2, stderr: "lowpoint: the chart would overwrite the budget\n" }
+    expect read_file("budget.txt") == small_budget
+  })
+}
+
 test "a chart that can't be saved exits with 3" with scenarios {
   with_tool(() => {
     expect run_command("budget.txt --svg missing/chart.svg").exit_code == 3
