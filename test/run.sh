@@ -29,6 +29,33 @@ expect_text out 'Lowest point: -$0.01 on Sun 28 Feb'
 expect_exit 0 "$PROGRAM" budget.txt --svg chart.svg
 expect_text chart.svg '>-$0.01 on Sun 28 Feb</text>'
 
+# However the budget is read, and by whichever of its names the chart is saved, it survives.
+cp budget.txt original.txt
+ln -s budget.txt symlink.txt
+ln budget.txt hardlink.txt
+for output in budget.txt ./budget.txt symlink.txt hardlink.txt; do
+  for run in \
+    '"$PROGRAM" budget.txt' \
+    '"$PROGRAM" symlink.txt' \
+    '"$PROGRAM" hardlink.txt' \
+    '< budget.txt "$PROGRAM" -' \
+    '< budget.txt "$PROGRAM" /dev/stdin' \
+    'cat budget.txt | "$PROGRAM" -' \
+    'cat budget.txt | "$PROGRAM" /dev/stdin'
+  do
+    expect_exit 2 sh -c "$run --svg $output"
+    expect_text err 'the chart would overwrite the budget'
+    cmp "$output" original.txt
+  done
+done
+
+# Any other file is replaced, even one of the budget's size, and a pipe is written without being read.
+tr 1 2 < budget.txt > other.svg
+expect_exit 0 "$PROGRAM" - --svg other.svg < budget.txt
+cmp other.svg chart.svg
+"$PROGRAM" - --svg /dev/stdout < budget.txt | cat > piped.txt
+expect_text piped.txt '</svg>'
+
 # The longest chart there can be. Each of its 13,200 months leaves one cent over.
 cat > centuries.txt <<'END'
 start 1900-01-01
