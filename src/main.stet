@@ -22,8 +22,11 @@ Options is cli.Cli { budget as "BUDGET", svg as "--svg FILE" }
 // The ways that a run can fail. Each one holds the message for the user.
 type Failure = bad_budget(Text) | would_overwrite | read_failed(Text) | write_failed(Text)
 
-fn read_outlook(file: cli.FileOrDash) -> Outlook {
-  bytes = io.reader_or_stdin(file.path()).read_all() catch e { fail Failure.read_failed("{e}") }
+fn read_budget(file: cli.FileOrDash) -> List<u8> {
+  io.reader_or_stdin(file.path()).read_all() catch e { fail Failure.read_failed("{e}") }
+}
+
+fn outlook_of(bytes: [u8]) -> Outlook {
   text = bytes.utf8() else fail Failure.bad_budget("the budget isn't UTF-8 text")
   Outlook.of(budget_file.parse(text)) catch e {
     fail Failure.bad_budget(match e {
@@ -33,11 +36,18 @@ fn read_outlook(file: cli.FileOrDash) -> Outlook {
   }
 }
 
-fn write_outputs(outlook: Outlook, options: Options) {
+// A budget that's piped in has no name, so its file is also known by what it holds.
+fn is_budget_file(output: Path, input: Path?, bytes: [u8]) -> Bool {
+  if input is some(named) and io.is_same_file(named, output) { return true }
+  io.stat(output) is some(stat)
+    and stat.kind is :file
+    and stat.size == bytes.size
+    and io.read(output) == bytes
+}
+
+fn write_outputs(outlook: Outlook, options: Options, budget_bytes: [u8]) {
   if options.svg is some(svg) {
-    if svg.path() is some(output)
-        and options.budget.path() is some(input)
-        and io.is_same_file(input, output) {
+    if svg.path() is some(output) and is_budget_file(output, options.budget.path(), budget_bytes) {
       fail Failure.would_overwrite
     }
 
@@ -49,8 +59,9 @@ fn write_outputs(outlook: Outlook, options: Options) {
 }
 
 fn run(options: Options) {
-  outlook = read_outlook(options.budget)
-  write_outputs(outlook, options) catch io.Error(e) { fail Failure.write_failed("{e}") }
+  bytes = read_budget(options.budget)
+  outlook = outlook_of(bytes)
+  write_outputs(outlook, options, bytes) catch io.Error(e) { fail Failure.write_failed("{e}") }
 }
 
 // Prints the message on standard error, with any control characters escaped, and returns the code.
