@@ -76,3 +76,8 @@ test "a movable bill can be up to 14 days later, unless it says otherwise" {
   (clause, days) = each(("", 0), (", movable", 14), (", movable 5 days", 5))
   expect parse(opening + "bill Gas: 1, monthly on 7{clause}").items[0].max_delay == days
 }
+
+test "a comment can't hide a bill behind a Unicode line separator" {
+  expect refusal(opening + "# Home\u{2028}bill Rent: 5, monthly on 1")
+    == "line 3: it has a control character"
+}
