@@ -81,3 +81,16 @@ test "a comment can't hide a bill behind a Unicode line separator" {
   expect refusal(opening + "# Home\u{2028}bill Rent: 5, monthly on 1")
     == "line 3: it has a control character"
 }
+
+// Editors disagree on which controls end a line. Marks of direction and other writing never do.
+test "a comment is skipped only if no editor could show a new line in it" {
+  for code in 0..0x3100 {
+    between = Char.of(u32(code)) else panic("it's below the surrogates")
+    text = opening + "# Home{between}bill Rent: 5, monthly on 1"
+    if code is 0..=8 | 0x0B..=0x1F | 0x7F..=0x9F | 0x2028 | 0x2029 {
+      expect refusal(text) == "line 3: it has a control character"
+    } else {
+      expect parse(text).items.size == if between == '\n' { 1 } else { 0 }
+    }
+  }
+}
