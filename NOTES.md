@@ -25,6 +25,6 @@
 - A move puts off a bill's next payment, and the later ones follow. Monthly ones keep the new day of the month, so they may shift by a few days more or fewer, but never past the bill's limit. It never reaches the following due date, and isn't offered while a payment may be under way, or for a bill with "and" in its dates.
 - A move that pushes a payment off the chart also has to raise the lowest point up to the day on which that payment lands. The advice then gives its figures up to that day, and the move is ranked by the smaller of its two rises.
 - Among moves that help equally, the one that lands on the fewest paydays wins, then the shortest, then the first in the budget.
-- A comment that has a lone carriage return in it is refused, since an editor shows what follows as a line of its own.
+- A comment is refused if it has a line separator in it, or a control character other than a tab, since an editor may show what follows as a line of its own.
 - The chart is never saved over the budget, or over an exact copy of it. Any other file is replaced.
 - A budget whose payments add up to more than 9 quadrillion is refused, since its cents couldn't be counted.

@@ -22,13 +22,20 @@ pub fn parse(text: Str) -> Budget {
   var draft = Draft {}
   for index, untrimmed in text.trim_prefix("\u{FEFF}").lines() {
     line = unicode.trim(untrimmed).replace("\t", " ")
-
-    // An editor shows a lone CR as a new line, so a comment that has one could be hiding a bill.
-    if line.is_empty() or (line.starts_with("#") and not line.contains("\r")) { continue }
+    if line.is_empty() or is_comment(line) { continue }
     draft.add_line(line) catch e { fail mistake("line {index + 1}: {e.message}") }
   }
 
   draft.finish()
+}
+
+// An editor may show a control or a separator as a new line, so a comment that has one could be
+// hiding a bill.
+fn is_comment(line: Str) -> Bool {
+  line.starts_with("#")
+    and not line.chars.any(
+      c => unicode.category(c) is :control | :line_separator | :paragraph_separator
+    )
 }
 
 fn Draft.add_line(edit self, line: Str) {
