@@ -94,3 +94,11 @@ test "a comment is skipped only if no editor could show a new line in it" {
     }
   }
 }
+
+test "two payments on one line aren't read as one with a long name" {
+  line = each(
+    "bill Rent: 1,525, monthly on 20bill Gas: 80, monthly on 9",
+    "bill Rent: 1,525, monthly on 20  # until March: 400, monthly on 1",
+  )
+  expect refusal(opening + line) == "line 3: each payment needs a line of its own"
+}
