@@ -1,3 +1,4 @@
+import ./households { Household }
 import ./samples { date }
 
 const opening = "start 2027-01-07\ncash 900\n"
@@ -101,4 +102,26 @@ test "two payments on one line aren't read as one with a long name" {
     "bill Rent: 1,525, monthly on 20  # until March: 400, monthly on 1",
   )
   expect refusal(opening + line) == "line 3: each payment needs a line of its own"
+}
+
+// A payment after a comment can't be told from one that's commented out, so comments aren't tried.
+test "a payment that runs on from any other line is refused" (household: Household) {
+  set_time_limit(120s)
+  lines = "title Ours\ncurrency £\n{household.text()}".lines().map(line => Text(line))
+  for index, payment in lines {
+    if not payment.contains(":") { continue }
+    for earlier in 0..index {
+      for gap in ["", " ", "\t", "; ", " # "] {
+        var joined = copy lines
+        joined[earlier] += gap + joined.remove(index)
+        expect refusal(joined.join("\n")).starts_with("line {earlier + 1}: ")
+      }
+    }
+  }
+}
+
+test "a name or a title can have colons, commas and words about dates" {
+  words = each("Gym: Ana, monthly", "Flat 2: 1,400, every bit", "Swimming, weekly on fridays")
+  budget = parse(opening + "title {words}\nbill {words}: 5, monthly on 1")
+  expect budget.title == words and budget.items[0].name == words
 }
