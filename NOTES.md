@@ -26,5 +26,6 @@
 - A move that pushes a payment off the chart also has to raise the lowest point up to the day on which that payment lands. The advice then gives its figures up to that day, and the move is ranked by the smaller of its two rises.
 - Among moves that help equally, the one that lands on the fewest paydays wins, then the shortest, then the first in the budget.
 - A comment is refused if it has a line separator in it, or a control character other than a tab, since an editor may show what follows as a line of its own.
+- A name, title or currency is refused if it has a colon, a comma and then words such as "monthly on 1", since that's a payment that has run on from another line.
 - The chart is never saved over the budget, or over an exact copy of it. Any other file is replaced.
 - A budget whose payments add up to more than 9 quadrillion is refused, since its cents couldn't be counted.

@@ -44,8 +44,8 @@ fn Draft.add_line(edit self, line: Str) {
   keyword = first_word.lower_ascii()
   value = (rest else "").trim()
   match keyword[..] {
-    "title" => set_once(edit @title, Text(value), keyword)
-    "currency" => set_once(edit @currency, Text(value), keyword)
+    "title" => set_once(edit @title, parse_label(value), keyword)
+    "currency" => set_once(edit @currency, parse_label(value), keyword)
     "start" => set_once(edit @start, phrases.parse_date(value), keyword)
     "end" => set_once(edit @end, phrases.parse_date(value), keyword)
     "cash" => set_once(edit @cash, money.parse_balance(value) else fail bad_amount(value), keyword)
@@ -56,6 +56,16 @@ fn Draft.add_line(edit self, line: Str) {
       "expected start, end, cash, cushion, income, bill, title or currency, but found '{first_word}'"
     )
   }
+}
+
+// A name, a title or a currency can be any text that doesn't hold a payment, which would be lost.
+fn parse_label(text: Str) -> Text {
+  clauses = clauses_of(text.cut(':').1 else "")
+  if clauses[1..].any(clause => phrases.begins_as_schedule(clause)) {
+    fail mistake("each payment needs a line of its own")
+  }
+
+  text
 }
 
 fn set_once<T>(edit setting: T?, take value: T, keyword: Str) {
@@ -101,10 +111,15 @@ fn end_of_month_from(start: Date) -> Date {
   if next.day < start.day { next } else { schedule.add_days(next, -1) }
 }
 
+// Splits what follows a payment's name. The first clause is its amount.
+fn clauses_of(details: Str) -> List<Text> {
+  details.lower_ascii().split_text(", ").map(clause => Text(clause.trim()))
+}
+
 // Reads "Rent: 1,400, monthly on 1, weekend after".
 fn parse_item(kind: Kind, text: Str) -> Item {
   (name, details) = text.cut_last(':')
-  clauses = (details else "").lower_ascii().split_text(", ").map(clause => Text(clause.trim()))
+  clauses = clauses_of(details else "")
   if name.is_blank() or clauses.size < 2 {
     fail mistake("expected '{kind.name} NAME: AMOUNT, WHEN', with a space after each comma")
   }
@@ -129,7 +144,7 @@ fn parse_item(kind: Kind, text: Str) -> Item {
   }
 
   Item {
-    name: name.trim(),
+    name: parse_label(name.trim()),
     kind,
     amount: parse_amount_range(clauses[0]),
     series,

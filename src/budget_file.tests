@@ -121,7 +121,12 @@ test "a payment that runs on from any other line is refused" (household: Househo
 }
 
 test "a name or a title can have colons, commas and words about dates" {
-  words = each("Gym: Ana, monthly", "Flat 2: 1,400, every bit", "Swimming, weekly on fridays")
+  words = each(
+    "Gym: Ana, monthly",
+    "Flat 2: 1,400, every bit",
+    "Swimming, weekly on fridays",
+    "Piano: weekly on mondays",
+  )
   budget = parse(opening + "title {words}\nbill {words}: 5, monthly on 1")
   expect budget.title == words and budget.items[0].name == words
 }

@@ -106,6 +106,15 @@ pub fn parse_schedule(phrase: Str) -> List<Series> {
   }
 }
 
+// Whether a phrase in lower case opens as a schedule does, whatever follows.
+pub fn begins_as_schedule(phrase: Str) -> Bool {
+  match phrase.words().list()[..] {
+    ["monthly" | "weekly" | "once", "on", _, ..] => true
+    ["every", _, "from", _, ..] | ["every", _, _, "from", _, ..] => true
+    else => false
+  }
+}
+
 // Writes a series as a phrase that `parse_schedule` reads back.
 pub fn describe(series: Series) -> Text {
   Window { first, last } = series.opening
