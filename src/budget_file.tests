@@ -70,7 +70,7 @@ test "a line that can't be understood is refused by its number" {
 
 test "'paid' is refused where it would have no effect" {
   expect refusal(opening + "bill Gas: 1, monthly on 7..9, paid")
-    == "'Gas' can only be marked paid if the start is inside one of its ranges of dates"
+    == "'Gas' can only be marked paid if one of its ranges of dates opens before the start and hasn't closed"
 }
 
 test "a movable bill can be up to 14 days later, unless it says otherwise" {
