@@ -57,7 +57,7 @@ and are under a trillion. Dates are in the years 1900 to 2999.
 |-|-|
 | `weekend before`, `weekend after`, `weekend nearest` | If it's due on a weekend, it's paid on Friday, on Monday or on the nearer one. Without this, or with `weekend stay`, it isn't shifted. |
 | `movable`, `movable 10 days` | Each of the bill's due dates could be put off by up to 14 days, or by the number given, up to 31. |
-| `paid`, `unpaid` | If the start is inside the payment's range of dates, this says whether it has happened. Without it, the band covers both. |
+| `paid`, `unpaid` | If the payment's range of dates opens before the start and hasn't closed, this says whether it was made before the start. Without it, the band covers both. |
 
 ## How sure the figures are
 

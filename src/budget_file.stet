@@ -89,7 +89,7 @@ fn Draft.finish(self) -> Budget {
   for item in @items {
     if item.status is not :unknown and item.count_open(start) != 1 {
       fail mistake(
-        "'{item.name}' can only be marked {item.status.name} if the start is inside one of its ranges of dates"
+        "'{item.name}' can only be marked {item.status.name} if one of its ranges of dates opens before the start and hasn't closed"
       )
     }
   }
