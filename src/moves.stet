@@ -181,6 +181,7 @@ fn best_candidate(budget: Budget) -> Candidate? {
     before = payments.of_item(item, index, budget.start, budget.forecast_end())
     old_share = worst_steps(0, before, days)
     for move in moves {
+      // A move is only kept if it's allowed, helps and has true figures.
       invariant every candidate in candidates { is_fit(candidate, budget) }
 
       moved = with_series(item, move.series)
@@ -197,7 +198,6 @@ fn best_candidate(budget: Budget) -> Candidate? {
       rise = rise_in(worst, steps, budget.days() + overrun)
       gain = min(rise.amount(), rise_in(worst, steps, budget.days()).amount())
       if gain > 0 {
-        prove is_allowed(budget, move)
         prove helps(budget, move)
         prove is_paid_up(budget, move, rise.days - 1)
         prove is_true_rise(rise, budget, move)

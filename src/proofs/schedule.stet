@@ -41,18 +41,10 @@ proof fn none_is_left(series: Series, count: Int, start: Date, end: Date, rule: 
   prove every later in count..max_repeats { not series.might_move(later, start, end, rule) } by {
     repeats_advance(series.repeat, series.opening.first, count, later)
     repeats_advance(series.repeat, series.opening.last, count, later)
-    if series.has_payment(later) {
-      paid_in_order(rule, series.first_day(count), series.first_day(later))
-    }
   }
 
   prove range_list(0, max_repeats) == range_list(0, count) + range_list(count, max_repeats)
 
-  filter_join(
-    range_list(0, count),
-    range_list(count, max_repeats),
-    done => series.might_move(done, start, end, rule),
-  )
   filter_none(range_list(count, max_repeats), done => series.might_move(done, start, end, rule))
 }
 
