@@ -1,9 +1,12 @@
 # Notes
 
 ## Open questions
-- **Does a bill clear before the pay that lands on the same day?** The spec asks for daily steps, so each step is the balance at the end of its day. If a bank takes bills first, write the payday as a range that ends a day later.
+- **Does a bill clear before the pay that lands on the same day?** The spec asks for daily steps, so each step is the balance at the end of its day. So with no cash, and pay and rent both on the 15th, every bill is called covered. If a bank takes bills first, write the payday as a range that ends a day later.
 - **Which line has "the lowest point"?** The worst case, since that's the one that runs short.
-- **How far ahead must spending be safe?** Five weeks past the chart's last day, so that rent due the day after isn't spent.
+- **How far ahead must spending be safe?** Five weeks past the chart's last day, so that rent due the day after isn't spent. The money for a yearly bill that's due a day later than that is called safe to spend, with no warning. The alternative is to look as far as each bill's next payment.
+- **Should every shortfall after the chart get a note?** Only one that's below the chart's lowest point does. A shallower one still makes the safe amount $0.00, and nothing says why.
+- **Should a one-off payment that's dated before the start be pointed out?** It's silently taken to be in the cash, so a bill with last year's date by mistake isn't charged. The alternative is a note or a refusal.
+- **Should weekend rules know public holidays?** They don't, so pay that a holiday delays comes later than the worst case has it, unless it's written as a range.
 
 ## Rules that must always hold
 1. Every balance is exact to the cent: my cash, plus what has come in, less what has gone out.
@@ -15,7 +18,6 @@
 
 ## Other rules
 - The expected case takes the middle of each range. Half a day or half a cent goes against the household.
-- Weekend rules know nothing of public holidays.
 - A payment that was wholly due before the start is taken to be in the cash.
 - A repeating payment's range of dates can't run into its next one, and no two payments' lines can share a name. So days that are joined by "and" can't overlap. If a short month brings two payments onto its last day, both are made.
 - The daily amount is level until the tightest day is past, and then rises. Odd cents wait until then. It's for the dates as they are, before any suggested move.

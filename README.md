@@ -96,4 +96,5 @@ households that use every kind of date and option:
   safe amounts and dips in the right places. The tests read those back from the SVG, by its own axes.
   The wording of the advice and the notes is tested by examples.
 
-Nothing checks the chart's colors, or that its labels don't overlap.
+Nothing checks the chart's colors, or that its labels don't overlap. A long name in capitals can run
+into its amount, and dips' numbers can cover each other on a chart of several months.
