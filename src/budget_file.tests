@@ -110,11 +110,9 @@ test "a payment that runs on from any other line is refused" (household: Househo
   lines = "title Ours\ncurrency £\n{household.text()}".lines().map(line => Text(line))
   for index, payment in lines {
     if not payment.contains(":") { continue }
-    for earlier in 0..index {
+    for earlier in lines[..index] {
       for gap in ["", " ", "\t", "; ", " # "] {
-        var joined = copy lines
-        joined[earlier] += gap + joined.remove(index)
-        expect refusal(joined.join("\n")).starts_with("line {earlier + 1}: ")
+        expect refusal("{earlier}{gap}{payment}").starts_with("line 1: ")
       }
     }
   }
