@@ -74,10 +74,11 @@ these are measured against.
   in the five weeks after it, and nothing is spent on or before a day that's below it already. "Safe
   in all" is safe too, and one cent more wouldn't be. Each run of days under "Safe to spend" has the
   daily amount of all its days.
-- If a move is suggested, it puts off a movable bill's next payment. None of its next 48
-  payments is put off by more days than the bill allows. It doesn't reach the following due date, or drop a payment that may be under way. It raises
-  the chart's lowest point. The old and new lowest points in the advice are the worst case's, over
-  the chart and on until any payment that's pushed off it has been made.
+- If a move is suggested, it raises the chart's lowest point. It puts off a movable bill's next
+  payment, and none of the next 48 is put off by more days than the bill allows. It doesn't reach the
+  following due date, or drop a payment that may be under way. The rise and the new lowest point in
+  the advice are the worst case's, over the chart and on until any payment that's pushed off it has
+  been made.
 
 The proofs start after the budget's text is read, and stop before a figure is written or drawn. They
 are about runs that finish, so they don't rule out a crash or a refusal. No rule above rests on a
