@@ -1,12 +1,7 @@
 # Notes
 
 ## Open questions
-- **Does a bill clear before the pay that lands on the same day?** The spec asks for daily steps, so each step is the balance at the end of its day. So with no cash, and pay and rent both on the 15th, every bill is called covered. If a bank takes bills first, write the payday as a range that ends a day later.
-- **Which line has "the lowest point"?** The worst case, since that's the one that runs short.
-- **How far ahead must spending be safe?** Five weeks past the chart's last day, so that rent due the day after isn't spent. The money for a yearly bill that's due a day later than that is called safe to spend, with no warning. The alternative is to look as far as each bill's next payment.
-- **Should every shortfall after the chart get a note?** Only one that's below the chart's lowest point does. A shallower one still makes the safe amount $0.00, and nothing says why.
-- **Should a one-off payment that's dated before the start be pointed out?** It's silently taken to be in the cash, so a bill with last year's date by mistake isn't charged. The alternative is a note or a refusal.
-- **Should weekend rules know public holidays?** They don't, so pay that a holiday delays comes later than the worst case has it, unless it's written as a range.
+None.
 
 ## Rules that must always hold
 1. Every balance is exact to the cent: my cash, plus what has come in, less what has gone out.
@@ -15,15 +10,23 @@
 4. If I spend what I'm told is safe, that never takes me below my cushion, even in the worst case.
 5. I'm only told to move a bill that I said can move, no further than I said, and only if that raises my lowest point.
 6. A line of my budget that can't be understood is refused, and never skipped or guessed at.
+7. Every bill that I list is either counted, on the chart or in the five weeks after it, or named in a note.
+8. If the days after the chart leave me nothing safe to spend, a note names the day that does it.
+9. No bill's amount or dip's number on the chart is covered by another label.
 
 ## Other rules
 - The expected case takes the middle of each range. Half a day or half a cent goes against the household.
-- A payment that was wholly due before the start is taken to be in the cash.
+- A payment that was wholly due before the start is taken to be in the cash. If it's a one-off, a note gives its last possible day, after its weekend rule.
 - A repeating payment's range of dates can't run into its next one, and no two payments' lines can share a name. So days that are joined by "and" can't overlap. If a short month brings two payments onto its last day, both are made.
 - The daily amount is level until the tightest day is past, and then rises. Odd cents wait until then. It's for the dates as they are, before any suggested move.
-- If the worst case goes lower in the five weeks after the chart, a note says so. The lowest point is still the chart's own.
+- If the worst case goes lower in the five weeks after the chart, a note says so. The lowest point is still the chart's own. If it goes no lower, but is at or below the cushion in those weeks, a note says that nothing is safe to spend. Each gives the lowest balance in those weeks, on the first day that has it.
+- If a bill's first payment after the chart is past the five weeks too, a note gives its earliest day and largest amount. A payment is after the chart if its earliest day is, after its weekend rule.
+- Notes on paid and unpaid come first, then one-offs before the start, the five weeks' lowest balance, and bills past the five weeks. Each kind is in the budget's order, and the chart shows them all.
 - A dip is a fall in the worst case that lasts until the next rise, or the chart's end. Its bills are those from the day of the last rise to the bottom.
 - The chart gives the six deepest dips a card, where the smallest bills may share a row, and gives each other dip a line. The report names every bill.
+- Where two dips' numbers have no room on the plot, the shallower is left off, or the later of equals. It keeps its card or line.
+- A chart of up to 31 days shows every payday's names and amount. One that has no room above the plot gets a dated line below it.
+- The lowest point's figure is red just when it's below the cushion.
 - A move puts off a bill's next payment, and the later ones follow. Monthly ones keep the new day of the month, so they may shift by a few days more or fewer, but never past the bill's limit. It never reaches the following due date, and isn't offered while a payment may be under way, or for a bill with "and" in its dates.
 - A move that pushes a payment off the chart also has to raise the lowest point up to the day on which that payment lands. The advice then gives its figures up to that day, and the move is ranked by the smaller of its two rises.
 - Among moves that help equally, the one that lands on the fewest paydays wins, then the shortest, then the first in the budget.

@@ -59,6 +59,14 @@ and are under a trillion. Dates are in the years 1900 to 2999.
 | `movable`, `movable 10 days` | Each of the bill's due dates could be put off by up to 14 days, or by the number given, up to 31. |
 | `paid`, `unpaid` | If the payment's range of dates opens before the start and hasn't closed, this says whether it was made before the start. Without it, the band covers both. |
 
+## Limits
+
+- Each step is the balance at the end of its day, so pay covers a bill on the same day. If your bank
+  takes bills first, write the payday as a range that ends a day later.
+- The lowest point is the worst case's.
+- What's safe to spend allows for the five weeks after the chart, and no further.
+- Weekend rules don't know public holidays. Write pay that a holiday may delay as a range.
+
 ## How sure the figures are
 
 Proved, for any budget once it has been read. src/cases.stet defines the worst and best case that
