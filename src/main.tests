@@ -107,3 +107,141 @@ test "a damaged budget is either refused or reported on" (position: u16, new_byt
     expect report.render(Outlook.of(budget)).contains("Lowest point")
   }
 }
+
+fn expect_report(budget: Str, stdout: Str) {
+  with_tool(() => {
+    expect run_command("-", input: budget) == CommandResult { stdout }
+  })
+}
+
+test "a bill with last year's date gets a note" with scenarios {
+  budget = """
+    start 2027-01-07
+    end 2027-01-10
+    cash 1000
+    bill Tax: 900, once on 2026-01-20
+    """
+  expect_report(budget, """
+    The month's low point, 7 Jan 2027 to 10 Jan 2027
+
+    Lowest point: $1,000.00 on Thu 7 Jan, in the worst case. Every bill in these dates is covered.
+    Note: Tax was due by 20 Jan 2026, so it's taken to be in the cash already.
+
+    No bill can move. Mark a bill 'movable' to see if a later date would help.
+
+    Safe to spend, on top of what's listed:
+      $250.00 a day  Thu 7 Jan to Sun 10 Jan
+
+    End of day      Worst   Expected       Best  Safe a day  Safe in all  In the worst case
+    Thu 7 Jan   $1,000.00  $1,000.00  $1,000.00     $250.00    $1,000.00
+    Fri 8 Jan   $1,000.00  $1,000.00  $1,000.00     $250.00    $1,000.00
+    Sat 9 Jan   $1,000.00  $1,000.00  $1,000.00     $250.00    $1,000.00
+    Sun 10 Jan  $1,000.00  $1,000.00  $1,000.00     $250.00    $1,000.00
+
+    'Safe in all' is the most you can have spent by that day, in place of the daily amounts.
+
+    """)
+}
+
+test "a one-off is before the start by its last day, after its weekend rule" with scenarios {
+  budget = """
+    start 2027-01-10
+    end 2027-01-12
+    cash 500
+    income Refund: 80, once on 2027-01-04..2027-01-06
+    bill Vet: 120, once on 2027-01-09, weekend after
+    bill Gift: 40, once on 2027-01-10, weekend before
+    bill Gas: 30, once on 2027-01-08..2027-01-11
+    """
+  expect_report(budget, """
+    The month's low point, 10 Jan 2027 to 12 Jan 2027
+
+    Lowest point: $350.00 on Mon 11 Jan, in the worst case. Every bill in these dates is covered.
+    Note: Gas may have been paid before the start, so the band covers both. Mark it 'paid' or 'unpaid'.
+    Note: Refund was due by 6 Jan 2027, so it's taken to be in the cash already.
+    Note: Gift was due by 8 Jan 2027, so it's taken to be in the cash already.
+
+    No bill can move. Mark a bill 'movable' to see if a later date would help.
+
+    Safe to spend, on top of what's listed:
+      $116.66 a day  Sun 10 Jan to Tue 12 Jan
+
+    Dips in the worst case:
+      1.  Mon 11 Jan  $350.00  after Vet $120.00, Gas $30.00
+
+    End of day    Worst  Expected     Best  Safe a day  Safe in all  In the worst case
+    Sun 10 Jan  $470.00   $500.00  $500.00     $116.66      $350.00  Gas -$30.00
+    Mon 11 Jan  $350.00   $380.00  $380.00     $116.66      $350.00  Vet -$120.00
+    Tue 12 Jan  $350.00   $380.00  $380.00     $116.66      $350.00
+
+    'Safe in all' is the most you can have spent by that day, in place of the daily amounts.
+
+    """)
+}
+
+test "a yearly bill just past the five weeks gets a note" with scenarios {
+  budget = """
+    start 2027-01-07
+    end 2027-01-10
+    cash 1000
+    bill Tax: 900..1000, every year from 2026-02-15..2026-02-20
+    """
+  expect_report(budget, """
+    The month's low point, 7 Jan 2027 to 10 Jan 2027
+
+    Lowest point: $1,000.00 on Thu 7 Jan, in the worst case. Every bill in these dates is covered.
+    Note: What's safe to spend doesn't allow for Tax, $1,000.00 on 15 Feb 2027.
+
+    No bill can move. Mark a bill 'movable' to see if a later date would help.
+
+    Safe to spend, on top of what's listed:
+      $250.00 a day  Thu 7 Jan to Sun 10 Jan
+
+    End of day      Worst   Expected       Best  Safe a day  Safe in all  In the worst case
+    Thu 7 Jan   $1,000.00  $1,000.00  $1,000.00     $250.00    $1,000.00
+    Fri 8 Jan   $1,000.00  $1,000.00  $1,000.00     $250.00    $1,000.00
+    Sat 9 Jan   $1,000.00  $1,000.00  $1,000.00     $250.00    $1,000.00
+    Sun 10 Jan  $1,000.00  $1,000.00  $1,000.00     $250.00    $1,000.00
+
+    'Safe in all' is the most you can have spent by that day, in place of the daily amounts.
+
+    """)
+}
+
+test "only a bill's first payment after the chart can get a note" with scenarios {
+  budget = """
+    start 2027-01-07
+    end 2027-01-10
+    cash 1000
+    bill Water: 90, every 3 months from 2027-01-08
+    bill Dues: 100, once on 2027-02-14
+    bill Permit: 50, once on 2027-02-14, weekend after
+    income Bonus: 700, once on 2027-06-01
+    bill Phone: 40, monthly on 9
+    """
+  expect_report(budget, """
+    The month's low point, 7 Jan 2027 to 10 Jan 2027
+
+    Lowest point: $870.00 on Sat 9 Jan, in the worst case. Every bill in these dates is covered.
+    Note: After Sun 10 Jan, the worst case falls further, to $730.00 on Sun 14 Feb. What's safe to spend allows for that.
+    Note: What's safe to spend doesn't allow for Water, $90.00 on 8 Apr 2027.
+    Note: What's safe to spend doesn't allow for Permit, $50.00 on 15 Feb 2027.
+
+    No bill can move. Mark a bill 'movable' to see if a later date would help.
+
+    Safe to spend, on top of what's listed:
+      $182.50 a day  Thu 7 Jan to Sun 10 Jan
+
+    Dips in the worst case:
+      1.  Sat 9 Jan  $870.00  after Water $90.00, Phone $40.00
+
+    End of day      Worst   Expected       Best  Safe a day  Safe in all  In the worst case
+    Thu 7 Jan   $1,000.00  $1,000.00  $1,000.00     $182.50      $730.00
+    Fri 8 Jan     $910.00    $910.00    $910.00     $182.50      $730.00  Water -$90.00
+    Sat 9 Jan     $870.00    $870.00    $870.00     $182.50      $730.00  Phone -$40.00
+    Sun 10 Jan    $870.00    $870.00    $870.00     $182.50      $730.00
+
+    'Safe in all' is the most you can have spent by that day, in place of the daily amounts.
+
+    """)
+}
