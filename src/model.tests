@@ -82,7 +82,7 @@ pub fn walk_to(date: Date, months: Int, day: Int) -> Date {
 }
 
 // If a payment's range opens on `date`, returns the date on which it closes.
-fn Dates.closing(self, date: Date) -> Date? {
+pub fn Dates.closing(self, date: Date) -> Date? {
   match self {
     :month_days(first, last) => if is_due(date, first) {
       walk_to(date, if last < first { 1 } else { 0 }, last)
@@ -114,7 +114,7 @@ fn Dates.closing(self, date: Date) -> Date? {
   }
 }
 
-fn Rule.settle(self, due: Date) -> Date {
+pub fn Rule.settle(self, due: Date) -> Date {
   if self is :stay { return due }
   step = if self is :before or (self is :nearest and due.weekday() == 6) { -1 } else { 1 }
   var date = due

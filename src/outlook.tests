@@ -1,6 +1,7 @@
 import ./budget_file
 import ./households { Household }
-import ./model { Dates, Line, Mark, Model, Rule }
+import ./model { Dates, Line, Mark, Model, Rule, Step, plus }
+import ./note_model
 import ./samples { budget_of, date }
 
 // The forecast runs on for five weeks after the chart.
@@ -60,6 +61,40 @@ test "a payment that's in doubt at the start is pointed out" {
   expect Outlook.of(budget).cautions() == [
     "Gas may have been paid before the start, so the band covers both. Mark it 'paid' or 'unpaid'.",
   ]
+}
+
+fn expect_true_notes(model: Model) {
+  cautions = Outlook.of(budget_file.parse(model.text())).cautions()
+  counted = model.worst_payments(model.days + 35).map(payment => payment.line)
+  for index, line in model.lines {
+    is_named = cautions.any(note => note.replace(",", "").words().has(line.name))
+    expect not line.is_bill or counted.has(index) or is_named
+  }
+
+  expect cautions == note_model.notes(model)
+}
+
+test "every bill is counted or named, and the notes are the model's" (household: Household) {
+  set_time_limit(120s)
+  expect_true_notes(household.model())
+}
+
+// The start, the chart's end and the five weeks' end are all on or beside a weekend.
+test "the notes are the model's for a payment on each day around each edge" {
+  set_time_limit(120s)
+  (start, rule) = (plus(date("2027-01-09"), each(0..3)), each(Rule.all))
+  step = each(Step.once, :years(1))
+  var lines = List<Line>()
+  for day in [-3, -2, -1, 0, 1, 5, 6, 7, 8, 9, 40, 41, 42, 43, 44] {
+    for spread in [0, 2] {
+      dates: List<Dates> = [:from(plus(start, day), plus(start, day + spread), step)]
+      for is_bill in [true, false] {
+        lines.push(Line { name: "item{lines.size}", is_bill, least: 1, most: 2, dates, rule })
+      }
+    }
+  }
+
+  expect_true_notes(Model { start, days: 7, cash: 1000, cushion: 0, lines })
 }
 
 test "rent that's due the day after the chart isn't spent" {
