@@ -16,7 +16,7 @@ None.
 
 ## Other rules
 - The expected case takes the middle of each range. Half a day or half a cent goes against the household.
-- A payment that was wholly due before the start is taken to be in the cash. If it's a one-off, a note gives its last possible day, after its weekend rule.
+- A payment that was wholly due before the start is taken to be in the cash. If it's a one-off, a note gives its last possible day, after its weekend rule. A payment that wouldn't repeat until after the year 9999 counts as a one-off.
 - A repeating payment's range of dates can't run into its next one, and no two payments' lines can share a name. So days that are joined by "and" can't overlap. If a short month brings two payments onto its last day, both are made.
 - The daily amount is level until the tightest day is past, and then rises. Odd cents wait until then. It's for the dates as they are, before any suggested move.
 - If the worst case goes lower in the five weeks after the chart, a note says so. The lowest point is still the chart's own. If it goes no lower, but is at or below the cushion in those weeks, a note says that nothing is safe to spend. Each gives the lowest balance in those weeks, on the first day that has it.

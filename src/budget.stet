@@ -34,6 +34,16 @@ pub fn Item.count_open(self, start: Date) -> Int {
   })
 }
 
+// The last day on which any of its money could move. If it repeats, that's thousands of years off.
+pub fn Item.last_day(self) -> Date? {
+  @series.map(series => @weekend.apply(series.final_window().last)).max()
+}
+
+// The earliest day of its first payment that can't be made until after `date`.
+pub fn Item.next_after(self, date: Date) -> Date? {
+  @series.filter_map(series => series.next_after(date, @weekend)).min()
+}
+
 // `cash` is what's there as `start` begins. The chart runs from `start` to `end`, including both.
 pub data Budget {
   title: Text,
@@ -70,6 +80,6 @@ pub fn Budget.date_name(self, date: Date) -> Text {
 }
 
 // The chart's dates, as in "7 Jan 2027 to 6 Feb 2027".
-pub fn Budget.period(self) -> Text {
-  [@start, @end].map(date => zone.format("%-d %b %Y", date.start_of_day())).join(" to ")
-}
+pub fn Budget.period(self) -> Text { "{with_year(@start)} to {with_year(@end)}" }
+
+pub fn with_year(date: Date) -> Text { zone.format("%-d %b %Y", date.start_of_day()) }

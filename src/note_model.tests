@@ -36,9 +36,12 @@ fn five_weeks_note(model: Model) -> Text? {
 fn far_note(line: Line, model: Model) -> Text? {
   if not line.is_bill { return none }
   end = plus(model.start, model.days - 1)
-  opening = try plus(end, -7).through(plus(end, 6 * 365)).first_where(
-    date => line.rule.settle(date) > end and line.dates.any(dates => dates.closing(date) is not none)
-  )
+  opening = try plus(end, -7)
+    .through(plus(end, 6 * 365))
+    .first_where(
+      date => line.rule.settle(date) > end
+        and line.dates.any(dates => dates.closing(date) is not none)
+    )
   earliest = line.rule.settle(opening)
   if earliest <= plus(end, 35) { return none }
   "What's safe to spend doesn't allow for {line.name}, {shown(line.most)} on {with_year(earliest)}."

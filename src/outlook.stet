@@ -6,6 +6,7 @@ import ./dips { Dip }
 import ./forecast { Forecast, LowPoint }
 import ./money { Money }
 import ./moves { Suggestion }
+import ./notes { Note }
 import ./payments { Payment }
 import ./spending
 
@@ -19,6 +20,7 @@ pub data Outlook {
   allowances: List<Money>,  // what's safe to spend on each day
   spare: List<Money>,       // what's safe to have spent in all, by the end of each day
   suggestion: Suggestion?,
+  notes: List<Note>,
 }
 
 // The spans are spelled out here, so that a slip in `Budget.days` or `forecast_days` is caught.
@@ -83,6 +85,7 @@ pub fn Outlook.of(budget: Budget) -> Outlook {
     allowances: spending.allowances(band.worst, budget.cushion, days),
     spare: spending.spare_by_day(band.worst, budget.cushion)[..days],
     suggestion: moves.suggest(budget),
+    notes: notes.find(budget, band.worst),
   }
 }
 
@@ -151,22 +154,5 @@ pub fn Outlook.advice(self) -> (Text, Text) {
   )
 }
 
-// Returns what a reader has to know about how the figures were worked out.
-pub fn Outlook.cautions(self) -> List<Text> {
-  var cautions = @budget.items
-    .filter(item => item.count_open(@budget.start) > 0)
-    .map(item => match item.status {
-      :unknown => "{item.name} may have been paid before the start, so the band covers both. Mark it 'paid' or 'unpaid'."
-      :paid => "{item.name} is marked as paid before the start."
-      :unpaid => "{item.name} is marked as still to come."
-    })
-
-  overall = forecast.low_point(@forecast.worst)
-  if overall.balance < @low.balance {
-    cautions.push(
-      "After {@budget.day_name(@budget.days() - 1)}, the worst case falls further, to {@budget.show(overall.balance)} on {@budget.day_name(overall.day)}. What's safe to spend allows for that."
-    )
-  }
-
-  cautions
-}
+// The notes, in words.
+pub fn Outlook.cautions(self) -> List<Text> { @notes.map(note => note.describe(@budget)) }

@@ -97,6 +97,19 @@ test "the notes are the model's for a payment on each day around each edge" {
   expect_true_notes(Model { start, days: 7, cash: 1000, cushion: 0, lines })
 }
 
+test "a bill whose next payment is centuries off, or past the calendar's end, is still named" {
+  budget = budget_of(0, [
+    "bill Roof: 1, every 7974 years from 2025-12-26, weekend after",
+    "bill Wall: 2, every 7974 years from 2026-12-26, weekend after",
+    "bill Well: 3, every 7973 years from 2026-12-31, weekend after",
+  ])
+  expect Outlook.of(budget).cautions() == [
+    "Wall was due by 28 Dec 2026, so it's taken to be in the cash already.",
+    "What's safe to spend doesn't allow for Roof, $1.00 on 27 Dec 9999.",
+    "What's safe to spend doesn't allow for Well, $3.00 on 31 Dec 9999.",
+  ]
+}
+
 test "rent that's due the day after the chart isn't spent" {
   outlook = Outlook.of(budget_of(1000, [
     "end 2027-01-31",

@@ -195,6 +195,32 @@ pub fn Series.windows_between(self, start: Date, end: Date, rule: WeekendRule) -
   windows
 }
 
+// Counts the payments whose money might have moved by the end of `date`, by a binary search.
+fn Series.count_by(self, date: Date, rule: WeekendRule) -> Size {
+  var low = 0, high = max_repeats
+  while low < high {
+    middle = (low + high) / 2
+    if @window(middle) is some(window) and rule.apply(window.first) <= date {
+      low = middle + 1
+    } else {
+      high = middle
+    }
+  }
+
+  low
+}
+
+// The earliest day of the first payment whose money can't move until after `date`.
+pub fn Series.next_after(self, date: Date, rule: WeekendRule) -> Date? {
+  rule.apply((try @window(@count_by(date, rule))).first)
+}
+
+// The window of the last payment that the calendar has room for.
+pub fn Series.final_window(self) -> Window {
+  count = @count_by(Date { year: 9999, month: 12, day: 31 }, :stay)
+  @window(count - 1) else panic("a series has a first payment")
+}
+
 // A series with no first date opens before any budget starts. July and August both have a 31st.
 fn long_ago(month: Int, day: DayOfMonth) -> Date {
   Date.of(first_year - 1, month, day) else panic("July and August have 31 days")
