@@ -245,3 +245,73 @@ test "only a bill's first payment after the chart can get a note" with scenarios
 
     """)
 }
+
+test "a shortfall after the chart that's shallower than the chart's gets a note" with scenarios {
+  budget = """
+    start 2027-01-07
+    end 2027-01-10
+    cash 100
+    bill Car: 600, once on 2027-01-08
+    income Pay: 2000, once on 2027-01-09
+    bill Rent: 1600, once on 2027-02-01
+    """
+  expect_report(budget, """
+    The month's low point, 7 Jan 2027 to 10 Jan 2027
+
+    Lowest point: -$500.00 on Fri 8 Jan, in the worst case. You could run short by $500.00.
+    Note: Nothing is safe to spend, because after Sun 10 Jan the worst case is down to -$100.00 on Mon 1 Feb.
+
+    No bill can move. Mark a bill 'movable' to see if a later date would help.
+
+    Safe to spend, on top of what's listed:
+      $0.00 a day  Thu 7 Jan to Sun 10 Jan
+
+    Dips in the worst case:
+      1.  Fri 8 Jan  -$500.00  after Car $600.00
+
+    End of day      Worst   Expected       Best  Safe a day  Safe in all  In the worst case
+    Thu 7 Jan     $100.00    $100.00    $100.00       $0.00        $0.00
+    Fri 8 Jan    -$500.00   -$500.00   -$500.00       $0.00        $0.00  Car -$600.00
+    Sat 9 Jan   $1,500.00  $1,500.00  $1,500.00       $0.00        $0.00  Pay +$2,000.00
+    Sun 10 Jan  $1,500.00  $1,500.00  $1,500.00       $0.00        $0.00
+
+    'Safe in all' is the most you can have spent by that day, in place of the daily amounts.
+
+    """)
+}
+
+test "a balance that's just at the cushion gets a note, between the other two kinds"
+    with scenarios {
+  budget = """
+    start 2027-01-07
+    end 2027-01-10
+    cash 50
+    cushion 100
+    bill Tax: 400, once on 2027-04-15
+    income Pay: 1000, once on 2027-01-08
+    bill Rent: 950, once on 2027-02-01
+    bill Vet: 60, once on 2027-01-06
+    """
+  expect_report(budget, """
+    The month's low point, 7 Jan 2027 to 10 Jan 2027
+
+    Lowest point: $50.00 on Thu 7 Jan, in the worst case. That's $50.00 below your $100.00 cushion.
+    Note: Vet was due by 6 Jan 2027, so it's taken to be in the cash already.
+    Note: Nothing is safe to spend, because after Sun 10 Jan the worst case is down to $100.00 on Mon 1 Feb.
+    Note: What's safe to spend doesn't allow for Tax, $400.00 on 15 Apr 2027.
+
+    No bill can move. Mark a bill 'movable' to see if a later date would help.
+
+    Safe to spend, on top of what's listed:
+      $0.00 a day  Thu 7 Jan to Sun 10 Jan
+
+    End of day      Worst   Expected       Best  Safe a day  Safe in all  In the worst case
+    Thu 7 Jan      $50.00     $50.00     $50.00       $0.00        $0.00
+    Fri 8 Jan   $1,050.00  $1,050.00  $1,050.00       $0.00        $0.00  Pay +$1,000.00
+    Sat 9 Jan   $1,050.00  $1,050.00  $1,050.00       $0.00        $0.00
+    Sun 10 Jan  $1,050.00  $1,050.00  $1,050.00       $0.00        $0.00
+
+    'Safe in all' is the most you can have spent by that day, in place of the daily amounts.
+
+    """)
+}
