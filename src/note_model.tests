@@ -29,7 +29,8 @@ fn five_weeks_note(model: Model) -> Text? {
     return "After {end}, the worst case falls further, to {low}. What's safe to spend allows for that."
   }
 
-  none
+  if worst[day] > model.cushion { return none }
+  "Nothing is safe to spend, because after {end} the worst case is down to {low}."
 }
 
 // No generated bill waits as long as six years for its next payment.

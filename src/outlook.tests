@@ -64,11 +64,22 @@ test "a payment that's in doubt at the start is pointed out" {
 }
 
 fn expect_true_notes(model: Model) {
-  cautions = Outlook.of(budget_file.parse(model.text())).cautions()
+  outlook = Outlook.of(budget_file.parse(model.text()))
+  cautions = outlook.cautions()
   counted = model.worst_payments(model.days + 35).map(payment => payment.line)
   for index, line in model.lines {
     is_named = cautions.any(note => note.replace(",", "").words().has(line.name))
     expect not line.is_bill or counted.has(index) or is_named
+  }
+
+  // If the chart's last day has money over that can't be spent, a note has a later day that hasn't.
+  (worst, last) = (model.worst(model.days + 35), model.days - 1)
+  if outlook.spare[last] == 0 and worst[last] > model.cushion {
+    later = List.filled_by(35, index => model.days + index)
+    expect later.any(
+      day => worst[day] <= model.cushion
+        and cautions.any(note => note.contains(" on {model.day_name(day)}."))
+    )
   }
 
   expect cautions == note_model.notes(model)
@@ -95,6 +106,33 @@ test "the notes are the model's for a payment on each day around each edge" {
   }
 
   expect_true_notes(Model { start, days: 7, cash: 1000, cushion: 0, lines })
+}
+
+// The chart's lowest point and the five weeks' are each below the cushion, at it and above it.
+test "the notes are the model's however the two lowest balances compare" {
+  (start, cushion) = (date("2027-01-07"), 500)
+  (on_chart, later) = (each(499, 500, 501), each(498, 499, 500, 501, 502))
+  due = plus(start, each(3, 20, 37, 38))
+  pay = Line {
+    name: "Pay",
+    is_bill: false,
+    least: 900,
+    most: 900,
+    dates: [:from(plus(start, 1), plus(start, 1), :once)],
+    rule: :stay,
+  }
+
+  most = on_chart + 900 - later
+  rent = Line {
+    ..pay,
+    name: "Rent",
+    is_bill: true,
+    least: 0,
+    most,
+    dates: [:from(due, due, :once)],
+  }
+
+  expect_true_notes(Model { start, days: 3, cash: on_chart, cushion, lines: [pay, rent] })
 }
 
 test "a bill whose next payment is centuries off, or past the calendar's end, is still named" {
