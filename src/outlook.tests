@@ -60,6 +60,7 @@ test "a payment that's in doubt at the start is pointed out" {
   ])
   expect Outlook.of(budget).cautions() == [
     "Gas may have been paid before the start, so the band covers both. Mark it 'paid' or 'unpaid'.",
+    "Nothing is safe to spend, because after Sat 6 Feb the worst case is down to -$2.00 on Sun 7 Feb.",
   ]
 }
 
@@ -143,6 +144,7 @@ test "a bill whose next payment is centuries off, or past the calendar's end, is
   ])
   expect Outlook.of(budget).cautions() == [
     "Wall was due by 28 Dec 2026, so it's taken to be in the cash already.",
+    "Nothing is safe to spend, because after Sat 6 Feb the worst case is down to $0.00 on Sun 7 Feb.",
     "What's safe to spend doesn't allow for Roof, $1.00 on 27 Dec 9999.",
     "What's safe to spend doesn't allow for Well, $3.00 on 31 Dec 9999.",
   ]
