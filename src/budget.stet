@@ -28,19 +28,46 @@ pub data Item {
 
 // Counts the item's payments that might have come before `start`, but might still be to come.
 pub fn Item.count_open(self, start: Date) -> Int {
-  @series.sum(series => {
-    series.windows_between(start, start, @weekend)
-      .count(window => @weekend.apply(window.first) < start)
-  })
+  claim every series in @series { result >= series.count_open(start, @weekend) }
+
+  @series.sum(series => series.count_open(start, @weekend))
 }
 
 // The last day on which any of its money could move. If it repeats, that's thousands of years off.
 pub fn Item.last_day(self) -> Date? {
+  claim if result is some(day) {
+    any series in @series {
+      any count: Size {
+        series.has_payment(count)
+          and @weekend.paid_day(series.last_day(count)) == time.epoch_day(day)
+      }
+    }
+  } else {
+    @series.size == 0
+  }
+
   @series.map(series => @weekend.apply(series.final_window().last)).max()
 }
 
 // The earliest day of its first payment that can't be made until after `date`.
 pub fn Item.next_after(self, date: Date) -> Date? {
+  claim if result is some(day) {
+    day > date and any series in @series {
+      any count: Size {
+        series.has_payment(count)
+          and @weekend.paid_day(series.first_day(count)) == time.epoch_day(day)
+      }
+    }
+  }
+
+  claim every series in @series {
+    every count: Size {
+      if series.has_payment(count) and not series.has_opened(count, date, @weekend) {
+        result is some(day) and time.epoch_day(day) <= @weekend.paid_day(series.first_day(count))
+      }
+    }
+  }
+
   @series.filter_map(series => series.next_after(date, @weekend)).min()
 }
 

@@ -1,8 +1,12 @@
 // What a reader has to know about how the figures were worked out, and what they leave out.
 import time { Date }
 import ./budget { Budget, Item, with_year }
+import ./cases
 import ./forecast { LowPoint }
 import ./money { Money }
+import ./schedule { Series }
+
+part proofs/notes
 
 // `item` is a position in the budget's items.
 pub type Note =
@@ -12,28 +16,88 @@ pub type Note =
   | nothing_safe(LowPoint)  // those weeks go no lower, but leave nothing over the cushion
   | not_allowed_for(item: Size, Date)  // its next payment is past those weeks
 
+// The worst case has the whole of one of the bill's payments by the end of a day.
+spec fn is_counted(bill: Item, start: Date, day: Int) -> Bool {
+  any series in bill.series {
+    any count: Size {
+      series.has_payment(count)
+        and cases.payment_total(
+          :worst,
+          bill,
+          series.first_day(count),
+          series.last_day(count),
+          start,
+          day,
+        ) == -bill.amount.high.units
+    }
+  }
+}
+
+spec fn is_named(index: Int, notes: [Note]) -> Bool {
+  any note in notes {
+    (note is :under_way(item) | :already_due(item, _) | :not_allowed_for(item, _)) and item == index
+  }
+}
+
+// A bill with no dates can't be written in a budget.
+spec fn needs_no_note(item: Item, start: Date, days: Int) -> Bool {
+  item.kind is :income or item.series.size == 0 or is_counted(item, start, days - 1)
+}
+
+pub spec fn loses_no_bill(notes: [Note], budget: Budget, days: Int) -> Bool {
+  every index, item in budget.items {
+    needs_no_note(item, budget.start, days) or is_named(index, notes)
+  }
+}
+
+// If a day after the chart has nothing over the cushion, a note has the first of the lowest of
+// them.
+pub spec fn explains_nothing_safe(
+  notes: [Note],
+  worst: [Money],
+  cushion: Money,
+  days: Size,
+) -> Bool {
+  (every day in days..worst.size { worst[day] > cushion }) or any note in notes {
+    (note is :falls_further(low) | :nothing_safe(low))
+      and days <= low.day < worst.size
+      and low.balance == worst[low.day]
+      and every day in days..worst.size { worst[day] >= low.balance }
+      and every day in days..low.day { worst[day] > low.balance }
+  }
+}
+
 // Lists the notes in the order that they're shown. `worst` runs on past the chart.
 pub fn find(budget: Budget, worst: [Money]) -> List<Note> {
-  var notes = List<Note>()
-  for index, item in budget.items {
-    if item.count_open(budget.start) > 0 { notes.push(:under_way(index)) }
-  }
+  require worst.size == budget.forecast_days()
+  claim loses_no_bill(result, budget, worst.size)
+  claim explains_nothing_safe(result, worst, budget.cushion, budget.days())
 
+  var under_way = List<Note>(), already_due = List<Note>(), too_far = List<Note>()
   for index, item in budget.items {
-    if item.last_day() is some(day) and day < budget.start { notes.push(:already_due(index, day)) }
-  }
+    invariant every done in 0..index {
+      needs_no_note(budget.items[done], budget.start, worst.size)
+        or is_named(done, under_way)
+        or is_named(done, already_due)
+        or is_named(done, too_far)
+    }
 
-  if five_weeks_note(budget, worst) is some(note) { notes.push(note) }
+    proof counted_if_due(item, budget.start, worst.size - 1)
+    if item.count_open(budget.start) > 0 { under_way.push(:under_way(index)) }
+    if item.last_day() is some(day) and day < budget.start {
+      already_due.push(:already_due(index, day))
+    }
 
-  for index, item in budget.items {
     if item.kind is :bill
         and item.next_after(budget.end) is some(day)
         and day > budget.forecast_end() {
-      notes.push(:not_allowed_for(index, day))
+      too_far.push(:not_allowed_for(index, day))
     }
   }
 
-  notes
+  var notes = under_way + already_due
+  if five_weeks_note(budget, worst) is some(note) { notes.push(note) }
+  notes + too_far
 }
 
 fn five_weeks_note(budget: Budget, worst: [Money]) -> Note? {

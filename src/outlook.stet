@@ -72,6 +72,16 @@ pub fn Outlook.of(budget: Budget) -> Outlook {
 
   claim if succeeds and result.suggestion is some(suggestion) { moves.is_sound(suggestion, budget) }
 
+  claim if succeeds {
+    notes.loses_no_bill(result.notes, budget, safe_days(budget))
+      and notes.explains_nothing_safe(
+        result.notes,
+        result.forecast.worst,
+        budget.cushion,
+        chart_days(budget),
+      )
+  }
+
   days = budget.days()
   due = payments.expand(budget, budget.forecast_end())
   band = Forecast.of(budget.cash, due, budget.forecast_days())

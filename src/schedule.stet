@@ -195,10 +195,41 @@ pub fn Series.windows_between(self, start: Date, end: Date, rule: WeekendRule) -
   windows
 }
 
-// Counts the payments whose money might have moved by the end of `date`, by a binary search.
+// Counts the payments that might have come before `start`, but might still be to come.
+pub fn Series.count_open(self, start: Date, rule: WeekendRule) -> Size {
+  claim every count: Size {
+    if @might_move(count, start, start, rule)
+        and rule.paid_day(@first_day(count)) < time.epoch_day(start) {
+      result > 0
+    }
+  }
+
+  windows = @windows_between(start, start, rule)
+  spec counts = @counts_between(start, start, rule)
+  prove every count: Size {
+    if @might_move(count, start, start, rule) { counts.has(count) }
+  } by {
+    repeats_fit(self, count)
+  }
+
+  windows.count(window => rule.apply(window.first) < start)
+}
+
+// Whether a payment's money might have moved by the end of `date`.
+pub spec fn Series.has_opened(self, count: Int, date: Date, rule: WeekendRule) -> Bool {
+  @has_payment(count) and rule.paid_day(@first_day(count)) <= time.epoch_day(date)
+}
+
+// Counts the payments that have opened, by a binary search.
 fn Series.count_by(self, date: Date, rule: WeekendRule) -> Size {
+  claim every count: Size { @has_opened(count, date, rule) == (count < result) }
+
   var low = 0, high = max_repeats
+  proof repeats_fit(self, high)
   while low < high {
+    invariant 0 <= low <= high <= max_repeats and not @has_opened(high, date, rule)
+    invariant low == 0 or @has_opened(low - 1, date, rule)
+
     middle = (low + high) / 2
     if @window(middle) is some(window) and rule.apply(window.first) <= date {
       low = middle + 1
@@ -207,16 +238,46 @@ fn Series.count_by(self, date: Date, rule: WeekendRule) -> Size {
     }
   }
 
+  prove every count: Size { @has_opened(count, date, rule) == (count < low) } by {
+    opened_in_order(self, count, low - 1, date, rule)
+    opened_in_order(self, low, count, date, rule)
+  }
+
   low
 }
 
 // The earliest day of the first payment whose money can't move until after `date`.
 pub fn Series.next_after(self, date: Date, rule: WeekendRule) -> Date? {
-  rule.apply((try @window(@count_by(date, rule))).first)
+  claim if result is some(day) {
+    day > date and any count: Size {
+      @has_payment(count) and rule.paid_day(@first_day(count)) == time.epoch_day(day)
+    }
+  }
+
+  claim every count: Size {
+    if @has_payment(count) and not @has_opened(count, date, rule) {
+      result is some(day) and time.epoch_day(day) <= rule.paid_day(@first_day(count))
+    }
+  }
+
+  next = @count_by(date, rule)
+  prove every count: Size {
+    if count >= next and @has_payment(count) {
+      @has_payment(next) and rule.paid_day(@first_day(next)) <= rule.paid_day(@first_day(count))
+    }
+  } by {
+    payments_in_order(self, next, count, rule)
+  }
+
+  rule.apply((try @window(next)).first)
 }
 
 // The window of the last payment that the calendar has room for.
 pub fn Series.final_window(self) -> Window {
+  claim any count: Size {
+    @has_payment(count) and @is_window(count, result) and not @has_payment(count + 1)
+  }
+
   count = @count_by(Date { year: 9999, month: 12, day: 31 }, :stay)
   @window(count - 1) else panic("a series has a first payment")
 }

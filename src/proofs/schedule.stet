@@ -53,3 +53,23 @@ pub proof fn ends_in_order(series: Series, count: Int) {
   require series.has_payment(count)
   claim series.first_day(count) <= series.last_day(count)
 }
+
+proof fn payments_in_order(series: Series, count: Int, later: Int, rule: WeekendRule) {
+  claim if 0 <= count <= later and series.has_payment(later) {
+    series.has_payment(count)
+      and rule.paid_day(series.first_day(count)) <= rule.paid_day(series.first_day(later))
+  }
+
+  if 0 <= count <= later {
+    repeats_advance(series.repeat, series.opening.first, count, later)
+    repeats_advance(series.repeat, series.opening.last, count, later)
+  }
+}
+
+proof fn opened_in_order(series: Series, count: Int, later: Int, date: Date, rule: WeekendRule) {
+  claim if 0 <= count <= later and series.has_opened(later, date, rule) {
+    series.has_opened(count, date, rule)
+  }
+
+  payments_in_order(series, count, later, rule)
+}
