@@ -233,3 +233,19 @@ test "a busy household's chart has everything where it belongs" {
   expect picture.shapes.any(shape => shape.words == "+$1,570.00")
   expect picture.paths("moved").size == 1 and households.busy().dips().size > 6
 }
+
+const capitals = """
+  start 2027-03-01
+  cash 2000
+  income Ana: 900, monthly on 14
+  income Sam: 1200, monthly on 15 and last
+  bill COMMONWEALTH HOME WARRANTY COMPANY: 1250, monthly on 3
+  bill Food: 150, weekly on sat
+  """
+
+// In Helvetica, the shortened name is 172 pixels wide and the amount 53, of the card's 230.
+test "a name in capitals stops before its amount" {
+  shapes = read_chart.read(render(Outlook.of(budget_file.parse(capitals))), 31).shapes
+  amount = shapes.find_where(shape => shape.words == "$1,250.00") else panic("it's on a card")
+  expect shapes[amount - 1].words == "COMMONWEALTH HOME W…"
+}
