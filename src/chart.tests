@@ -1,9 +1,10 @@
 import zone
 import ./budget_file
 import ./households { Household }
-import ./model { Model, plus, shown }
+import ./model { Line, Model, plus, shown }
 import ./move_model
-import ./read_chart { Picture, is_near }
+import ./read_chart { Picture, Shape, is_near }
+import ./read_labels { expect_readable }
 import ./samples { budget_of, date }
 
 test "names can't break the picture" {
@@ -219,6 +220,7 @@ fn expect_true_picture(model: Model) -> Picture {
   expect_blocks(picture, allowances)
   expect_dips(picture, model)
   expect_panels(picture, model, allowances)
+  expect_readable(picture.shapes)
   picture
 }
 
@@ -248,4 +250,38 @@ test "a name in capitals stops before its amount" {
   shapes = read_chart.read(render(Outlook.of(budget_file.parse(capitals))), 31).shapes
   amount = shapes.find_where(shape => shape.words == "$1,250.00") else panic("it's on a card")
   expect shapes[amount - 1].words == "COMMONWEALTH HOME W…"
+}
+
+fn shapes_for(budget: Str) -> List<Shape> {
+  read_chart.shapes_of(render(Outlook.of(budget_file.parse(budget))))
+}
+
+fn renamed(model: Model, stem: Str) -> Model {
+  lines =
+    List.filled_by(model.lines.size, index => Line { ..model.lines[index], name: "{stem}{index}" })
+  Model { ..model, lines }
+}
+
+const letters: [Str; 8] = ["W", "@", "m", "O", "i", "é", "Ж", "家"]
+
+type Letter = Int where 0 <= it < 8
+type NameLength = Int where 1 <= it <= 90
+
+test "no label covers another, whatever the names" (
+  household: Household,
+  letter: Letter,
+  length: NameLength,
+) {
+  set_time_limit(120s)
+  name = letters[letter].repeat(length)
+  expect_readable(shapes_for("title {name}\n{renamed(household.model(), name).text()}"))
+}
+
+test "no label covers another on a busy chart, with wide names or a long currency" {
+  set_time_limit(120s)
+  name = letters[each(0..letters.size)].repeat(each(12, 90))
+  currency = each("£", "WEST AFRICAN CFA FRANCS")
+  expect_readable(
+    shapes_for("title {name}\ncurrency {currency}\n{renamed(households.busy(), name).text()}")
+  )
 }

@@ -15,6 +15,8 @@ fn shape_of(line: Str) -> Shape? {
   Shape { tag, attributes: Map.of_pairs(pairs), words: (rest else "").cut('<').0 }
 }
 
+pub fn shapes_of(svg: Str) -> List<Shape> { svg.lines().filter_map(line => shape_of(line)) }
+
 pub fn Shape.class(self) -> Text { @attributes.get("class") else "" }
 
 pub fn Shape.has_class(self, class: Str) -> Bool { @class().words().has(class) }
@@ -67,7 +69,7 @@ pub data Picture {
 }
 
 pub fn read(svg: Str, days: Size) -> Picture {
-  shapes = svg.lines().filter_map(line => shape_of(line))
+  shapes = shapes_of(svg)
   overdrawn = shapes.first_where(shape => shape.has_class("overdrawn")) else panic("there's a plot")
   var grid = List<GridLine>()
   for index, shape in shapes {
