@@ -66,6 +66,9 @@ and are under a trillion. Dates are in the years 1900 to 2999.
 - The lowest point is the worst case's.
 - What's safe to spend allows for the five weeks after the chart, and no further.
 - Weekend rules don't know public holidays. Write pay that a holiday may delay as a range.
+- The chart's labels are fitted to Helvetica's widths, which Arial shares, and a name is shortened so
+  that it stops before its amount. In a viewer that has neither font, a wider one can make labels
+  touch. Most characters outside ASCII, Greek and Cyrillic are given the widest letter's room.
 
 ## How sure the figures are
 

@@ -44,7 +44,7 @@ pub fn render(outlook: Outlook) -> Text {
 
 fn heading(budget: Budget) -> Html {
   Html.join([
-    svg.text("bold", margin, 56, 28, svg.fit(budget.title, 28, 740)),
+    svg.text("bold", margin, 56, 28, svg.fit(budget.title, 28, 740, :bold)),
     svg.text("quiet end", width - margin, 56, 15, "Cash at the end of each day, {budget.period()}"),
   ])
 }

@@ -22,10 +22,10 @@ pub fn panels(outlook: Outlook, area: Rect) -> Html {
         "bold {panel.tone}",
         x,
         area.top + 53,
-        svg.size_to_fit(panel.figure, 24, room),
+        svg.size_to_fit(panel.figure, 24, room, :bold),
         panel.figure,
       ),
-      svg.text("", x, area.top + 76, svg.size_to_fit(panel.detail, 13, room * 1.15), panel.detail),
+      svg.text("", x, area.top + 76, svg.size_to_fit(panel.detail, 13, room), panel.detail),
     ])
   }
 
@@ -81,8 +81,9 @@ pub fn allowance_strip(outlook: Outlook, plot: Plot, top: F64) -> Html {
     (left, right) = (plot.x(spell.first), plot.x(spell.last + 1))
     amount = outlook.budget.show(spell.allowance)
     labels = [amount + " a day", amount]
-    label = labels.first_where(words => svg.text_width(words, 13) + 6 <= right - left) else amount
-    size = svg.size_to_fit(label, 13, right - left - 2)
+    label =
+      labels.first_where(words => svg.text_width(words, 13, :bold) + 6 <= right - left) else amount
+    size = svg.size_to_fit(label, 13, right - left - 2, :bold)
     shapes.push(
       svg.rect(
         if spell.allowance > 0 { "spell safe" } else { "spell" },

@@ -22,7 +22,7 @@ pub fn paydays(outlook: Outlook, plot: Plot) -> Html {
     names = income.map(payment => outlook.budget.items[payment.item].name).join(", ")
     total = "+{outlook.budget.show(income.sum(payment => payment.amount.low))}"
     shapes.push(svg.line("payday", x, top - 28, x, plot.y(outlook.forecast.best[day])))
-    if svg.text_width(total, 12) <= next_x - x - 8 {
+    if svg.text_width(total, 12, :bold) <= next_x - x - 8 {
       shapes.push(svg.text("good", x + 5, top - 18, 12, svg.fit(names, 12, next_x - x - 8)))
       shapes.push(svg.text("good bold", x + 5, top - 4, 12, total))
     }
@@ -135,17 +135,17 @@ fn card(outlook: Outlook, index: Size, area: Rect) -> Html {
       if dip.balance < budget.cushion { "bold bad" } else { "bold" },
       left + 28,
       area.top + 37,
-      svg.size_to_fit(balance, 16, right - left - 28),
+      svg.size_to_fit(balance, 16, right - left - 28, :bold),
       balance,
     ),
   ]
 
   for row, (name, amount) in cause_rows(dip, budget) {
     y = area.top + 60 + line_height * F64(row)
-    shapes.push(
-      svg.text("", left, y, 12, svg.fit(name, 12, right - left - svg.text_width(amount, 12) - 4))
-    )
-    shapes.push(svg.text("end", right, y, 12, amount))
+    size = svg.size_to_fit(amount, 12, right - left)
+    room = right - left - svg.text_width(amount, size) - 4
+    shapes.push(svg.text("", left, y, 12, svg.fit(name, 12, room)))
+    shapes.push(svg.text("end", right, y, size, amount))
   }
 
   Html.join(shapes)

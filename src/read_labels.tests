@@ -9,6 +9,7 @@ const regular = [
   667, 611, 278, 278, 278, 469, 556, 333, 556, 556, 500, 556, 556, 278, 556, 556, 222, 222, 500,
   222, 833, 556, 556, 556, 556, 333, 500, 278, 556, 500, 722, 500, 500, 500, 334, 260, 334, 584,
 ]
+
 const bold = [
   278, 333, 474, 556, 556, 889, 722, 238, 333, 333, 389, 584, 278, 333, 278, 278, 556, 556, 556,
   556, 556, 556, 556, 556, 556, 556, 333, 333, 584, 584, 584, 611, 975, 722, 722, 722, 722, 667,
@@ -19,11 +20,11 @@ const bold = [
 
 // The other characters that the chart or its tests use.
 table other_width(c: Char) -> Int {
-  '£' or 'é' => 556
-  '×' => 584
-  'Ж' => 923
+  '£' or 'é'         => 556
+  '×'                => 584
+  'Ж'                => 923
   '…' or '→' or '家' => 1000
-  else => panic("a label has a character whose width isn't known")
+  else               => panic("a label has a character whose width isn't known")
 }
 
 fn width(text: Shape) -> F64 {
@@ -42,7 +43,13 @@ fn label_of(text: Shape) -> Label {
   (wide, size, baseline) = (width(text), text.number("font-size"), text.number("y"))
   anchor = if text.has_class("end") { 1.0 } else if text.has_class("middle") { 0.5 } else { 0.0 }
   left = text.number("x") - wide * anchor
-  Label { words: text.words, left, right: left + wide, top: baseline - 0.75 * size, bottom: baseline + 0.2 * size }
+  Label {
+    words: text.words,
+    left,
+    right: left + wide,
+    top: baseline - 0.75 * size,
+    bottom: baseline + 0.2 * size,
+  }
 }
 
 fn Label.meets(self, other: Label) -> Bool {
@@ -54,7 +61,12 @@ pub fn expect_readable(shapes: [Shape]) {
   paper = shapes.first_where(shape => shape.class() == "paper") else panic("there's a picture")
   labels = shapes.filter(shape => shape.tag == "text").map(text => label_of(text))
   for index, label in labels {
-    expect label.left >= 0 and label.right <= paper.number("width") and label.bottom <= paper.number("height")
-    expect labels[..index].filter(other => other.meets(label)).map(other => (other.words, label.words)) == []
+    expect label.left >= 0
+      and label.right <= paper.number("width")
+      and label.bottom <= paper.number("height")
+    expect labels[..index]
+        .filter(other => other.meets(label))
+        .map(other => (other.words, label.words))
+      == []
   }
 }

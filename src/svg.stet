@@ -1,6 +1,7 @@
 // The shapes that the chart is drawn with. Their classes are styled in chart_style.html.
 import markup
 import unicode
+import ./helvetica { Weight }
 
 pub data Rect { left: F64, top: F64, right: F64, bottom: F64 }
 
@@ -21,21 +22,30 @@ pub fn text(class: Str, x: F64, y: F64, size: Int, words: Str) -> Html {
   "<text class='{class}' x='{number(x)}' y='{number(y)}' font-size='{size}'>{words}</text>\n"
 }
 
-// The viewer chooses the font, so widths are estimated from this share of the font's size.
-const column_width = 0.56
-
-pub fn text_width(words: Str, size: Int) -> F64 {
-  F64(unicode.display_width(words) * size) * column_width
+// The viewer chooses the font, so this is the width in the one that the style asks for first.
+pub fn text_width(words: Str, size: Int, weight: Weight = :regular) -> F64 {
+  var thousandths = 0
+  for character in unicode.graphemes(words) { thousandths += helvetica.width(character, weight) }
+  F64(thousandths * size) / 1000
 }
 
-// Shortens text to fit a width, with an ellipsis.
-pub fn fit(words: Str, size: Int, width: F64) -> Text {
-  unicode.truncate(words, (width / (F64(size) * column_width)).to_int_clamped(0, 1000))
+// Shortens text to fit a width, with an ellipsis if there's room for one.
+pub fn fit(words: Str, size: Int, width: F64, weight: Weight = :regular) -> Text {
+  if text_width(words, size, weight) <= width { return words }
+  var kept = "", room = width - text_width("…", size, weight)
+  if room < 0 { return "" }
+  for character in unicode.graphemes(words) {
+    room -= text_width(character, size, weight)
+    if room < 0 { break }
+    kept += character
+  }
+
+  kept + "…"
 }
 
 // Returns the largest font size up to `size` that fits. It's for figures, which mustn't be cut.
-pub fn size_to_fit(words: Str, size: Int, width: F64) -> Int {
-  (width / text_width(words, 1)).to_int_clamped(1, size)
+pub fn size_to_fit(words: Str, size: Int, width: F64, weight: Weight = :regular) -> Int {
+  (width / text_width(words, 1, weight)).to_int_clamped(1, size)
 }
 
 const style: Html = embed "chart_style.html"
