@@ -256,6 +256,12 @@ fn shapes_for(budget: Str) -> List<Shape> {
   read_chart.shapes_of(render(Outlook.of(budget_file.parse(budget))))
 }
 
+test "a payday just before another, or on the last day, gets a dated line" {
+  words = shapes_for(capitals).map(shape => shape.words)
+  expect words.filter(line => line.starts_with("Payday, "))
+    == ["Payday, Sun 14 Mar: +$900.00 from Ana", "Payday, Wed 31 Mar: +$1,200.00 from Sam"]
+}
+
 fn renamed(model: Model, stem: Str) -> Model {
   lines =
     List.filled_by(model.lines.size, index => Line { ..model.lines[index], name: "{stem}{index}" })
