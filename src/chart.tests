@@ -109,27 +109,50 @@ test "each date is written over its own day, and each weekend is shaded" {
   }
 }
 
+// The paydays that are listed below the plot. A long one goes on after a comma, on the next line.
+fn listed_paydays(picture: Picture) -> List<Text> {
+  var listed = List<Text>()
+  for shape in picture.shapes {
+    if shape.class() != "good" or shape.number("y") < picture.bottom { continue }
+    if listed.last() is some(last) and last.ends_with(",") {
+      listed[listed.size - 1] += " {shape.words}"
+    } else {
+      listed.push(shape.words)
+    }
+  }
+
+  listed
+}
+
+// On a chart of up to 31 days, a payday's whole label is above the plot, or else it's listed.
 fn expect_paydays(picture: Picture, model: Model) {
   income = model.worst_payments(model.days).filter(payment => payment.cents > 0)
   paydays = Set.of(income.map(payment => payment.day)).keys().sorted()
   marked = picture.paths("payday").map(path => picture.day_at(path.strokes()[0].x1))
   expect marked.sorted() == paydays
 
-  var labels = picture.shapes.filter(shape => shape.class() is "good" | "good bold")
+  var labels = picture.shapes.filter(
+    shape => shape.class() is "good" | "good bold" and shape.number("y") < picture.bottom
+  )
+  var to_list = List<Text>()
   for index, day in paydays {
     today = income.filter(payment => payment.day == day)
+    names = today.map(payment => model.lines[payment.line].name).join(", ")
+    total = "+{shown(today.sum(payment => payment.cents))}"
     room = picture.x(paydays.get(index + 1) else model.days) - picture.x(day)
     here = labels.filter(label => is_near(label.number("x") - 5, picture.x(day)))
     labels.retain(label => not here.has(label))
-    if here.is_empty() and room < 100 { continue }
+    if model.days <= 31 and here.first()?.words != names {
+      to_list.push("Payday, {model.day_name(day)}: {total} from {names}")
+    }
 
-    names = today.map(payment => model.lines[payment.line].name).join(", ")
-    expect here.size == 2 and here[1].words == "+{shown(today.sum(payment => payment.cents))}"
+    if here.is_empty() and room < 100 { continue }
+    expect here.size == 2 and here[1].words == total
     expect here[0].words == names
       or (here[0].words.strip_suffix("…") is some(cut) and names.starts_with(cut))
   }
 
-  expect labels.is_empty()
+  expect labels.is_empty() and listed_paydays(picture) == to_list
 }
 
 // The blocks cover the days in order, and only a very narrow one goes without its amount.
@@ -290,4 +313,21 @@ test "no label covers another on a busy chart, with wide names or a long currenc
   expect_readable(
     shapes_for("title {name}\ncurrency {currency}\n{renamed(households.busy(), name).text()}")
   )
+}
+
+test "each payday is shown in full for up to 31 days, however many share or crowd its day" {
+  set_time_limit(120s)
+  (days, earners, gap) = (each(1, 31, 32), each(1, 3, 25), each(1, 3, 10))
+  start = date("2027-03-01")
+  pay = Line {
+    name: "",
+    is_bill: false,
+    least: 120_000,
+    most: 130_000,
+    dates: [:from(start, start, :days(gap))],
+    rule: :stay,
+  }
+
+  model = Model { start, days, cash: 0, cushion: 0, lines: List.filled(earners, pay) }
+  _ = expect_true_picture(renamed(model, "WAGES FROM JOB "))
 }
