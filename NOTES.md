@@ -25,7 +25,7 @@ None.
 - A dip is a fall in the worst case that lasts until the next rise, or the chart's end. Its bills are those from the day of the last rise to the bottom.
 - The chart gives the six deepest dips a card, where the smallest bills may share a row, and gives each other dip a line. The report names every bill.
 - Where two dips' numbers have no room on the plot, the shallower is left off, or the later of equals. It keeps its card or line.
-- A chart of up to 31 days shows every payday's names and amount. One that has no room above the plot gets a dated line below it.
+- A chart of up to 31 days shows every payday's names and amount. One that has no room above the plot gets a dated line below it. The amount is the worst case's, so pay that could be nothing isn't marked as a payday.
 - The lowest point's figure is red just when it's below the cushion.
 - A move puts off a bill's next payment, and the later ones follow. Monthly ones keep the new day of the month, so they may shift by a few days more or fewer, but never past the bill's limit. It never reaches the following due date, and isn't offered while a payment may be under way, or for a bill with "and" in its dates.
 - A move that pushes a payment off the chart also has to raise the lowest point up to the day on which that payment lands. The advice then gives its figures up to that day, and the move is ranked by the smaller of its two rises.

@@ -23,14 +23,15 @@ pub fn render(outlook: Outlook) -> Text {
   if outlook.suggestion is some(suggestion) { amounts.extend(suggestion.worst) }
   plot = Plot.around(amounts, plot_area, days)
   dips = chart_labels.dips(outlook, plot)
-  foot = footer(outlook, dips.bottom + 30)
+  paydays = chart_labels.paydays(outlook, plot, dips.bottom)
+  foot = footer(outlook, paydays.bottom + 30)
   layers = [
     heading(budget),
     chart_findings.panels(outlook, panels_area),
     date_axis(plot, budget),
     chart_findings.allowance_strip(outlook, plot, strip_top),
     money_axis(plot, budget),
-    chart_labels.paydays(outlook, plot),
+    paydays.shapes,
     svg.path("band", plot.band(worst, best)),
     svg.path("expected", plot.step_line(outlook.forecast.expected[..days])),
     svg.path("worst", plot.step_line(worst)),

@@ -1,4 +1,4 @@
-// Labels the chart's paydays above the plot, and its dips below it.
+// Labels the chart's paydays and its dips, on the plot and below it.
 import markup
 import ./budget { Budget }
 import ./dips { Dip }
@@ -10,31 +10,65 @@ const max_cards = 6
 const card_gap = 10.0
 const max_causes = 6
 const line_height = 18.0
+const max_days_in_full = 31  // A chart up to this long shows all of every payday's label.
 
-// Each payday gets as much of its label as there's room for before the next.
-pub fn paydays(outlook: Outlook, plot: Plot) -> Html {
-  var shapes = List<Html>(), next_x = plot.area.right + 30
+// Some shapes, and how far down the picture they reach.
+pub data Section { shapes: Html, bottom: F64 }
+
+// Each payday gets as much of its label as there's room for before the next. If that isn't all of
+// it, a short chart lists it too, below `list_top`.
+pub fn paydays(outlook: Outlook, plot: Plot, list_top: F64) -> Section {
+  var shapes = List<Html>(), next_x = plot.area.right + 30, lines = List<Text>()
   top = plot.area.top
+  list_width = plot.area.right - plot.area.left
   for day, payments in reverse outlook.payments {
     income = payments.filter(payment => payment.kind is :income and payment.amount.low > 0)
     if income.is_empty() { continue }
     x = plot.x(day)
-    names = income.map(payment => outlook.budget.items[payment.item].name).join(", ")
+    room = next_x - x - 8
+    names = income.map(payment => outlook.budget.items[payment.item].name)
     total = "+{outlook.budget.show(income.sum(payment => payment.amount.low))}"
     shapes.push(svg.line("payday", x, top - 28, x, plot.y(outlook.forecast.best[day])))
-    if svg.text_width(total, 12, :bold) <= next_x - x - 8 {
-      shapes.push(svg.text("good", x + 5, top - 18, 12, svg.fit(names, 12, next_x - x - 8)))
+    has_label = svg.text_width(total, 12, :bold) <= room
+    if has_label {
+      shapes.push(svg.text("good", x + 5, top - 18, 12, svg.fit(names.join(", "), 12, room)))
       shapes.push(svg.text("good bold", x + 5, top - 4, 12, total))
+    }
+
+    is_whole = has_label and svg.text_width(names.join(", "), 12) <= room
+    if not is_whole and plot.days <= max_days_in_full {
+      lines =
+        wrap("Payday, {outlook.budget.day_name(day)}: {total} from", names, list_width) + lines
     }
 
     next_x = x
   }
 
-  Html.join(shapes)
+  var bottom = list_top
+  for line in lines {
+    bottom += 20
+    shapes.push(
+      svg.text("good", plot.area.left, bottom, svg.size_to_fit(line, 12, list_width), line)
+    )
+  }
+
+  Section { shapes: Html.join(shapes), bottom }
 }
 
-// Some shapes, and how far down the picture they reach.
-pub data Section { shapes: Html, bottom: F64 }
+// Lists names after an opening, on as many lines as they need. No name is split.
+fn wrap(opening: Str, names: [Text], width: F64) -> List<Text> {
+  var lines = List<Text>(), line = "{opening} {names[0]}"
+  for name in names[1..] {
+    if svg.text_width("{line}, {name},", 12) <= width {
+      line += ", {name}"
+    } else {
+      lines.push("{line},")
+      line = name
+    }
+  }
+
+  lines + [line]
+}
 
 // Numbers every dip. The deepest get a card each below the plot, and the rest get a line of text.
 pub fn dips(outlook: Outlook, plot: Plot) -> Section {
