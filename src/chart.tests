@@ -331,3 +331,13 @@ test "each payday is shown in full for up to 31 days, however many share or crow
   model = Model { start, days, cash: 0, cushion: 0, lines: List.filled(earners, pay) }
   _ = expect_true_picture(renamed(model, "WAGES FROM JOB "))
 }
+
+const okafors: Str = embed "../examples/okafors.txt"
+
+test "over a year, dip 13 has no room beside the deeper 14, and only keeps its line" {
+  numbers = shapes_for("{okafors}end 2028-01-06")
+    .filter(shape => shape.class() == "paper bold middle")
+    .map(shape => shape.words)
+  expect numbers.count(number => number == "13") == 1
+  expect numbers.count(number => number == "14") == 2
+}
