@@ -180,7 +180,7 @@ fn expect_blocks(picture: Picture, allowances: [Int]) {
 fn expect_dips(picture: Picture, model: Model) {
   (shapes, dips) = (picture.shapes, model.dips())
   lowest = model.worst(model.days).find_min_by(cents => cents)
-  var numbered = 0, on_cards = List<Int>()
+  var on_plot = List<Int>(), below = List<Int>(), on_cards = List<Int>()
   for index, shape in shapes {
     // A badge is a title, a disc and a number, and those on the plot hang just below their dips.
     if shape.tag == "title" and shapes[index + 1].tag == "rect" {
@@ -189,9 +189,11 @@ fn expect_dips(picture: Picture, model: Model) {
       expect shape.words == "{model.day_name(dip.day)}: {shown(dip.cents)} after {dip.causes()}"
       expect disc.has_class("bad") == (lowest == dip.day)
       if disc.number("y") < picture.bottom + 10 {
-        numbered += 1
-        expect number == numbered and picture.is_level(disc.number("y") - 5, dip.cents)
+        on_plot.push(number - 1)
+        expect picture.is_level(disc.number("y") - 5, dip.cents)
         expect is_near(disc.number("x") + 10, picture.middle_x(dip.day))
+      } else {
+        below.push(number - 1)
       }
     }
 
@@ -213,7 +215,17 @@ fn expect_dips(picture: Picture, model: Model) {
     }
   }
 
-  expect numbered == dips.size
+  // Every dip has a card or a line. It's only off the plot if a deeper one, or an earlier equal
+  // one, is within a disc's width of its place.
+  expect below.sorted() == List.filled_by(dips.size, index => index)
+  for index, dip in dips {
+    expect on_plot.has(index) or on_plot.any(other => {
+      across = picture.middle_x(dips[other].day) - picture.middle_x(dip.day)
+      down = picture.y(dips[other].cents) - picture.y(dip.cents)
+      (dips[other].cents, other) < (dip.cents, index) and across.hypot(down) < 20.5
+    })
+  }
+
   expect on_cards.map(index => dips[index].cents).sorted()
     == dips.map(dip => dip.cents).sorted().first_items(6)
 }
@@ -340,4 +352,52 @@ test "over a year, dip 13 has no room beside the deeper 14, and only keeps its l
     .map(shape => shape.words)
   expect numbers.count(number => number == "13") == 1
   expect numbers.count(number => number == "14") == 2
+}
+
+fn expect_readable_dips(model: Model) {
+  picture = read_chart.read(render(Outlook.of(budget_file.parse(model.text()))), model.days)
+  expect_dips(picture, model)
+  expect_readable(picture.shapes)
+}
+
+test "on a long chart, each dip's number is drawn unless it would cover a deeper one's" (
+  household: Household,
+) {
+  set_time_limit(120s)
+  expect_readable_dips(Model { ..household.model(), days: household.days + 150 })
+}
+
+test "dips that come every other day keep the deepest numbers, or the first of equals" {
+  set_time_limit(120s)
+  (days, pay) = (each(104, 106, 200), each(900, 1000, 1100))
+  start = date("2027-01-07")
+  bus = Line {
+    name: "Bus",
+    is_bill: true,
+    least: 1000,
+    most: 1000,
+    dates: [:from(start, start, :days(2))],
+    rule: :stay,
+  }
+
+  next = plus(start, 1)
+  tips = Line {
+    ..bus,
+    name: "Tips",
+    is_bill: false,
+    least: pay,
+    most: pay,
+    dates: [:from(next, next, :days(2))],
+  }
+
+  expect_readable_dips(Model { start, days, cash: 0, cushion: 0, lines: [bus, tips] })
+}
+
+test "a dip's number stays inside its disc when there are over a thousand" {
+  set_time_limit(120s)
+  expect_readable(read_chart.shapes_of(render(Outlook.of(budget_of(5, [
+    "end 2032-07-01",
+    "income Tips: 1, every 2 days from 2027-01-07",
+    "bill Bus: 2, every 2 days from 2027-01-08",
+  ])))))
 }

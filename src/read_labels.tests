@@ -56,8 +56,22 @@ fn Label.meets(self, other: Label) -> Bool {
   @left < other.right and other.left < @right and @top < other.bottom and other.top < @bottom
 }
 
+// A dip's number is on a disc, which it has to fit, and which mustn't overlap another.
+fn expect_clear_discs(shapes: [Shape]) {
+  var corners = List<(F64, F64)>()
+  for index, number in shapes {
+    if number.tag != "text" or not number.has_class("paper") { continue }
+    disc = shapes[index - 1]
+    (x, y, across) = (disc.number("x"), disc.number("y"), disc.number("width"))
+    expect width(number) < across
+    expect corners.all(((other_x, other_y)) => (x - other_x).hypot(y - other_y) >= across)
+    corners.push((x, y))
+  }
+}
+
 // Expects every label to be on the paper, and clear of all the others.
 pub fn expect_readable(shapes: [Shape]) {
+  expect_clear_discs(shapes)
   paper = shapes.first_where(shape => shape.class() == "paper") else panic("there's a picture")
   labels = shapes.filter(shape => shape.tag == "text").map(text => label_of(text))
   for index, label in labels {
