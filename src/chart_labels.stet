@@ -10,6 +10,7 @@ const max_cards = 6
 const card_gap = 10.0
 const max_causes = 6
 const line_height = 18.0
+const badge_radius = 10.0
 const max_days_in_full = 31  // A chart up to this long shows all of every payday's label.
 
 // Some shapes, and how far down the picture they reach.
@@ -70,7 +71,8 @@ fn wrap(opening: Str, names: [Text], width: F64) -> List<Text> {
   lines + [line]
 }
 
-// Numbers every dip. The deepest get a card each below the plot, and the rest get a line of text.
+// Numbers the dips on the plot, deepest first, as far as there's room. The deepest get a card each
+// below the plot, and the rest get a line of text.
 pub fn dips(outlook: Outlook, plot: Plot) -> Section {
   found = outlook.dips
   by_depth = List.filled_by(found.size, index => index).sorted_by(index => found[index].balance)
@@ -95,9 +97,14 @@ pub fn dips(outlook: Outlook, plot: Plot) -> Section {
     bottom = max(bottom, area.bottom)
   }
 
+  places = found.map(dip => (plot.middle_x(dip.day), plot.y(dip.balance) + 15))
+  on_plot = with_room(places, by_depth)
   bottom += 8
   for index, dip in found {
-    shapes.push(badge(outlook, index, plot.middle_x(dip.day), plot.y(dip.balance) + 15))
+    if on_plot.has(index) {
+      shapes.push(badge(outlook, index, places[index].0, places[index].1))
+    }
+
     if on_cards.has(index) { continue }
     bottom += 24
     shapes.push(badge(outlook, index, plot.area.left + 10, bottom - 4))
@@ -113,6 +120,23 @@ pub fn dips(outlook: Outlook, plot: Plot) -> Section {
   }
 
   Section { shapes: Html.join(shapes), bottom }
+}
+
+// Gives out room for badges in this order, and returns those that get it.
+fn with_room(places: [(F64, F64)], order: [Int]) -> Set<Int> {
+  var placed = Set<Int>()
+  for index in order {
+    (x, y) = places[index]
+
+    // The extra allows for places being rounded when they're written.
+    if placed.all(
+      other => (x - places[other].0).hypot(y - places[other].1) >= 2 * badge_radius + 0.2
+    ) {
+      placed.add(index)
+    }
+  }
+
+  placed
 }
 
 // Moves rising positions as little as it takes to be `pitch` apart, between `left` and `right`.
@@ -147,9 +171,17 @@ fn is_lowest(outlook: Outlook, dip: Dip) -> Bool { dip.day == outlook.low.day }
 fn badge(outlook: Outlook, index: Size, x: F64, y: F64) -> Html {
   dip = outlook.dips[index]
   class = if is_lowest(outlook, dip) { "bad" } else { "badge" }
-  disc =
-    svg.rect(class, Rect { left: x - 10, top: y - 10, right: x + 10, bottom: y + 10 }, radius: 10)
-  label = svg.text("paper bold middle", x, y + 4, 11, "{index + 1}")
+  area = Rect {
+    left: x - badge_radius,
+    top: y - badge_radius,
+    right: x + badge_radius,
+    bottom: y + badge_radius,
+  }
+
+  disc = svg.rect(class, area, radius: 10)
+  number = "{index + 1}"
+  size = svg.size_to_fit(number, 11, 2 * badge_radius - 1, :bold)
+  label = svg.text("paper bold middle", x, y + 4, size, number)
   "<g><title>{sentence(dip, outlook.budget)}</title>\n{disc}{label}</g>\n"
 }
 
