@@ -3,8 +3,10 @@ import ./budget_file
 import ./households { Household }
 import ./model { Line, Model, plus, shown }
 import ./move_model
+import ./note_model
 import ./read_chart { Picture, Shape, is_near }
 import ./read_labels { expect_readable }
+import ./read_style { Style }
 import ./samples { budget_of, date }
 
 test "names can't break the picture" {
@@ -246,9 +248,68 @@ fn expect_panels(picture: Picture, model: Model, allowances: [Int]) {
     }
 }
 
+// The key's lines are the level ones below the plot, and each is followed by its name.
+fn key_of(picture: Picture) -> Map<Text, Shape> {
+  var key = Map<Text, Shape>()
+  for index, shape in picture.shapes {
+    if shape.tag == "path"
+        and shape.strokes().any(line => line.y1 == line.y2 and line.y1 > picture.bottom) {
+      key[picture.shapes[index + 1].words] = shape
+    }
+  }
+
+  key
+}
+
+// Each line that the key names stands out from the paper, and looks the same on the plot.
+fn expect_visible_lines(picture: Picture, style: Style, model: Model) {
+  var names: List<(Text, Text)> = [
+    ("Worst case", "worst"),
+    ("Expected", "expected"),
+    ("Up to the best case", "band"),
+    ("Payday", "payday"),
+  ]
+  if model.cushion > 0 { names.push(("{shown(model.cushion)} cushion", "cushion")) }
+  if not picture.paths("moved").is_empty() { names.push(("Worst case after the move", "moved")) }
+  key = key_of(picture)
+  expect key.keys() == names.map(((name, _)) => name)
+
+  sheet = picture.shapes.first_where(shape => shape.class() == "paper") else panic("there's paper")
+  paper = style.fill(sheet) else panic("the paper has a color")
+  for (name, class) in names {
+    paint = style.stroke(key[name])
+    expect paint is some(color) and color.contrast(paper) >= 40
+    expect key.count((_, line) => style.stroke(line) == paint) == 1
+    for path in picture.paths(class) {
+      expect (style.stroke(path), style.fill(path))
+        == if class == "band" { (none, paint) } else { (paint, none) }
+    }
+  }
+
+  // Only the move's line, and the dips with their leaders, are drawn on the plot after the worst
+  // case.
+  worst = picture.shapes.find_where(shape => shape.has_class("worst")) else panic("it's drawn")
+  for shape in picture.shapes[worst + 1..] {
+    if shape.tag == "rect" {
+      expect shape.number("y") > picture.bottom or shape.number("width") <= 20
+    }
+
+    if shape.tag == "path" and shape.strokes()[0].y1 <= picture.bottom {
+      expect shape.class() is "moved" | "leader" and style.fill(shape) is none
+    }
+  }
+}
+
+fn is_low_point_red(picture: Picture, style: Style) -> Bool {
+  caption = picture.shapes.find_where(shape => shape.words == "Lowest point, in the worst case")
+    else panic("it has a panel")
+  (style.fill(picture.shapes[caption + 1]) else panic("a figure has a color")).is_red()
+}
+
 fn expect_true_picture(model: Model) -> Picture {
   outlook = Outlook.of(budget_file.parse(model.text()))
-  picture = read_chart.read(render(outlook), model.days)
+  drawn = render(outlook)
+  (picture, style) = (read_chart.read(drawn, model.days), read_style.read(drawn))
   allowances = outlook.allowances.map(amount => amount.units)
   expect_lines(picture, model)
   expect_paydays(picture, model)
@@ -256,6 +317,16 @@ fn expect_true_picture(model: Model) -> Picture {
   expect_dips(picture, model)
   expect_panels(picture, model, allowances)
   expect_readable(picture.shapes)
+  expect_visible_lines(picture, style, model)
+  expect is_low_point_red(picture, style)
+    == model.worst(model.days).any(cents => cents < model.cushion)
+
+  // The notes come last, after the line about the worst case.
+  words = picture.shapes
+    .filter(shape => shape.tag == "text")
+    .map(shape => shape.words.replace("&#39;", "'"))
+  about = words.find_where(line => line.starts_with("The worst case has")) else panic("it's there")
+  expect words[about + 1..] == note_model.notes(model)
   picture
 }
 
@@ -269,6 +340,49 @@ test "a busy household's chart has everything where it belongs" {
   expect picture.shapes.count(shape => shape.has_class("spell")) >= 3
   expect picture.shapes.any(shape => shape.words == "+$1,570.00")
   expect picture.paths("moved").size == 1 and households.busy().dips().size > 6
+}
+
+test "the lowest point is red a cent below the cushion, and not at it or above it" {
+  (car, cushion) = (each(19_999, 20_000, 20_001), each(0, 10_000))
+  (start, due, paid) = (date("2027-01-07"), date("2027-01-08"), date("2027-01-10"))
+  bill = Line {
+    name: "Car",
+    is_bill: true,
+    least: car,
+    most: car,
+    dates: [:from(due, due, :once)],
+    rule: :stay,
+  }
+
+  pay = Line {
+    name: "Pay",
+    is_bill: false,
+    least: 50_000,
+    most: 50_000,
+    dates: [:from(paid, paid, :once)],
+    rule: :stay,
+  }
+
+  _ = expect_true_picture(Model {
+    start,
+    days: 4,
+    cash: 20_000 + cushion,
+    cushion,
+    lines: [bill, pay],
+  })
+}
+
+test "the chart shows every kind of note, in order" {
+  start = date("2027-01-07")
+  once = Line { name: "", is_bill: true, least: 1, most: 2, dates: [], rule: :stay }
+  lines = [(200, 200), (-9, -8), (-1, 1)].map(((first, last)) => Line {
+    ..once,
+    dates: [:from(plus(start, first), plus(start, last), :once)],
+  })
+
+  model = renamed(Model { start, days: 4, cash: 0, cushion: 0, lines }, "Bill ")
+  expect note_model.notes(model).size == 4
+  _ = expect_true_picture(model)
 }
 
 const capitals = """
