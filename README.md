@@ -64,7 +64,9 @@ and are under a trillion. Dates are in the years 1900 to 2999.
 - Each step is the balance at the end of its day, so pay covers a bill on the same day. If your bank
   takes bills first, write the payday as a range that ends a day later.
 - The lowest point is the worst case's.
-- What's safe to spend allows for the five weeks after the chart, and no further.
+- What's safe to spend allows for the five weeks after the chart, and no further. A note names
+  each bill whose first payment after the chart is later than that, and each one-off payment that was
+  due before the start. If those weeks leave nothing safe to spend, a note gives the day.
 - Weekend rules don't know public holidays. Write pay that a holiday may delay as a range.
 - The chart's labels are fitted to Helvetica's widths, which Arial shares, and a name is shortened so
   that it stops before its amount. In a viewer that has neither font, a wider one can make labels
@@ -90,6 +92,10 @@ these are measured against.
   following due date, or drop a payment that may be under way. The rise and the new lowest point in
   the advice are the worst case's, over the chart and on until any payment that's pushed off it has
   been made.
+- Every bill of more than nothing has a payment in the worst case, on the chart or in the five weeks
+  after it, or else has a note.
+- If the worst case is at or below the cushion in those five weeks, a note has its lowest balance in
+  them, on the first day that has it.
 
 The proofs start after the budget's text is read, and stop before a figure is written or drawn. They
 are about runs that finish, so they don't rule out a crash or a refusal. No rule above rests on a
@@ -104,9 +110,12 @@ households that use every kind of date and option:
   every delay of every bill.
 - That a move keeps to the bill's limit after its 48th payment too.
 - Which days are dips, and which bills are behind each.
+- The rest of the notes: that there are none too many, that a bill which is counted once still gets
+  one for a payment past the five weeks, the dates and amounts given for bills, and their wording and
+  order.
 - That the report shows each figure on its day, and that the chart draws its lines, dates, paydays,
-  safe amounts and dips in the right places. The tests read those back from the SVG, by its own axes.
-  The wording of the advice and the notes is tested by examples.
-
-Nothing checks the chart's colors, or that its labels don't overlap. A long name in capitals can run
-into its amount, and dips' numbers can cover each other on a chart of several months.
+  safe amounts, dips and notes in the right places. The tests read those back from the SVG, by its own
+  axes. The wording of the advice is tested by examples.
+- That no label covers another, by the tests' own table of Helvetica's widths.
+- That each line in the key can be seen, and that the lowest point is red just when it's below the
+  cushion. The tests work that out from the SVG's style sheet, and don't check its other colors.
