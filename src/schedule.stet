@@ -240,7 +240,6 @@ fn Series.count_by(self, date: Date, rule: WeekendRule) -> Size {
 
   prove every count: Size { @has_opened(count, date, rule) == (count < low) } by {
     opened_in_order(self, count, low - 1, date, rule)
-    opened_in_order(self, low, count, date, rule)
   }
 
   low

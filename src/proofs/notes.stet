@@ -22,8 +22,5 @@ proof fn counted_in_range(bill: Item, series: Series, count: Size, start: Date, 
       == -bill.amount.high.units
   }
 
-  if series.has_payment(count) {
-    schedule.ends_in_order(series, count)
-    schedule.paid_in_order(bill.weekend, series.first_day(count), series.last_day(count))
-  }
+  if series.has_payment(count) { schedule.ends_in_order(series, count) }
 }

@@ -40,7 +40,6 @@ proof fn none_is_left(series: Series, count: Int, start: Date, end: Date, rule: 
 
   prove every later in count..max_repeats { not series.might_move(later, start, end, rule) } by {
     repeats_advance(series.repeat, series.opening.first, count, later)
-    repeats_advance(series.repeat, series.opening.last, count, later)
   }
 
   prove range_list(0, max_repeats) == range_list(0, count) + range_list(count, max_repeats)
@@ -58,11 +57,6 @@ proof fn payments_in_order(series: Series, count: Int, later: Int, rule: Weekend
   claim if 0 <= count <= later and series.has_payment(later) {
     series.has_payment(count)
       and rule.paid_day(series.first_day(count)) <= rule.paid_day(series.first_day(later))
-  }
-
-  if 0 <= count <= later {
-    repeats_advance(series.repeat, series.opening.first, count, later)
-    repeats_advance(series.repeat, series.opening.last, count, later)
   }
 }
 
