@@ -411,6 +411,10 @@ test "a payday just before another, or on the last day, gets a dated line" {
     == ["Payday, Sun 14 Mar: +$900.00 from Ana", "Payday, Wed 31 Mar: +$1,200.00 from Sam"]
 }
 
+test "a long title stops before the longest dates" {
+  expect_readable(shapes_for("title {"@".repeat(27)}\nstart 2027-02-10\nend 2027-02-10\ncash 0"))
+}
+
 fn renamed(model: Model, stem: Str) -> Model {
   lines =
     List.filled_by(model.lines.size, index => Line { ..model.lines[index], name: "{stem}{index}" })
