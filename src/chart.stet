@@ -44,9 +44,11 @@ pub fn render(outlook: Outlook) -> Text {
 }
 
 fn heading(budget: Budget) -> Html {
+  caption = "Cash at the end of each day, {budget.period()}"
+  room = width - 2 * margin - svg.text_width(caption, 15) - 8
   Html.join([
-    svg.text("bold", margin, 56, 28, svg.fit(budget.title, 28, 740, :bold)),
-    svg.text("quiet end", width - margin, 56, 15, "Cash at the end of each day, {budget.period()}"),
+    svg.text("bold", margin, 56, 28, svg.fit(budget.title, 28, room, :bold)),
+    svg.text("quiet end", width - margin, 56, 15, caption),
   ])
 }
 
