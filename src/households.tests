@@ -1,4 +1,5 @@
 // Generated households, which use every kind of date and option that a budget can have.
+import random
 import time { Date }
 import ./model { Dates, Line, Mark, Model, Rule, Step, plus }
 
@@ -120,4 +121,38 @@ pub fn busy() -> Model {
     line("Rent", true, 525, 525, [:from(plus(start, 24), plus(start, 24), :months(1))]),
   ]
   Model { start, days: 52, cash: 70_001, cushion: 10_000, lines }
+}
+
+// Few generated households gain from a plan, and fewer have plans that tie. This one lives from
+// payday to payday, with round amounts, and has up to five bills that can move.
+pub fn stretched(seed: u16) -> Model {
+  var rng = random.new(seed)
+  start = plus(Date { year: 2027, month: 1, day: 1 }, rng.below(800))
+  payday = plus(start, 2 + rng.below(12))
+  pay = 300 + 100 * rng.below(6)
+  var lines: List<Line> = [line("Pay", false, pay, pay + 50, [:from(payday, payday, :weeks(2))])]
+  if rng.below(2) == 0 {
+    weekday = 1 + rng.below(7)
+    lines.push(line("Tips", false, 10 * rng.below(3), 40, [:weekdays(weekday, weekday)]))
+  }
+
+  for index in 0..3 + rng.below(3) {
+    first = plus(start, rng.below(if rng.below(4) == 0 { 60 } else { 12 }) - 1)
+    step = [Step.once, :months(1), :months(1), :weeks(2)][rng.below(4)]
+    dollars = 100 + 50 * rng.below(3)
+    dates: List<Dates> = [:from(first, plus(first, rng.below(3)), step)]
+    var bill = line("Bill {index}", true, dollars - 20, dollars, dates)
+    bill.rule = Rule.all[rng.below(4)]
+    bill.max_delay = 4 + rng.below(11)
+    if bill.dues(start, 0).any(due => due.is_open()) { bill.mark = Mark.all[rng.below(3)] }
+    lines.push(bill)
+  }
+
+  Model {
+    start,
+    days: 1 + rng.below(35),
+    cash: 5000 * rng.below(8),
+    cushion: 5000 * rng.below(4),
+    lines,
+  }
 }

@@ -48,7 +48,7 @@ fn longest_delay(dates: Dates, next: Due, delay: Int) -> Int {
   longest
 }
 
-fn allowed_moves(model: Model, index: Size) -> List<ModelMove> {
+pub fn allowed_moves(model: Model, index: Size) -> List<ModelMove> {
   line = model.lines[index]
   if line.max_delay == 0 or coming(line, model.start, model.days).is_empty() { return [] }
   if line.mark is not :paid and line.dues(model.start, 0).any(due => due.is_open()) { return [] }
@@ -83,6 +83,12 @@ pub fn ModelMove.reach(self, model: Model) -> Int? {
   max(model.days, try (try @landings(model)).last() + 1)
 }
 
+pub fn paydays_of(model: Model, days: Size) -> List<Int> {
+  model.lines
+    .filter(line => not line.is_bill)
+    .flat_map(line => line.dues(model.start, days).filter_map(due => line.possible_days(due).max()))
+}
+
 // Returns a rank that's smaller for a better move, or none if the move doesn't help.
 fn rank(model: Model, worst: [Int], move: ModelMove) -> (Int, Int, Int, Int)? {
   (landings, reach) = (try move.landings(model), try move.reach(model))
@@ -90,11 +96,7 @@ fn rank(model: Model, worst: [Int], move: ModelMove) -> (Int, Int, Int, Int)? {
   gain = lowest([model.days, reach].map(days => lowest(moved[..days]) - lowest(worst[..days])))
   if gain <= 0 { return none }
 
-  paydays = model.lines
-    .filter(line => not line.is_bill)
-    .flat_map(
-      line => line.dues(model.start, worst.size).filter_map(due => line.possible_days(due).max())
-    )
+  paydays = paydays_of(model, worst.size)
   (-gain, landings.count(day => paydays.has(day)), move.delay, move.line)
 }
 

@@ -124,7 +124,7 @@ fn charted_worst(budget: Budget) -> List<Money> {
   worst_steps(budget.cash, payments.expand(budget, budget.end), budget.days())
 }
 
-fn worst_steps(cash: Money, due: [Payment], days: Size) -> List<Money> {
+pub fn worst_steps(cash: Money, due: [Payment], days: Size) -> List<Money> {
   claim result.size == days
   claim every day, balance in result {
     balance.units == cash.units + payments.total_by(due, :worst, day)
@@ -143,7 +143,7 @@ fn after_move(take budget: Budget, move: Move) -> Budget {
   budget
 }
 
-fn with_series(item: Item, series: Series) -> Item {
+pub fn with_series(item: Item, series: Series) -> Item {
   claim every start: Date {
     every day: Size {
       cases.item_total(:worst, result, start, day)
@@ -170,13 +170,13 @@ fn best_candidate(budget: Budget) -> Candidate? {
   (days, last_charted) = (budget.forecast_days(), budget.days() - 1)
   due = payments.expand(budget, budget.forecast_end())
   worst = worst_steps(budget.cash, due, days)
-  paydays = Set.of(due.filter(payment => payment.kind is :income).map(payment => payment.latest))
+  paydays = payments.paydays(due)
 
   var candidates = List<Candidate>()
   for index, item in budget.items {
     invariant every candidate in candidates { is_fit(candidate, budget) }
 
-    moves = moves_of(item, index, budget)
+    moves = moves_of(item, index, budget.start, budget.end)
     if moves.is_empty() { continue }
     before = payments.of_item(item, index, budget.start, budget.forecast_end())
     old_share = worst_steps(0, before, days)
@@ -225,16 +225,16 @@ fn rise_in(before: [Money], after: [Money], days: Size) -> Rise {
   }
 }
 
-// Lists the ways to put off an item whose next payment is on the chart.
-fn moves_of(item: Item, index: Size, budget: Budget) -> List<Move> {
+// Lists the ways to put off an item whose next payment is by `end`, shortest first.
+pub fn moves_of(item: Item, index: Size, start: Date, end: Date) -> List<Move> {
   claim every move in result { move.item == index and 0 < move.delay <= item.max_delay }
-  claim every move in result { puts_off_next(move, item.series[0], item, budget.start) }
+  claim every move in result { puts_off_next(move, item.series[0], item, start) }
 
   if item.max_delay == 0 { return [] }
   series = item.series[0]
-  count = next_payment(series, item, budget.start) else return []
+  count = next_payment(series, item, start) else return []
   next = series.window(count) else panic("the next payment is one of the series")
-  if item.weekend.apply(next.first) > budget.end { return [] }
+  if item.weekend.apply(next.first) > end { return [] }
 
   following = series.window(count + 1)
   var moves = List<Move>()

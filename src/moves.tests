@@ -182,9 +182,9 @@ test "no payment is ever brought forward, or put off past the limit" (
       repeat: :months(months),
     }
 
-    budget = Budget { ..budget_of(0, ["bill Loan: 1, monthly on 1"]), start: first, end: first }
+    budget = budget_of(0, ["bill Loan: 1, monthly on 1"])
     item = Item { ..budget.items[0], series: [series], max_delay: limit }
-    for move in moves_of(item, 0, budget) {
+    for move in moves_of(item, 0, first, first) {
       for count in 0..4800 / months.gcd(4800) {
         (some(was), some(now)) = (series.window(count), move.series.window(count)) else break
         expect 0 <= time.days_between(was.first, now.first) <= limit

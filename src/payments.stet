@@ -203,3 +203,8 @@ pub fn by_worst_day(payments: [Payment], days: Size) -> List<List<Payment>> {
 
   by_day
 }
+
+// The days on which the worst case has pay.
+pub fn paydays(payments: [Payment]) -> Set<Size> {
+  Set.of(payments.filter(payment => payment.kind is :income).map(payment => payment.latest))
+}

@@ -1,0 +1,56 @@
+// Finds the best plan slowly, by the ticket's words. It ranks every delay of every set of bills,
+// and doesn't assume that a longer delay does more.
+import ./model { Line, Model }
+import ./move_model { ModelMove, lowest }
+
+// A move, with what it changes on each day as plans are ranked.
+data Effect { move: ModelMove, changes: List<Int>, on_paydays: Int }
+
+fn alone(model: Model, line: Size) -> Model {
+  Model { ..model, cash: 0, lines: [model.lines[line]] }
+}
+
+fn effect_of(move: ModelMove, model: Model, paydays: [Int]) -> Effect {
+  days = model.days + 35
+  (was, now) = (alone(model, move.line), alone(move.after, move.line))
+  (before, after, landings) = (was.worst(days), now.worst(days), now.worst_payments(days))
+  var changes = List.filled_by(days, day => after[day] - before[day])
+  pushed = was.worst_payments(days).size - landings.size
+  changes[days - 1] -= pushed * model.lines[move.line].most
+  Effect { move, changes, on_paydays: landings.count(payment => paydays.has(payment.day)) }
+}
+
+// Lists the plans that add up to three moves of later bills to `chosen`, as positions in `effects`.
+fn plans_from(chosen: List<Int>, effects: [Effect]) -> List<List<Int>> {
+  var plans: List<List<Int>> = [chosen]
+  if chosen.size == 3 { return plans }
+  for index, effect in effects {
+    if chosen.all(earlier => effects[earlier].move.line < effect.move.line) {
+      plans.append(plans_from(chosen + [index], effects))
+    }
+  }
+
+  plans
+}
+
+pub fn best_moves(model: Model) -> List<ModelMove> {
+  days = model.days + 35
+  (worst, paydays) = (model.worst(days), move_model.paydays_of(model, days))
+  effects = List
+    .filled_by(model.lines.size, line => line)
+    .flat_map(line => move_model.allowed_moves(Model { ..model, days }, line))
+    .map(move => effect_of(move, model, paydays))
+
+  plans = plans_from([], effects)
+  best = plans.min_by(plan => {
+    low = lowest(List.filled_by(days, day => worst[day] + plan.sum(at => effects[at].changes[day])))
+    delays = plan.map(at => effects[at].move.delay)
+    (
+      (max(model.cushion - low, 0), plan.size, -low),
+      (plan.sum(at => effects[at].on_paydays), delays.sum()),
+      (plan.map(at => effects[at].move.line), delays),
+    )
+  }) else panic("one plan has no moves")
+
+  best.map(at => effects[at].move)
+}

@@ -1,0 +1,141 @@
+// Looks for the best moves to make together.
+//
+// A longer delay never leaves less on any day. So a set of bills does the most that it can with
+// each at its longest delay, which settles the lowest point and the sets that reach it. Shorter
+// delays are then only tried for those sets, on the days that have to rise.
+import ./budget { Budget }
+import ./forecast
+import ./money { Money }
+import ./moves { Move }
+import ./payments { Payment }
+import ./schedule
+
+const max_moves = 3
+
+// Returns the moves in the budget's order.
+pub fn best_moves(budget: Budget) -> List<Move> {
+  due = payments.expand(budget, budget.forecast_end())
+  worst = moves.worst_steps(budget.cash, due, budget.forecast_days())
+  bills = movable_bills(budget)
+  longest = bills.map(allowed => gains(budget, allowed[allowed.size - 1]))
+  Goal { lowest, sets } = best_sets(worst, longest, budget.cushion)
+
+  short_days = List.filled_by(worst.size, day => day).filter(day => worst[day] < lowest)
+  shortfalls = short_days.map(day => lowest - worst[day])
+  paydays = payments.paydays(due)
+  options = bills.map(allowed => allowed.map(move => Option.of(move, budget, short_days, paydays)))
+  choices = sets.map(set => cheapest(set, options, shortfalls))
+  (choices.min_by(choice => choice.cost) else panic("some set is the best")).moves
+}
+
+// Lists the moves of each bill that has any, shortest first.
+fn movable_bills(budget: Budget) -> List<List<Move>> {
+  var bills = List<List<Move>>()
+  for index, item in budget.items {
+    allowed = moves.moves_of(item, index, budget.start, budget.forecast_end())
+      .filter(move => can_be_saved(move))
+    if not allowed.is_empty() { bills.push(allowed) }
+  }
+
+  bills
+}
+
+fn can_be_saved(move: Move) -> Bool {
+  opening = move.series.opening
+  schedule.first_year <= opening.first.year and opening.last.year <= schedule.last_year
+}
+
+fn moved_payments(budget: Budget, move: Move) -> List<Payment> {
+  moved = moves.with_series(budget.items[move.item], move.series)
+  payments.of_item(moved, move.item, budget.start, budget.forecast_end())
+}
+
+// What a move adds to each day's worst case. A payment that's pushed past the last day counts as
+// made on it, so that day gains nothing.
+fn gains(budget: Budget, move: Move) -> List<Money> {
+  days = budget.forecast_days()
+  due = payments.of_item(budget.items[move.item], move.item, budget.start, budget.forecast_end())
+  (before, after) =
+    (moves.worst_steps(0, due, days), moves.worst_steps(0, moved_payments(budget, move), days))
+  List.filled_by(days, day => if day + 1 < days { after[day] - before[day] } else { 0 })
+}
+
+// The best plan's lowest point, and the sets of bills that can reach it with no move to spare.
+data Goal { lowest: Money, sets: List<List<Size>> }
+
+// `longest` has the gains of each bill's longest move.
+fn best_sets(worst: [Money], longest: [List<Money>], cushion: Money) -> Goal {
+  ranked = sets_of(0, longest.size, max_moves).map(set => {
+    steps = List.filled_by(worst.size, day => worst[day] + set.sum(bill => longest[bill][day]))
+    lowest = forecast.low_point(steps).balance
+    ((min(lowest, cushion), -set.size, lowest), set)
+  })
+
+  best = ranked.map(((rank, _)) => rank).max() else panic("the empty set is ranked")
+  Goal { lowest: best.2, sets: ranked.filter(((rank, _)) => rank == best).map(((_, set)) => set) }
+}
+
+// Lists the sets of at most `size` numbers in `from..to`, those with earlier numbers first.
+fn sets_of(from: Size, to: Size, size: Size) -> List<List<Size>> {
+  var sets: List<List<Size>> = [[]]
+  if size == 0 { return sets }
+  for first in from..to {
+    for rest in sets_of(first + 1, to, size - 1) { sets.push([first] + rest) }
+  }
+
+  sets
+}
+
+// Costs are compared in the order of these fields.
+data Cost { on_paydays: Int, delay: Int }
+
+Cost is Ordered
+
+fn Cost.plus(self, other: Cost) -> Cost {
+  Cost { on_paydays: @on_paydays + other.on_paydays, delay: @delay + other.delay }
+}
+
+// One way to move a bill. `gains` is only for the days that have to rise.
+data Option { move: Move, gains: List<Money>, cost: Cost }
+
+fn Option.of(move: Move, budget: Budget, short_days: [Int], paydays: Set<Size>) -> Option {
+  by_day = gains(budget, move)
+  on_paydays = moved_payments(budget, move).count(payment => paydays.has(payment.earliest))
+  Option {
+    move,
+    gains: short_days.map(day => by_day[day]),
+    cost: Cost { on_paydays, delay: move.delay },
+  }
+}
+
+data Choice { moves: List<Move>, cost: Cost }
+
+// Returns the cheapest way for a set of bills to make up the shortfalls, which their longest moves
+// have to do. Among equals, it has the shortest delay for each bill in turn.
+fn cheapest(set: [Size], options: [List<Option>], shortfalls: [Money]) -> Choice {
+  if set.is_empty() {
+    return Choice { moves: [], cost: Cost { on_paydays: 0, delay: 0 } }
+  }
+
+  (own, others) = (options[set[0]], set[1..])
+
+  // Pass over the moves that fall short even with the other bills at their longest.
+  var shortest = 0
+  for day, shortfall in shortfalls {
+    needed = shortfall - others.sum(bill => options[bill][options[bill].size - 1].gains[day])
+    while own[shortest].gains[day] < needed { shortest += 1 }
+  }
+
+  if others.is_empty() {
+    option = own[shortest..].min_by(each => each.cost) else panic("the longest move is enough")
+    return Choice { moves: [option.move], cost: option.cost }
+  }
+
+  choices = own[shortest..].map(option => {
+    left = List.filled_by(shortfalls.size, day => shortfalls[day] - option.gains[day])
+    rest = cheapest(others, options, left)
+    Choice { moves: [option.move] + rest.moves, cost: option.cost.plus(rest.cost) }
+  })
+
+  choices.min_by(choice => choice.cost) else panic("the longest move is enough")
+}
