@@ -1,4 +1,4 @@
-// lowpoint BUDGET [--svg FILE]
+// lowpoint BUDGET [--svg FILE] [--plan]
 //
 // Reads a household's budget, and prints its outlook, and saves it as a chart if asked to.
 import cli
@@ -9,12 +9,14 @@ import ./chart
 import ./outlook { Outlook }
 import ./payments
 import ./phrases
+import ./plan
 import ./report
 
 // Finds a household's lowest balance, what's safe to spend, and a bill to move.
 data Options {
   budget: cli.FileOrDash,  // the cash, paydays and bills, or - for standard input
   svg: cli.FileOrDash?,    // where to write the chart
+  plan: Bool,              // move up to three bills, and say what's still short
 }
 
 Options is cli.Cli { budget as "BUDGET", svg as "--svg FILE" }
@@ -26,12 +28,17 @@ fn read_budget(file: cli.FileOrDash) -> List<u8> {
   io.reader_or_stdin(file.path()).read_all() catch e { fail Failure.read_failed("{e}") }
 }
 
-fn outlook_of(bytes: [u8]) -> Outlook {
+fn outlook_of(bytes: [u8], wants_plan: Bool) -> Outlook {
   text = bytes.utf8() else fail Failure.bad_budget("the budget isn't UTF-8 text")
-  Outlook.of(budget_file.parse(text)) catch e {
+  {
+    budget = budget_file.parse(text)
+    if wants_plan { Outlook.planned(budget) } else { Outlook.of(budget) }
+  } catch e {
     fail Failure.bad_budget(match e {
       phrases.Mistake(mistake) => mistake.message
       payments.TooMuchMoney(_) => "the payments add up to more than can be counted"
+      plan.TooManyMovable(bills) =>
+        "--plan takes at most {plan.max_movable} movable bills, but the budget has {bills.count}"
     })
   }
 }
@@ -60,7 +67,7 @@ fn write_outputs(outlook: Outlook, options: Options, budget_bytes: [u8]) {
 
 fn run(options: Options) {
   bytes = read_budget(options.budget)
-  outlook = outlook_of(bytes)
+  outlook = outlook_of(bytes, options.plan)
   write_outputs(outlook, options, bytes) catch io.Error(e) { fail Failure.write_failed("{e}") }
 }
 

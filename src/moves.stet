@@ -11,6 +11,11 @@ import ./schedule { Series, Window }
 // A bill's next payment is put off from `was_due` by `delay` days, and the rest follow in step.
 pub data Move { item: Size, was_due: Date, delay: Delay, series: Series }
 
+pub fn Move.describe(self, budget: Budget) -> Text {
+  dates = "from {budget.date_name(@was_due)} to {budget.date_name(@series.opening.first)}"
+  "Move {budget.items[@item].name} {dates}"
+}
+
 // The lowest point of the first `days` days, before and after a move.
 pub data Rise { days: Size, before: Money, after: Money }
 
@@ -212,7 +217,7 @@ fn best_candidate(budget: Budget) -> Candidate? {
   candidates.min_by(candidate => (-candidate.gain, candidate.on_paydays, candidate.move.delay))
 }
 
-fn rise_in(before: [Money], after: [Money], days: Size) -> Rise {
+pub fn rise_in(before: [Money], after: [Money], days: Size) -> Rise {
   claim result.days == days and days <= before.size and days <= after.size
   claim every day in 0..days { before[day] >= result.before and after[day] >= result.after }
   claim any day in 0..days { before[day] == result.before }

@@ -8,9 +8,11 @@ import ./money { Money }
 import ./moves { Suggestion }
 import ./notes { Note }
 import ./payments { Payment }
+import ./plan { Plan }
 import ./spending
 
-// `forecast` runs on past the chart, and the rest is for the chart's days.
+// `forecast` and `plan` run on past the chart, and the rest is for the chart's days. A plan takes
+// the place of a suggestion, and then `budget` has the plan's dates.
 pub data Outlook {
   budget: Budget,
   forecast: Forecast,
@@ -19,7 +21,8 @@ pub data Outlook {
   dips: List<Dip>,
   allowances: List<Money>,  // what's safe to spend on each day
   spare: List<Money>,       // what's safe to have spent in all, by the end of each day
-  suggestion: Suggestion?,
+  suggestion: Suggestion? = none,
+  plan: Plan? = none,
   notes: List<Note>,
 }
 
@@ -53,35 +56,39 @@ spec fn keeps_cushion(allowances: [Money], budget: Budget) -> Bool {
     }
 }
 
+// The figures and the notes are those of the outlook's own budget.
+spec fn has_true_figures(outlook: Outlook) -> Bool {
+  Outlook { budget, forecast: band, low, allowances, spare, notes: found, .. } = outlook
+  is_band(band, budget)
+    and is_low_point(low, budget)
+    and keeps_cushion(allowances, budget)
+    and spare.size == chart_days(budget)
+    and every day, amount in spare {
+      spending.is_most_spare(amount, day, band.worst, budget.cushion)
+    }
+    and notes.loses_no_bill(found, budget, safe_days(budget))
+    and notes.explains_nothing_safe(found, band.worst, budget.cushion, chart_days(budget))
+}
+
 pub fn Outlook.of(budget: Budget) -> Outlook {
-  claim if succeeds { result.budget == budget and is_band(result.forecast, budget) }
-  claim if succeeds { is_low_point(result.low, budget) }
+  claim if succeeds { result.budget == budget and has_true_figures(result) }
 
   // Spending nothing would keep the cushion too, so this also says which amounts they are.
   claim if succeeds {
-    keeps_cushion(result.allowances, budget)
-      and result.allowances
-        == spending.allowances(result.forecast.worst, budget.cushion, budget.days())
-  }
-
-  claim if succeeds {
-    result.spare.size == chart_days(budget) and every day, amount in result.spare {
-      spending.is_most_spare(amount, day, result.forecast.worst, budget.cushion)
-    }
+    result.allowances == spending.allowances(result.forecast.worst, budget.cushion, budget.days())
   }
 
   claim if succeeds and result.suggestion is some(suggestion) { moves.is_sound(suggestion, budget) }
 
-  claim if succeeds {
-    notes.loses_no_bill(result.notes, budget, safe_days(budget))
-      and notes.explains_nothing_safe(
-        result.notes,
-        result.forecast.worst,
-        budget.cushion,
-        chart_days(budget),
-      )
-  }
+  Outlook { ..without_advice(budget), suggestion: moves.suggest(budget) }
+}
 
+pub fn Outlook.planned(budget: Budget) -> Outlook {
+  chosen = Plan.of(budget)
+  Outlook { ..without_advice(plan.with_moves(budget, chosen.moves)), plan: chosen }
+}
+
+fn without_advice(budget: Budget) -> Outlook {
   days = budget.days()
   due = payments.expand(budget, budget.forecast_end())
   band = Forecast.of(budget.cash, due, budget.forecast_days())
@@ -94,7 +101,6 @@ pub fn Outlook.of(budget: Budget) -> Outlook {
     dips: dips.find(budget.cash, band.worst[..days], by_day),
     allowances: spending.allowances(band.worst, budget.cushion, days),
     spare: spending.spare_by_day(band.worst, budget.cushion)[..days],
-    suggestion: moves.suggest(budget),
     notes: notes.find(budget, band.worst),
   }
 }
@@ -131,6 +137,12 @@ spec fn day_after(spells: [Spell], count: Int) -> Int {
   if 0 < count <= spells.size { spells[count - 1].last + 1 } else { 0 }
 }
 
+// The chart's dates, and whether the figures are for bills that have been moved.
+pub fn Outlook.scope(self) -> Text {
+  has_moves = @plan is some(chosen) and not chosen.moves.is_empty()
+  @budget.period() + if has_moves { ", with the plan's dates" } else { "" }
+}
+
 // Says how the lowest point compares with zero and with the cushion.
 pub fn Outlook.verdict(self) -> Text {
   (balance, cushion) = (@low.balance, @budget.cushion)
@@ -150,8 +162,7 @@ pub fn Outlook.advice(self) -> (Text, Text) {
     return ("No bill can move", "Mark a bill 'movable' to see if a later date would help.")
   }
 
-  (move, rise) = (suggestion.move, suggestion.rise)
-  dates = "from {@budget.date_name(move.was_due)} to {@budget.date_name(move.series.opening.first)}"
+  rise = suggestion.rise
   opening = if rise.days > @budget.days() {
     "Up to {@budget.day_name(rise.days - 1)}, the"
   } else {
@@ -159,7 +170,7 @@ pub fn Outlook.advice(self) -> (Text, Text) {
   }
 
   (
-    "Move {@budget.items[move.item].name} {dates}",
+    suggestion.move.describe(@budget),
     "{opening} lowest point rises by {@budget.show(rise.amount())}, to {@budget.show(rise.after)}.",
   )
 }

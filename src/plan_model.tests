@@ -1,6 +1,7 @@
 // Finds the best plan slowly, by the ticket's words. It ranks every delay of every set of bills,
 // and doesn't assume that a longer delay does more.
-import ./model { Line, Model }
+import time
+import ./model { Model, shown }
 import ./move_model { ModelMove, lowest }
 
 // A move, with what it changes on each day as plans are ranked.
@@ -53,4 +54,46 @@ pub fn best_moves(model: Model) -> List<ModelMove> {
   }) else panic("one plan has no moves")
 
   best.map(at => effects[at].move)
+}
+
+// `after` is the budget with all the moves written into it, and `lines` is the plan in words.
+pub data ModelPlan { moves: List<ModelMove>, after: Model, lines: List<Text> }
+
+pub fn with_moves(model: Model, moves: [ModelMove]) -> Model {
+  var after = copy model
+  for move in moves { after.lines[move.line] = move.after.lines[move.line] }
+  after
+}
+
+pub fn best_plan(model: Model) -> ModelPlan {
+  (moves, days) = (best_moves(model), model.days + 35)
+  after = with_moves(model, moves)
+  var lines = moves.map(move => {
+    day = time.days_between(model.start, move.was_due)
+    name = model.lines[move.line].name
+    "Move {name} from {model.day_name(day)} to {model.day_name(day + move.delay)}."
+  })
+
+  worst = after.worst(days)
+  if not moves.is_empty() {
+    lines.push(
+      "The lowest point rises from {shown(lowest(model.worst(days)))} to {shown(lowest(worst))}."
+    )
+  }
+
+  var first = 0
+  for run in worst.chunks_by(cents => cents < model.cushion) {
+    (shortfall, next) = (model.cushion - lowest(run), first + run.size)
+    need = "Bring in {shown(shortfall)} by {model.day_name(first)}."
+    if shortfall > 0 and next < days {
+      lines.push("{need} You can pay it back on {model.day_name(next)}.")
+    } else if shortfall > 0 {
+      lines.push("{need} You can't pay it all back by {model.day_name(days - 1)}.")
+    }
+
+    first = next
+  }
+
+  if lines.is_empty() { lines.push("Nothing needs to change.") }
+  ModelPlan { moves, after, lines }
 }

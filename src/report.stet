@@ -4,13 +4,18 @@ import ./budget { Budget }
 import ./outlook { Outlook }
 import ./payments { Payment }
 import ./phrases
+import ./plan { Plan }
 
 pub fn render(outlook: Outlook) -> Text {
-  heading = "{outlook.budget.title}, {outlook.budget.period()}\n"
+  heading = "{outlook.budget.title}, {outlook.scope()}\n"
   sections = [
     heading,
     summary(outlook),
-    advice(outlook),
+    if outlook.plan is some(chosen) {
+      plan_section(chosen, outlook.budget)
+    } else {
+      advice(outlook)
+    },
     safe_to_spend(outlook),
     dip_list(outlook),
     daily_table(outlook),
@@ -31,6 +36,10 @@ fn advice(outlook: Outlook) -> Text {
   move = outlook.suggestion?.move else return "{heading}. {detail}\n"
   unmark = if outlook.budget.items[move.item].status is :paid { "remove 'paid' and " } else { "" }
   "{heading}. {detail}\nTo try it, {unmark}change its dates to: {phrases.describe(move.series)}\n"
+}
+
+fn plan_section(chosen: Plan, budget: Budget) -> Text {
+  "{plan.heading(budget)}:\n" + chosen.lines(budget).map(line => "  {line}\n").join("")
 }
 
 fn safe_to_spend(outlook: Outlook) -> Text {

@@ -1,6 +1,7 @@
 import ./budget_file
 import ./households { Household }
 import ./model { Model, WorstPayment, shown }
+import ./plan_model
 
 // Returns the rows of the section that begins with `heading`, with their columns joined by bars.
 fn rows_under(report: Str, heading: Str) -> List<Text> {
@@ -79,3 +80,14 @@ test "each figure in the report is the model's, on its own day" (household: Hous
 }
 
 test "a busy household's report has the model's figures" { expect_true_report(households.busy()) }
+
+test "a plan's report is the one for the new dates, with the plan in place of the advice" {
+  set_time_limit(120s)
+  model = households.stretched(u16(each(0..100)))
+  best = plan_model.best_plan(model)
+  plain = render(Outlook.of(budget_file.parse(best.after.text())))
+  var sections = plain.split_text("\n\n").map(section => Text(section))
+  if not best.moves.is_empty() { sections[0] += ", with the plan's dates" }
+  sections[2] = "Plan, up to {model.day_name(model.days + 34)}:\n  {best.lines.join("\n  ")}"
+  expect render(Outlook.planned(budget_file.parse(model.text()))) == sections.join("\n\n")
+}

@@ -1,0 +1,57 @@
+import ./budget_file
+import ./households { Household }
+import ./model { Model }
+import ./move_model { lowest }
+import ./outlook { Outlook }
+import ./plan_model
+import ./samples { budget_of }
+
+test "the rise has a payment that's pushed past the plan's days on its real day" {
+  budget = budget_of(0, [
+    "income Pay: 100, once on 2027-03-13",
+    "bill Tax: 600, once on 2027-03-10, movable",
+  ])
+  expect Plan.of(budget).lines(budget)
+    == ["Move Tax from Wed 10 Mar to Sun 14 Mar.", "The lowest point rises from -$600.00 to $0.00."]
+}
+
+test "money can be paid back on the plan's last day, but not after it" {
+  (payday, repayment) = each((13, "can pay it back on"), (14, "can't pay it all back by"))
+  budget = budget_of(-5, ["income Pay: 5, once on 2027-03-{payday}"])
+  expect Plan.of(budget).lines(budget)
+    == ["Bring in $5.00 by Thu 7 Jan. You {repayment} Sat 13 Mar."]
+}
+
+// Follows the program's plan through the model's calendar, without asking which plan is best.
+fn expect_no_harm(model: Model) {
+  outlook = Outlook.planned(budget_file.parse(model.text()))
+  (chosen, days) = (outlook.plan else panic("it's planned"), model.days + 35)
+  made = chosen.moves.map(move => {
+    move_model.allowed_moves(Model { ..model, days }, move.item)
+        .first_where(allowed => allowed.was_due == move.was_due and allowed.delay == move.delay)
+      else panic("a move isn't allowed")
+  })
+
+  worst = plan_model.with_moves(model, made).worst(days)
+  for day, least in worst {
+    spent = outlook.allowances.first_items(day + 1).sum()
+    owed = chosen.loans.filter(loan => loan.first <= day <= loan.last).sum(loan => loan.amount)
+    expect least + owed.units - spent.units >= model.cushion
+  }
+
+  for move in made {
+    others = made.filter(other => other.line != move.line)
+    expect lowest(plan_model.with_moves(model, others).worst(days)) < lowest(worst)
+  }
+}
+
+test "a plan keeps the cushion, and each move is allowed and needed" (household: Household) {
+  set_time_limit(120s)
+  model = household.model()
+  expect_no_harm(Model { ..model, lines: model.lines.first_items(max_movable) })
+}
+
+test "a stretched household's plan keeps the cushion, and each move is needed" (seed: u16) {
+  set_time_limit(120s)
+  expect_no_harm(households.stretched(seed))
+}
