@@ -20,13 +20,14 @@ pub fn render(outlook: Outlook) -> Text {
   days = budget.days()
   (worst, best) = (outlook.forecast.worst[..days], outlook.forecast.best[..days])
   var amounts = worst + best + [budget.cushion]
-  if outlook.suggestion is some(suggestion) { amounts.extend(suggestion.worst) }
+  if chart_findings.comparison(outlook) is some(other) { amounts.extend(other.worst) }
   plot = Plot.around(amounts, plot_area, days)
   dips = chart_labels.dips(outlook, plot)
   paydays = chart_labels.paydays(outlook, plot, dips.bottom)
-  foot = footer(outlook, paydays.bottom + 30)
+  steps = chart_findings.plan_list(outlook, plot, paydays.bottom)
+  foot = footer(outlook, steps.bottom + 30)
   layers = [
-    heading(budget),
+    heading(outlook),
     chart_findings.panels(outlook, panels_area),
     date_axis(plot, budget),
     chart_findings.allowance_strip(outlook, plot, strip_top),
@@ -37,17 +38,18 @@ pub fn render(outlook: Outlook) -> Text {
     svg.path("worst", plot.step_line(worst)),
     chart_findings.moved_line(outlook, plot),
     dips.shapes,
+    steps.shapes,
     foot.shapes,
   ]
 
   svg.document(width, foot.bottom + 26, budget.title, outlook.verdict(), layers)
 }
 
-fn heading(budget: Budget) -> Html {
-  caption = "Cash at the end of each day, {budget.period()}"
+fn heading(outlook: Outlook) -> Html {
+  caption = "Cash at the end of each day, {outlook.scope()}"
   room = width - 2 * margin - svg.text_width(caption, 15) - 8
   Html.join([
-    svg.text("bold", margin, 56, 28, svg.fit(budget.title, 28, room, :bold)),
+    svg.text("bold", margin, 56, 28, svg.fit(outlook.budget.title, 28, room, :bold)),
     svg.text("quiet end", width - margin, 56, 15, caption),
   ])
 }
@@ -65,7 +67,7 @@ fn footer(outlook: Outlook, top: F64) -> Section {
     keys.push(("cushion", "{budget.show(budget.cushion)} cushion"))
   }
 
-  if outlook.suggestion is not none { keys.push(("moved", "Worst case after the move")) }
+  if chart_findings.comparison(outlook) is some(other) { keys.push(("moved", other.name)) }
 
   var shapes = List<Html>(), x = plot_area.left, y = top
   for (class, label) in keys {

@@ -4,6 +4,7 @@ import ./households { Household }
 import ./model { Line, Model, plus, shown }
 import ./move_model
 import ./note_model
+import ./plan_model
 import ./read_chart { Picture, Shape, is_near }
 import ./read_labels { expect_readable }
 import ./read_style { Style }
@@ -56,7 +57,8 @@ test "with no move that helps, none is drawn" {
 
 fn alone(amounts: [Int]) -> List<List<Int>> { amounts.map(cents => List.filled(1, cents)) }
 
-fn expect_lines(picture: Picture, model: Model) {
+// `dashed` has the amounts at which the dashed line crosses each day.
+fn expect_lines(picture: Picture, model: Model, dashed: [List<Int>]) {
   worst = model.worst(model.days)
   picture.expect_levels("worst", alone(worst))
   picture.expect_levels("expected", alone(model.expected(model.days)))
@@ -68,13 +70,12 @@ fn expect_lines(picture: Picture, model: Model) {
     "cushion",
     List.filled(model.days, List.filled(min(model.cushion, 1), model.cushion)),
   )
+  picture.expect_levels("moved", dashed)
+}
 
-  // The move's line is only drawn where it leaves the worst case.
-  moved = move_model.best_move(model)?.after.worst(model.days) else worst
-  picture.expect_levels(
-    "moved",
-    List.filled_by(model.days, day => alone(moved)[day].filter(cents => cents != worst[day])),
-  )
+// The dashed line is only drawn where it leaves the worst case.
+fn where_different(other: [Int], worst: [Int]) -> List<List<Int>> {
+  List.filled_by(worst.size, day => alone(other)[day].filter(cents => cents != worst[day]))
 }
 
 test "each date is written over its own day, and each weekend is shaded" {
@@ -262,7 +263,7 @@ fn key_of(picture: Picture) -> Map<Text, Shape> {
 }
 
 // Each line that the key names stands out from the paper, and looks the same on the plot.
-fn expect_visible_lines(picture: Picture, style: Style, model: Model) {
+fn expect_visible_lines(picture: Picture, style: Style, model: Model, dashed_name: Str) {
   var names: List<(Text, Text)> = [
     ("Worst case", "worst"),
     ("Expected", "expected"),
@@ -270,7 +271,7 @@ fn expect_visible_lines(picture: Picture, style: Style, model: Model) {
     ("Payday", "payday"),
   ]
   if model.cushion > 0 { names.push(("{shown(model.cushion)} cushion", "cushion")) }
-  if not picture.paths("moved").is_empty() { names.push(("Worst case after the move", "moved")) }
+  if not picture.paths("moved").is_empty() { names.push((dashed_name, "moved")) }
   key = key_of(picture)
   expect key.keys() == names.map(((name, _)) => name)
 
@@ -306,25 +307,33 @@ fn is_low_point_red(picture: Picture, style: Style) -> Bool {
   (style.fill(picture.shapes[caption + 1]) else panic("a figure has a color")).is_red()
 }
 
+fn words_in(shapes: [Shape]) -> List<Text> {
+  shapes.filter(shape => shape.tag == "text").map(shape => shape.words.replace("&#39;", "'"))
+}
+
 fn expect_true_picture(model: Model) -> Picture {
   outlook = Outlook.of(budget_file.parse(model.text()))
+  worst = model.worst(model.days)
+  moved = move_model.best_move(model)?.after.worst(model.days) else worst
+  expect_drawn(outlook, model, where_different(moved, worst), "Worst case after the move")
+}
+
+fn expect_drawn(outlook: Outlook, model: Model, dashed: [List<Int>], dashed_name: Str) -> Picture {
   drawn = render(outlook)
   (picture, style) = (read_chart.read(drawn, model.days), read_style.read(drawn))
   allowances = outlook.allowances.map(amount => amount.units)
-  expect_lines(picture, model)
+  expect_lines(picture, model, dashed)
   expect_paydays(picture, model)
   expect_blocks(picture, allowances)
   expect_dips(picture, model)
   expect_panels(picture, model, allowances)
   expect_readable(picture.shapes)
-  expect_visible_lines(picture, style, model)
+  expect_visible_lines(picture, style, model, dashed_name)
   expect is_low_point_red(picture, style)
     == model.worst(model.days).any(cents => cents < model.cushion)
 
   // The notes come last, after the line about the worst case.
-  words = picture.shapes
-    .filter(shape => shape.tag == "text")
-    .map(shape => shape.words.replace("&#39;", "'"))
+  words = words_in(picture.shapes)
   about = words.find_where(line => line.starts_with("The worst case has")) else panic("it's there")
   expect words[about + 1..] == note_model.notes(model)
   picture
@@ -518,4 +527,58 @@ test "a dip's number stays inside its disc when there are over a thousand" {
     "income Tips: 1, every 2 days from 2027-01-07",
     "bill Bus: 2, every 2 days from 2027-01-08",
   ])))))
+}
+
+fn expect_true_plan(model: Model) {
+  best = plan_model.best_plan(model)
+  (without, worst) = (model.worst(model.days), best.after.worst(model.days))
+  has_moves = not best.moves.is_empty()
+  dashed = if has_moves and without == worst {
+    alone(worst)
+  } else {
+    where_different(without, worst)
+  }
+
+  outlook = Outlook.planned(budget_file.parse(model.text()))
+  words = words_in(expect_drawn(outlook, best.after, dashed, "Worst case without the plan").shapes)
+  expect words[1].ends_with(", with the plan's dates") == has_moves
+
+  first = words.find("Plan, up to {model.day_name(model.days + 34)}:") else panic("it's listed")
+  expect words[first + 1..].first_items(best.lines.size + 1) == best.lines + ["Worst case"]
+}
+
+test "a plan's chart is the one for the new dates, with all the plan's lines" {
+  set_time_limit(120s)
+  expect_true_plan(households.stretched(u16(each(0..60))))
+}
+
+test "a busy household's plan is drawn where it belongs" { expect_true_plan(households.busy()) }
+
+test "the panel sums up the plan" {
+  (pay, car) = ("income Pay: 600, monthly on 12", "bill Car: 600, monthly on 10")
+  rise = "The lowest point rises from -$100.00 to $500.00."
+  (lines, figure, detail) = each(
+    ("{pay}", "Nothing needs to change", "The worst case keeps your cushion."),
+    ("cushion 501\n{pay}", "Bring in $1.00", "Keep your dates."),
+    ("{pay}\n{car}\nbill Gas: 1, monthly on 9", "Bring in up to $103.00", "Keep your dates."),
+    ("{pay}\n{car}, movable", "Move 1 bill", rise),
+    ("cushion 550\n{pay}\n{car}, movable", "Move 1 bill, bring in up to $50.00", rise),
+  )
+  words = words_in(read_chart.shapes_of(render(Outlook.planned(budget_of(500, [lines])))))
+  expect words[8..11] == ["Plan, up to Sat 13 Mar", figure, detail]
+}
+
+test "a plan's lines are whole and can be read, however long the names" {
+  set_time_limit(120s)
+  name = letters[each(0..letters.size)].repeat(each(12, 90, 2000))
+  currency = each("£", "WEST AFRICAN CFA FRANCS")
+  text =
+    "title {name}\ncurrency {currency}\n{okafors.replace("title", "#").replace("Car loan", name)}"
+  outlook = Outlook.planned(budget_file.parse(text))
+  shapes = read_chart.shapes_of(render(outlook))
+  expect_readable(shapes)
+
+  lines = (outlook.plan else panic("it's planned")).lines(outlook.budget)
+  large = words_in(shapes.filter(shape => shape.tag == "text" and shape.number("font-size") >= 8))
+  expect lines[0].contains(name) and large.join("").contains(lines.join(""))
 }

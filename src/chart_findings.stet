@@ -1,6 +1,11 @@
-// Draws the three findings: the lowest point, what's safe to spend and the bill to move.
+// Draws the three findings: the lowest point, what's safe to spend and the bill to move or the
+// plan.
 import markup
+import ./budget { Budget }
+import ./chart_labels { Section }
+import ./money { Money }
 import ./outlook { Outlook }
+import ./plan { Plan }
 import ./plot { Plot }
 import ./svg { Rect }
 
@@ -60,6 +65,7 @@ fn spending_panel(outlook: Outlook) -> Panel {
 
 fn move_panel(outlook: Outlook) -> Panel {
   budget = outlook.budget
+  if outlook.plan is some(chosen) { return plan_panel(chosen, budget) }
   (heading, detail) = outlook.advice()
   move = outlook.suggestion?.move
     else return Panel { caption: "Suggestion", figure: heading, detail, tone: "" }
@@ -69,6 +75,49 @@ fn move_panel(outlook: Outlook) -> Panel {
     detail,
     tone: "suggested",
   }
+}
+
+fn plan_panel(chosen: Plan, budget: Budget) -> Panel {
+  moving = "Move {chosen.moves.size.with_noun("bill", "bills")}"
+  most = chosen.loans.map(loan => loan.amount).max()
+  up_to = if chosen.loans.size > 1 { "up to " } else { "" }
+  (figure, detail): (Text, Text) = match (chosen.moves.is_empty(), most) {
+    (true, none) => ("Nothing needs to change", "The worst case keeps your cushion.")
+    (true, some(amount)) => ("Bring in {up_to}{budget.show(amount)}", "Keep your dates.")
+    (false, none) => (moving, chosen.describe_rise(budget))
+    (false, some(amount)) =>
+      ("{moving}, bring in {up_to}{budget.show(amount)}", chosen.describe_rise(budget))
+  }
+
+  is_needed = not chosen.moves.is_empty() or most is not none
+  Panel {
+    caption: plan.heading(budget),
+    figure,
+    detail,
+    tone: if is_needed { "suggested" } else { "" },
+  }
+}
+
+// The smallest that a line of the plan is drawn, before it runs on to another.
+const smallest_size = 8
+
+// Every line of the plan, below `top`.
+pub fn plan_list(outlook: Outlook, plot: Plot, top: F64) -> Section {
+  chosen = outlook.plan else return Section { shapes: "", bottom: top }
+  (left, room) = (plot.area.left, plot.area.right - plot.area.left)
+  var y = top + 30
+  var shapes: List<Html> = [
+    svg.text("bold suggested", left, y, 13, "{plan.heading(outlook.budget)}:"),
+  ]
+  for line in chosen.lines(outlook.budget) {
+    size = max(svg.size_to_fit(line, 13, room), smallest_size)
+    for piece in svg.split_to_fit(line, size, room) {
+      y += 20
+      shapes.push(svg.text("", left, y, size, piece))
+    }
+  }
+
+  Section { shapes: Html.join(shapes), bottom: y }
 }
 
 // A strip with a block for each spell of days that have the same allowance.
@@ -99,9 +148,24 @@ pub fn allowance_strip(outlook: Outlook, plot: Plot, top: F64) -> Html {
   Html.join(shapes)
 }
 
-// The worst case as it would be after the suggested move, on the days when that's different.
+// The worst case on the chart's days with other dates, and its name in the key.
+pub data Comparison { name: Text, worst: List<Money> }
+
+pub fn comparison(outlook: Outlook) -> Comparison? {
+  if outlook.plan is some(chosen) and not chosen.moves.is_empty() {
+    return Comparison {
+      name: "Worst case without the plan",
+      worst: chosen.without[..outlook.budget.days()],
+    }
+  }
+
+  Comparison { name: "Worst case after the move", worst: try outlook.suggestion?.worst }
+}
+
+// The worst case as it would be with the other dates, on the days when that's different.
 pub fn moved_line(outlook: Outlook, plot: Plot) -> Html {
-  moved = outlook.suggestion?.worst else return ""
+  other = comparison(outlook) else return ""
+  moved = other.worst
   var path = "", first = 0
   differences = List.filled_by(moved.size, day => moved[day] != outlook.forecast.worst[day])
   for run in differences.chunks_by(differs => differs) {
@@ -114,5 +178,6 @@ pub fn moved_line(outlook: Outlook, plot: Plot) -> Html {
     first = end
   }
 
-  svg.path("moved", path)
+  // A plan's moves may all come after the chart, and the key still needs its line.
+  svg.path("moved", if path.is_empty() { plot.step_line(moved) } else { path })
 }

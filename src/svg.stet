@@ -43,6 +43,24 @@ pub fn fit(words: Str, size: Int, width: F64, weight: Weight = :regular) -> Text
   kept + "…"
 }
 
+// Breaks text into pieces that each fit a width, and loses none of it.
+pub fn split_to_fit(words: Str, size: Int, width: F64) -> List<Text> {
+  if text_width(words, size) <= width { return [words] }
+  var pieces = List<Text>(), piece = "", room = width
+  for character in unicode.graphemes(words) {
+    needed = text_width(character, size)
+    if needed > room {
+      pieces.push(replace(edit piece, ""))
+      room = width
+    }
+
+    piece += character
+    room -= needed
+  }
+
+  pieces + [piece]
+}
+
 // Returns the largest font size up to `size` that fits. It's for figures, which mustn't be cut.
 pub fn size_to_fit(words: Str, size: Int, width: F64, weight: Weight = :regular) -> Int {
   (width / text_width(words, 1, weight)).to_int_clamped(1, size)
