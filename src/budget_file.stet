@@ -15,18 +15,25 @@ type Draft {
   cash: Money? = none,
   cushion: Amount? = none,
   items: List<Item> = [],
+  item_lines: List<Size> = [],
   names: Set<Text> = Set(),
 }
 
-pub fn parse(text: Str) -> Budget {
+pub fn parse(text: Str) -> Budget { draft_of(text).finish() }
+
+// The line that each of the budget's items is on, counted from 0.
+pub fn item_lines(text: Str) -> List<Size> { draft_of(text).item_lines }
+
+fn draft_of(text: Str) -> Draft {
   var draft = Draft {}
   for index, untrimmed in text.trim_prefix("\u{FEFF}").lines() {
     line = unicode.trim(untrimmed).replace("\t", " ")
     if line.is_empty() or is_comment(line) { continue }
     draft.add_line(line) catch e { fail mistake("line {index + 1}: {e.message}") }
+    if draft.items.size > draft.item_lines.size { draft.item_lines.push(index) }
   }
 
-  draft.finish()
+  draft
 }
 
 // An editor may show a control or a separator as a new line, so a comment that has one could be

@@ -1,0 +1,77 @@
+import ./households { Household }
+import ./outlook { Outlook }
+import ./plan
+
+fn saved(text: Str) -> Text {
+  with_moves(text, plan.Plan.of(budget_file.parse(text)).moves)
+}
+
+const opening = "start 2027-01-07\ncash 0\nincome Pay: 9,000, monthly on 12\n"
+
+test "only the dates, 'movable' and 'paid' change on a moved bill's line" {
+  dates = "every month from 2027-01-13"
+  (line, expected) = each(
+    ("bill Car: 1,600, monthly on 10, movable", "bill Car: 1,600, {dates}"),
+    (
+      "  BILL  Car :1,600..1,700 ,  Monthly  ON 10th  ,   Movable 9 Days , Weekend Stay  ",
+      "  BILL  Car :1,600..1,700 ,  {dates}   , Weekend Stay  ",
+    ),
+    ("bill\tCar:\t6,\tmonthly\ton\t10,\tmovable\t\r\n", "bill\tCar:\t6,\t{dates}\t\r\n"),
+    ("\u{A0}bill Café: 6, monthly on 10, movable\u{A0}\r", "\u{A0}bill Café: 6, {dates}\u{A0}\r"),
+    (
+      "bill Car: paid, movable, monthly: 6, monthly on 10, movable\n\n",
+      "bill Car: paid, movable, monthly: 6, {dates}\n\n",
+    ),
+    (
+      "bill Car: 6, every year from 2020-01-10, movable",
+      "bill Car: 6, every 12 months from 2027-01-13",
+    ),
+  )
+  expect saved(opening + line) == opening + expected
+}
+
+test "'paid' goes from a moved bill, and stays on one that isn't moved" {
+  rest = """
+    start 2027-01-07
+    cash 1
+    income Pay: 9, once on 2027-02-10
+    bill Oil: 0, monthly on 6..8, paid, movable
+
+    """
+  expect saved(rest + "bill Gas: 4, monthly on 6..8, movable, PAID")
+    == rest + "bill Gas: 4, every month from 2027-02-11..2027-02-13"
+}
+
+test "a byte-order mark, comments, blank lines and line endings are kept" {
+  before = "\u{FEFF}# bill Car: 6, monthly on 10, movable\r\n\r\n \n{opening.replace("\n", "\r\n")}"
+  expect saved(before + "bill Car: 6, monthly on 10, movable\r\n# The end")
+    == before + "bill Car: 6, every month from 2027-01-13\r\n# The end"
+  expect saved(before) == before
+  expect saved("\u{FEFF}bill Car: 6, monthly on 10, movable\n{opening}")
+    == "\u{FEFF}bill Car: 6, every month from 2027-01-13\n{opening}"
+}
+
+fn expect_same_figures(text: Str) {
+  planned = Outlook.planned(budget_file.parse(text))
+  again = Outlook.of(budget_file.parse(saved(text)))
+  expect Outlook { ..again, suggestion: none } == Outlook { ..planned, plan: none }
+
+  // Only the moved bills' lines change, and a second plan leaves those bills alone.
+  moved = (planned.plan else panic("it's planned")).moves.map(move => move.item)
+  (old_lines, new_lines) = (text.lines(), saved(text).lines().map(line => Text(line)))
+  expect new_lines.size == old_lines.size
+  expect new_lines.count(line => not old_lines.has(line)) == moved.size
+  expect plan.Plan.of(again.budget).moves.all(move => not moved.has(move.item))
+}
+
+test "the saved budget gives the plan's figures" (household: Household) {
+  set_time_limit(120s)
+  expect_same_figures(
+    Household { ..household, entries: household.entries.first_items(plan.max_movable) }.text()
+  )
+}
+
+test "a stretched household's saved budget gives the plan's figures" {
+  set_time_limit(120s)
+  expect_same_figures(households.stretched(u16(each(0..200))).text())
+}
