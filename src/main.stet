@@ -1,7 +1,9 @@
-// lowpoint BUDGET [--svg FILE] [--plan]
+// lowpoint BUDGET [--svg FILE] [--plan [--save FILE]]
 //
-// Reads a household's budget, and prints its outlook, and saves it as a chart if asked to.
+// Reads a household's budget, and prints its outlook, and saves it as a chart if asked to. With a
+// plan, it can save the budget with the plan's dates too.
 import cli
+import file_details
 import io
 import system
 import ./budget_file
@@ -11,25 +13,28 @@ import ./payments
 import ./phrases
 import ./plan
 import ./report
+import ./saved_budget
 
 // Finds a household's lowest balance, what's safe to spend, and a bill to move.
 data Options {
   budget: cli.FileOrDash,  // the cash, paydays and bills, or - for standard input
   svg: cli.FileOrDash?,    // where to write the chart
   plan: Bool,              // move up to three bills, and say what's still short
+  save: cli.FileOrDash?,   // where to write the budget with the plan's dates
+} where plan or save is none, "--save needs --plan"
+
+Options is cli.Cli {
+  budget as "BUDGET", svg as "--svg FILE", save as "--save FILE"
 }
 
-Options is cli.Cli { budget as "BUDGET", svg as "--svg FILE" }
-
 // The ways that a run can fail. Each one holds the message for the user.
-type Failure = bad_budget(Text) | would_overwrite | read_failed(Text) | write_failed(Text)
+type Failure = bad_budget(Text) | clash(Text) | read_failed(Text) | write_failed(Text)
 
 fn read_budget(file: cli.FileOrDash) -> List<u8> {
   io.reader_or_stdin(file.path()).read_all() catch e { fail Failure.read_failed("{e}") }
 }
 
-fn outlook_of(bytes: [u8], wants_plan: Bool) -> Outlook {
-  text = bytes.utf8() else fail Failure.bad_budget("the budget isn't UTF-8 text")
+fn outlook_of(text: Str, wants_plan: Bool) -> Outlook {
   {
     budget = budget_file.parse(text)
     if wants_plan { Outlook.planned(budget) } else { Outlook.of(budget) }
@@ -52,23 +57,66 @@ fn is_budget_file(output: Path, input: Path?, bytes: [u8]) -> Bool {
     and io.read(output) == bytes
 }
 
-fn write_outputs(outlook: Outlook, options: Options, budget_bytes: [u8]) {
+fn is_stdout(output: cli.FileOrDash) -> Bool { output.text() is "-" | "/dev/stdout" | "/dev/fd/1" }
+
+fn is_same_place(first: cli.FileOrDash, second: cli.FileOrDash) -> Bool {
+  if is_stdout(first) and is_stdout(second) { return true }
+  (some(one), some(other)) = (first.path(), second.path()) else return false
+  if io.stat(one) is not none or io.stat(other) is not none { return io.is_same_file(one, other) }
+
+  // Neither is there yet, so compare the names that saving would create, at the end of any link.
+  (name, other_name) = (file_details.resolve_link(one), file_details.resolve_link(other))
+  io.is_within(name, other_name) and io.is_within(other_name, name)
+}
+
+// A chart or a budget to write. Without a path, it's printed in place of the report.
+data Output { path: Path?, text: Text }
+
+// Lists what the options ask for, or fails if one of them would take the place of something else.
+fn outputs_of(outlook: Outlook, options: Options, text: Str) -> List<Output> {
+  input = options.budget.path()
+  var outputs = List<Output>()
   if options.svg is some(svg) {
-    if svg.path() is some(output) and is_budget_file(output, options.budget.path(), budget_bytes) {
-      fail Failure.would_overwrite
+    if svg.path() is some(output) and is_budget_file(output, input, text) {
+      fail Failure.clash("the chart would overwrite the budget")
     }
 
-    io.save_or_print(svg.path(), add => add(chart.render(outlook)))
-    if svg.path() is none { return }
+    outputs.push(Output { path: svg.path(), text: chart.render(outlook) })
   }
 
-  io.with_stdout(add => add(report.render(outlook)))
+  if options.save is some(save) and outlook.plan is some(chosen) {
+    if options.svg is some(svg) and is_same_place(save, svg) {
+      fail Failure.clash("--save and --svg name the same place")
+    }
+
+    saved = saved_budget.with_moves(text, chosen.moves)
+    if saved != text and save.path() is some(output) and is_budget_file(output, input, text) {
+      fail Failure.clash("--save would overwrite the budget")
+    }
+
+    outputs.push(Output { path: save.path(), text: saved })
+  }
+
+  outputs
+}
+
+// Files come first, so that nothing is printed if one can't be saved.
+fn write_outputs(outlook: Outlook, outputs: [Output]) {
+  for output in outputs {
+    if output.path is not none { io.save_or_print(output.path, add => add(output.text)) }
+  }
+
+  printed = outputs.first_where(output => output.path is none)?.text else report.render(outlook)
+  io.with_stdout(add => add(printed))
 }
 
 fn run(options: Options) {
   bytes = read_budget(options.budget)
-  outlook = outlook_of(bytes, options.plan)
-  write_outputs(outlook, options, bytes) catch io.Error(e) { fail Failure.write_failed("{e}") }
+  text = bytes.utf8() else fail Failure.bad_budget("the budget isn't UTF-8 text")
+  outlook = outlook_of(text, options.plan)
+  write_outputs(outlook, outputs_of(outlook, options, text)) catch io.Error(e) {
+    fail Failure.write_failed("{e}")
+  }
 }
 
 // Prints the message on standard error, with any control characters escaped, and returns the code.
@@ -81,8 +129,7 @@ fn main() -> u8 {
   run(options) catch failure {
     return match failure {
       :bad_budget(message) => report_error(1, message)
-      :would_overwrite => report_error(2, "the chart would overwrite the budget")
-      :read_failed(message) => report_error(2, message)
+      :clash(message) | :read_failed(message) => report_error(2, message)
       :write_failed(message) => report_error(3, message)
     }
   }

@@ -569,3 +569,150 @@ test "--plan takes 20 movable bills, and refuses 21" with scenarios {
     }
   })
 }
+
+const twins = """
+  start 2027-03-01
+  end 2027-03-21
+  cash 100
+  income Pay: 500, every 2 weeks from 2027-03-05
+  bill Phone: 150, monthly on 3, movable 5 days
+  bill Loan: 500, monthly on 17, movable 5 days
+
+  """
+
+const twins_report = """
+  The month's low point, 1 Mar 2027 to 21 Mar 2027, with the plan's dates
+
+  Lowest point: $100.00 on Mon 1 Mar, in the worst case. Every bill in these dates is covered.
+
+  Plan, up to Sun 25 Apr:
+    Move Phone from Wed 3 Mar to Sat 6 Mar.
+    Move Loan from Wed 17 Mar to Sat 20 Mar.
+    The lowest point rises from -$50.00 to $100.00.
+
+  Safe to spend, on top of what's listed:
+    $21.42 a day  Mon 1 Mar to Sun 21 Mar
+
+  Dips in the worst case:
+    1.  Sat 6 Mar   $450.00  after Phone $150.00
+    2.  Sat 20 Mar  $450.00  after Loan $500.00
+
+  End of day    Worst  Expected     Best  Safe a day  Safe in all  In the worst case
+  Mon 1 Mar   $100.00   $100.00  $100.00      $21.42      $100.00
+  Tue 2 Mar   $100.00   $100.00  $100.00      $21.42      $100.00
+  Wed 3 Mar   $100.00   $100.00  $100.00      $21.42      $100.00
+  Thu 4 Mar   $100.00   $100.00  $100.00      $21.42      $100.00
+  Fri 5 Mar   $600.00   $600.00  $600.00      $21.42      $450.00  Pay +$500.00
+  Sat 6 Mar   $450.00   $450.00  $450.00      $21.42      $450.00  Phone -$150.00
+  Sun 7 Mar   $450.00   $450.00  $450.00      $21.42      $450.00
+  Mon 8 Mar   $450.00   $450.00  $450.00      $21.42      $450.00
+  Tue 9 Mar   $450.00   $450.00  $450.00      $21.42      $450.00
+  Wed 10 Mar  $450.00   $450.00  $450.00      $21.42      $450.00
+  Thu 11 Mar  $450.00   $450.00  $450.00      $21.42      $450.00
+  Fri 12 Mar  $450.00   $450.00  $450.00      $21.42      $450.00
+  Sat 13 Mar  $450.00   $450.00  $450.00      $21.42      $450.00
+  Sun 14 Mar  $450.00   $450.00  $450.00      $21.42      $450.00
+  Mon 15 Mar  $450.00   $450.00  $450.00      $21.42      $450.00
+  Tue 16 Mar  $450.00   $450.00  $450.00      $21.42      $450.00
+  Wed 17 Mar  $450.00   $450.00  $450.00      $21.42      $450.00
+  Thu 18 Mar  $450.00   $450.00  $450.00      $21.42      $450.00
+  Fri 19 Mar  $950.00   $950.00  $950.00      $21.42      $450.00  Pay +$500.00
+  Sat 20 Mar  $450.00   $450.00  $450.00      $21.42      $450.00  Loan -$500.00
+  Sun 21 Mar  $450.00   $450.00  $450.00      $21.42      $450.00
+
+  'Safe in all' is the most you can have spent by that day, in place of the daily amounts.
+
+  """
+
+fn with_twins(scene: fn()) {
+  scenarios.run(main, autostart: false, files: [("twin.txt", twins), ("copy.txt", twins)], scene)
+}
+
+test "--save writes a budget that gives the plan's figures, and has nothing left to move"
+    with scenarios {
+  sections = twins_report.split_text("\n\n").list()
+  again = twins_report
+    .replace(", with the plan's dates", "")
+    .replace(
+      sections[2],
+      "No bill can move. Mark a bill 'movable' to see if a later date would help.",
+    )
+  with_twins(() => {
+    expect run_command("twin.txt --plan --save new.txt") == CommandResult { stdout: twins_report }
+    expect run_command("new.txt") == CommandResult { stdout: again }
+    expect read_file("twin.txt") == twins
+  })
+}
+
+test "--save - prints the budget in place of the report" with scenarios {
+  budget = """
+    # Either move would keep the cushion, and the loan's does more.
+    start    2027-03-02
+    cash     270
+    cushion  50
+
+    income Pay: 900, monthly on 5
+    bill Card: 120, once on 2027-04-04, movable
+    bill Rent: 900, once on 2027-03-20
+    bill Loan:  200, monthly on 1..3, paid, movable 10 days, weekend after
+
+    """
+  stdout = """
+    # Either move would keep the cushion, and the loan's does more.
+    start    2027-03-02
+    cash     270
+    cushion  50
+
+    income Pay: 900, monthly on 5
+    bill Card: 120, once on 2027-04-04, movable
+    bill Rent: 900, once on 2027-03-20
+    bill Loan:  200, every month from 2027-04-06..2027-04-08, weekend after
+
+    """
+  with_tool(() => {
+    expect run_command("- --plan --save -", input: budget) == CommandResult { stdout }
+  })
+}
+
+test "the chart and the budget can both be written, and either can be printed" with scenarios {
+  with_twins(() => {
+    expect run_command("twin.txt --plan --save a.txt --svg a.svg").stdout == twins_report
+    expect run_command("twin.txt --plan --save - --svg b.svg").stdout == read_file("a.txt")
+    expect run_command("twin.txt --plan --save b.txt --svg -").stdout == read_file("a.svg")
+    expect read_file("b.txt") == read_file("a.txt") and read_file("b.svg") == read_file("a.svg")
+  })
+}
+
+test "a --save that's refused exits with 2, and writes nothing" with scenarios {
+  (arguments, message) = each(
+    ("- --save -", "--save needs --plan (see --help)"),
+    ("twin.txt --save new --svg other", "--save needs --plan (see --help)"),
+    ("twin.txt --plan --save - --svg -", "--save and --svg name the same place"),
+    ("twin.txt --plan --save new --svg ./new", "--save and --svg name the same place"),
+    ("twin.txt --plan --save twin.txt", "--save would overwrite the budget"),
+    ("twin.txt --plan --save copy.txt --svg new", "--save would overwrite the budget"),
+    ("- --plan --save twin.txt --svg -", "--save would overwrite the budget"),
+    ("twin.txt --plan --save new --svg twin.txt", "the chart would overwrite the budget"),
+  )
+  with_twins(() => {
+    expect run_command(arguments, input: twins)
+      == CommandResult { exit_code: 2, stderr: "lowpoint: {message}\n" }
+    expect read_file("twin.txt") == twins and read_file("copy.txt") == twins
+    expect read_file("new") is none and read_file("other") is none
+  })
+}
+
+test "a plan with no moves can be saved over its budget, which stays the same" with scenarios {
+  budget = "start 2027-01-07\r\ncash -5\r\nbill Gas: 1, monthly on 9, movable"
+  scenarios.run(main, autostart: false, files: [("budget.txt", budget)], () => {
+    expect run_command("budget.txt --plan --save budget.txt").exit_code == 0
+    expect read_file("budget.txt") == budget
+  })
+}
+
+test "a budget that can't be saved exits with 3, and prints nothing" with scenarios {
+  with_twins(() => {
+    outcome = run_command("twin.txt --plan --save missing/new.txt --svg -")
+    expect outcome.exit_code == 3 and outcome.stdout == ""
+  })
+}

@@ -56,6 +56,41 @@ cmp other.svg chart.svg
 "$PROGRAM" - --svg /dev/stdout < budget.txt | cat > piped.txt
 expect_text piped.txt '</svg>'
 
+# A plan's budget is refused the same names, and any name that leads to the chart's file.
+cat > movable.txt <<'END'
+start 2027-02-01
+cash 0
+income Pay: 5, once on 2027-02-10
+bill Car: 5, once on 2027-02-08, movable
+END
+cp movable.txt original.txt
+ln -sf movable.txt symlink.txt
+ln -f movable.txt hardlink.txt
+for output in movable.txt ./movable.txt symlink.txt hardlink.txt original.txt; do
+  for input in movable.txt symlink.txt -; do
+    expect_exit 2 "$PROGRAM" $input --plan --save $output < movable.txt
+    expect_text err 'would overwrite the budget'
+    cmp movable.txt original.txt
+  done
+done
+
+ln -s . here
+ln -s new.txt dangling.txt
+ln chart.svg linked.svg
+for pair in 'new.txt here/new.txt' 'new.txt dangling.txt' 'dangling.txt new.txt' \
+  'chart.svg linked.svg' '- /dev/stdout'
+do
+  expect_exit 2 "$PROGRAM" movable.txt --plan --save "${pair% *}" --svg "${pair#* }"
+  expect_text err 'the same place'
+  test ! -e new.txt
+  test ! -s out
+  cmp chart.svg other.svg
+done
+
+"$PROGRAM" movable.txt --plan --save dangling.txt --svg /dev/stdout | cat > piped.txt
+expect_text piped.txt '</svg>'
+expect_text new.txt 'bill Car: 5, once on 2027-02-11'
+
 # The longest chart there can be. Each of its 13,200 months leaves one cent over.
 cat > centuries.txt <<'END'
 start 1900-01-01
