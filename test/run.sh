@@ -104,6 +104,21 @@ expect_text out 'Move Rent from Sat 27 Jan 1900 to Thu 1 Feb 1900'
 grep -q '^Tue 31 Dec 2999  *\$132.00 ' out
 expect_text chart.svg '</svg>'
 
+expect_exit 0 "$PROGRAM" centuries.txt --plan --svg chart.svg
+expect_text out 'Plan, up to Tue 4 Feb 3000:'
+expect_text out 'Move Rent from Sat 27 Jan 1900 to Thu 1 Feb 1900'
+
+# A year's plan takes under ten seconds. These bills are all alike, so every three of them tie, and
+# each can take any of its 31 delays.
+{
+  printf 'start 2027-01-07\nend 2028-01-06\ncash 0\n'
+  echo 'income Pay: 2,000, every 32 days from 2027-01-09'
+  for bill in $(seq 20); do echo "bill B$bill: 100, every 32 days from 2027-01-08, movable 31 days"; done
+} > twenty.txt
+expect_exit 0 timeout 10 "$PROGRAM" twenty.txt --plan --svg chart.svg --save new.txt
+expect_text out 'Move B3 from Fri 8 Jan 2027 to Sun 10 Jan 2027'
+expect_text out 'The lowest point rises from -$2,000.00 to -$1,700.00.'
+
 expect_exit 1 "$PROGRAM" chart.svg
 expect_text err 'line 1: expected start'
 
