@@ -61,7 +61,7 @@ spec fn is_paid_up(budget: Budget, move: Move, day: Int) -> Bool {
 }
 
 // Only a movable bill is moved, and no further than it can be.
-spec fn is_allowed(budget: Budget, move: Move) -> Bool {
+pub spec fn is_allowed(budget: Budget, move: Move) -> Bool {
   budget.items.get(move.item) is some(item)
     and item.kind is :bill
     and 0 < move.delay <= item.max_delay
@@ -71,7 +71,7 @@ spec fn is_allowed(budget: Budget, move: Move) -> Bool {
 
 // The new dates are those of the next payment, `delay` days later. Changing to them drops no
 // payment, since each other one was made before the start, or is due after the new date.
-spec fn puts_off_next(move: Move, series: Series, item: Item, start: Date) -> Bool {
+pub spec fn puts_off_next(move: Move, series: Series, item: Item, start: Date) -> Bool {
   move.series.repeat == series.repeat and any next in 0..schedule.max_repeats {
     is_next(next, series, item, start)
       and time.epoch_day(move.was_due) == series.first_day(next)

@@ -4,6 +4,7 @@ import ./budget { Budget }
 import ./cases
 import ./dips { Dip }
 import ./forecast { Forecast, LowPoint }
+import ./loans { Loan }
 import ./money { Money }
 import ./moves { Suggestion }
 import ./notes { Note }
@@ -83,12 +84,39 @@ pub fn Outlook.of(budget: Budget) -> Outlook {
   Outlook { ..without_advice(budget), suggestion: moves.suggest(budget) }
 }
 
+// With every daily amount spent, each day keeps the cushion by itself, or by that day's loan.
+spec fn gets_through(allowances: [Money], loans: [Loan], budget: Budget) -> Bool {
+  every day in 0..safe_days(budget) {
+    left = worst_on(day, budget) - spending.cents_in(allowances[..min(day + 1, allowances.size)])
+    left >= budget.cushion.units or any loan in loans {
+      loan.first <= day <= loan.last and left + loan.amount.units >= budget.cushion.units
+    }
+  }
+}
+
 pub fn Outlook.planned(budget: Budget) -> Outlook {
-  chosen = Plan.of(budget)
-  Outlook { ..without_advice(plan.with_moves(budget, chosen.moves)), plan: chosen }
+  claim if succeeds { has_true_figures(result) }
+  claim if succeeds {
+    result.allowances == spending.allowances(result.forecast.worst, budget.cushion, budget.days())
+  }
+
+  claim if succeeds {
+    result.plan is some(chosen)
+      and plan.is_sound(chosen, result.budget, budget, safe_days(budget))
+      and loans.are_exact(chosen.loans, result.forecast.worst, budget.cushion)
+      and gets_through(result.allowances, chosen.loans, result.budget)
+  }
+
+  (chosen, planned) = plan.make(budget)
+  Outlook { ..without_advice(planned), plan: chosen }
 }
 
 fn without_advice(budget: Budget) -> Outlook {
+  claim if succeeds { result.budget == budget and has_true_figures(result) }
+  claim if succeeds {
+    result.allowances == spending.allowances(result.forecast.worst, budget.cushion, budget.days())
+  }
+
   days = budget.days()
   due = payments.expand(budget, budget.forecast_end())
   band = Forecast.of(budget.cash, due, budget.forecast_days())

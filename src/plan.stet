@@ -1,6 +1,8 @@
 // A plan for the chart's days and the five weeks after: the bills to move, and the money to bring
 // in.
 import ./budget { Budget, Item }
+import ./cases
+import ./forecast
 import ./loans { Loan }
 import ./money { Money }
 import ./moves { Move, Rise }
@@ -15,24 +17,98 @@ pub data TooManyMovable { count: Size }
 // `without` is the worst case if no bill is moved. It and `rise` are for all the plan's days.
 pub data Plan { moves: List<Move>, rise: Rise, loans: List<Loan>, without: List<Money> }
 
-pub fn Plan.of(budget: Budget) -> Plan {
+// `planned` is the budget with the moved bills' new dates, and nothing else that counts is changed.
+spec fn has_moves(planned: Budget, budget: Budget, chosen: [Move]) -> Bool {
+  planned == Budget { ..budget, items: planned.items }
+    and planned.items.size == budget.items.size
+    and every move in chosen {
+      move.item < budget.items.size
+        and is_moved(planned.items[move.item], budget.items[move.item], move)
+    }
+    and every index, item in budget.items {
+      planned.items[index] == item or any move in chosen { move.item == index }
+    }
+}
+
+spec fn is_moved(now: Item, was: Item, move: Move) -> Bool {
+  (now.name, now.kind, now.amount, now.weekend) == (was.name, was.kind, was.amount, was.weekend)
+    and now.series[..] is [series]
+    and series == move.series
+    and now.status is :unknown
+    and now.max_delay == 0
+}
+
+spec fn is_lowest(lowest: Money, budget: Budget, days: Int) -> Bool {
+  every day in 0..days { cases.balance(:worst, budget, day) >= lowest.units }
+    and any day in 0..days { cases.balance(:worst, budget, day) == lowest.units }
+}
+
+// With this bill back on its old dates, some day would be below `lowest`.
+spec fn is_needed(move: Move, planned: Budget, budget: Budget, lowest: Money, days: Int) -> Bool {
+  planned.items.get(move.item) is some(now)
+    and budget.items.get(move.item) is some(was)
+    and any day in 0..days { worst_with(planned, now, was, day) < lowest.units }
+}
+
+spec fn worst_with(planned: Budget, now: Item, was: Item, day: Int) -> Int {
+  cases.balance(:worst, planned, day)
+    - cases.item_total(:worst, now, planned.start, day)
+    + cases.item_total(:worst, was, planned.start, day)
+}
+
+pub spec fn is_worst(steps: [Money], budget: Budget) -> Bool {
+  steps.size == budget.forecast_days()
+    and every day, balance in steps { balance.units == cases.balance(:worst, budget, day) }
+}
+
+// The plan's figures are those of the budget before and after its moves, over this many days.
+pub spec fn is_sound(plan: Plan, planned: Budget, budget: Budget, days: Int) -> Bool {
+  plan_search.are_allowed(plan.moves, budget)
+    and has_moves(planned, budget, plan.moves)
+    and is_worst(plan.without, budget)
+    and is_lowest(plan.rise.before, budget, days)
+    and is_lowest(plan.rise.after, planned, days)
+    and every move in plan.moves { is_needed(move, planned, budget, plan.rise.after, days) }
+}
+
+// Returns the plan, and the budget with its dates.
+pub fn make(budget: Budget) -> (Plan, Budget) {
+  claim if succeeds { is_sound(result.0, result.1, budget, budget.forecast_days()) }
+  claim if succeeds {
+    every steps: List<Money> {
+      if is_worst(steps, result.1) { loans.are_exact(result.0.loans, steps, budget.cushion) }
+    }
+  }
+
   count = budget.items.count(item => item.max_delay > 0)
   if count > max_movable { fail TooManyMovable { count } }
 
   chosen = plan_search.best_moves(budget)
-  (without, worst) = (worst_case(budget), worst_case(with_moves(budget, chosen)))
-  Plan {
-    moves: chosen,
-    rise: moves.rise_in(without, worst, worst.size),
-    loans: loans.find(worst, budget.cushion),
-    without,
+  planned = with_moves(budget, chosen)
+  (without, worst) = (worst_case(budget), worst_case(planned))
+  rise = moves.rise_in(without, worst, worst.size)
+  for done, move in chosen {
+    invariant every earlier in chosen[..done] {
+      is_needed(earlier, planned, budget, rise.after, worst.size)
+    }
+
+    lowest = lowest_with(planned, move.item, budget.items[move.item])
+    if lowest >= rise.after { panic("a plan has the fewest moves, so each is needed") }
   }
+
+  (Plan { moves: chosen, rise, loans: loans.find(worst, budget.cushion), without }, planned)
 }
 
 // A moved bill starts from a payment that's still to come, and can't be put off again.
-pub fn with_moves(take budget: Budget, chosen: [Move]) -> Budget {
-  for move in chosen {
-    budget.items[move.item] = Item {
+fn with_moves(budget: Budget, chosen: [Move]) -> Budget {
+  proved require plan_search.are_allowed(chosen, budget)
+  claim has_moves(result, budget, chosen)
+
+  var planned = copy budget
+  for done, move in chosen {
+    invariant has_moves(planned, budget, chosen[..done])
+
+    planned.items[move.item] = Item {
       ..budget.items[move.item],
       series: [move.series],
       status: :unknown,
@@ -40,10 +116,26 @@ pub fn with_moves(take budget: Budget, chosen: [Move]) -> Budget {
     }
   }
 
-  budget
+  planned
+}
+
+// The lowest point if one of the items were this one instead.
+fn lowest_with(planned: Budget, index: Size, item: Item) -> Money {
+  require index < planned.items.size
+  claim if succeeds {
+    any day in 0..planned.forecast_days() {
+      worst_with(planned, planned.items[index], item, day) == result.units
+    }
+  }
+
+  var other = copy planned
+  other.items[index] = item
+  forecast.low_point(worst_case(other)).balance
 }
 
 fn worst_case(budget: Budget) -> List<Money> {
+  claim if succeeds { is_worst(result, budget) }
+
   due = payments.expand(budget, budget.forecast_end())
   moves.worst_steps(budget.cash, due, budget.forecast_days())
 }

@@ -11,14 +11,14 @@ test "the rise has a payment that's pushed past the plan's days on its real day"
     "income Pay: 100, once on 2027-03-13",
     "bill Tax: 600, once on 2027-03-10, movable",
   ])
-  expect Plan.of(budget).lines(budget)
+  expect make(budget).0.lines(budget)
     == ["Move Tax from Wed 10 Mar to Sun 14 Mar.", "The lowest point rises from -$600.00 to $0.00."]
 }
 
 test "money can be paid back on the plan's last day, but not after it" {
   (payday, repayment) = each((13, "can pay it back on"), (14, "can't pay it all back by"))
   budget = budget_of(-5, ["income Pay: 5, once on 2027-03-{payday}"])
-  expect Plan.of(budget).lines(budget)
+  expect make(budget).0.lines(budget)
     == ["Bring in $5.00 by Thu 7 Jan. You {repayment} Sat 13 Mar."]
 }
 

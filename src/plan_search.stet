@@ -12,8 +12,18 @@ import ./schedule
 
 const max_moves = 3
 
-// Returns the moves in the budget's order.
+// Each move is one that the budget allows. They're in its order, so no bill is moved twice.
+pub spec fn are_allowed(chosen: [Move], budget: Budget) -> Bool {
+  chosen.size <= 3
+    and every move in chosen { moves.is_allowed(budget, move) }
+    and every later in 0..chosen.size {
+      every earlier in 0..later { chosen[earlier].item < chosen[later].item }
+    }
+}
+
 pub fn best_moves(budget: Budget) -> List<Move> {
+  claim if succeeds { are_allowed(result, budget) }
+
   due = payments.expand(budget, budget.forecast_end())
   worst = moves.worst_steps(budget.cash, due, budget.forecast_days())
   bills = movable_bills(budget)
@@ -24,14 +34,56 @@ pub fn best_moves(budget: Budget) -> List<Move> {
   shortfalls = short_days.map(day => lowest - worst[day])
   paydays = payments.paydays(due)
   options = bills.map(allowed => allowed.map(move => Option.of(move, budget, short_days, paydays)))
+  prove are_options(options, bills)
   choices = sets.map(set => cheapest(set, options, shortfalls))
-  (choices.min_by(choice => choice.cost) else panic("some set is the best")).moves
+  best = choices.find_min_by(choice => choice.cost) else panic("some set is the best")
+  proof choice_is_allowed(choices[best], sets[best], options, bills, budget)
+  choices[best].moves
+}
+
+spec fn are_options(options: [List<Option>], bills: [List<Move>]) -> Bool {
+  options.size == bills.size and every bill, own in options {
+    own.size == bills[bill].size
+      and every index, option in own { option.move == bills[bill][index] }
+  }
+}
+
+proof fn choice_is_allowed(
+  choice: Choice,
+  set: [Size],
+  options: [List<Option>],
+  bills: [List<Move>],
+  budget: Budget,
+) {
+  require are_by_bill(bills, budget) and are_options(options, bills)
+  require is_set(set, 0, bills.size, max_moves) and is_choice(choice, set, options)
+  claim are_allowed(choice.moves, budget)
+
+  prove every index, move in choice.moves {
+    moves.is_allowed(budget, move) and move.item == bills[set[index]][0].item
+  }
+}
+
+spec fn are_by_bill(bills: [List<Move>], budget: Budget) -> Bool {
+  every allowed in bills {
+    allowed.size > 0 and every move in allowed {
+      moves.is_allowed(budget, move) and move.item == allowed[0].item
+    }
+  }
+    and every later in 0..bills.size {
+      every earlier in 0..later { bills[earlier][0].item < bills[later][0].item }
+    }
 }
 
 // Lists the moves of each bill that has any, shortest first.
 fn movable_bills(budget: Budget) -> List<List<Move>> {
+  claim are_by_bill(result, budget)
+
   var bills = List<List<Move>>()
   for index, item in budget.items {
+    invariant are_by_bill(bills, budget)
+    invariant every allowed in bills { allowed[0].item < index }
+
     allowed = moves.moves_of(item, index, budget.start, budget.forecast_end())
       .filter(move => can_be_saved(move))
     if not allowed.is_empty() { bills.push(allowed) }
@@ -65,6 +117,8 @@ data Goal { lowest: Money, sets: List<List<Size>> }
 
 // `longest` has the gains of each bill's longest move.
 fn best_sets(worst: [Money], longest: [List<Money>], cushion: Money) -> Goal {
+  claim every set in result.sets { is_set(set, 0, longest.size, max_moves) }
+
   ranked = sets_of(0, longest.size, max_moves).map(set => {
     steps = List.filled_by(worst.size, day => worst[day] + set.sum(bill => longest[bill][day]))
     lowest = forecast.low_point(steps).balance
@@ -75,8 +129,16 @@ fn best_sets(worst: [Money], longest: [List<Money>], cushion: Money) -> Goal {
   Goal { lowest: best.2, sets: ranked.filter(((rank, _)) => rank == best).map(((_, set)) => set) }
 }
 
+spec fn is_set(set: [Size], from: Int, to: Int, size: Int) -> Bool {
+  set.size <= size and every later in 0..set.size {
+    from <= set[later] < to and every earlier in 0..later { set[earlier] < set[later] }
+  }
+}
+
 // Lists the sets of at most `size` numbers in `from..to`, those with earlier numbers first.
 fn sets_of(from: Size, to: Size, size: Size) -> List<List<Size>> {
+  claim every set in result { is_set(set, from, to, size) }
+
   var sets: List<List<Size>> = [[]]
   if size == 0 { return sets }
   for first in from..to {
@@ -110,9 +172,17 @@ fn Option.of(move: Move, budget: Budget, short_days: [Int], paydays: Set<Size>) 
 
 data Choice { moves: List<Move>, cost: Cost }
 
+spec fn is_choice(choice: Choice, set: [Size], options: [List<Option>]) -> Bool {
+  choice.moves.size == set.size and every index, bill in set {
+    bill < options.size and any option in options[bill] { option.move == choice.moves[index] }
+  }
+}
+
 // Returns the cheapest way for a set of bills to make up the shortfalls, which their longest moves
 // have to do. Among equals, it has the shortest delay for each bill in turn.
 fn cheapest(set: [Size], options: [List<Option>], shortfalls: [Money]) -> Choice {
+  claim is_choice(result, set, options)
+
   if set.is_empty() {
     return Choice { moves: [], cost: Cost { on_paydays: 0, delay: 0 } }
   }

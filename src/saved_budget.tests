@@ -2,9 +2,7 @@ import ./households { Household }
 import ./outlook { Outlook }
 import ./plan
 
-fn saved(text: Str) -> Text {
-  with_moves(text, plan.Plan.of(budget_file.parse(text)).moves)
-}
+fn saved(text: Str) -> Text { with_moves(text, plan.make(budget_file.parse(text)).0.moves) }
 
 const opening = "start 2027-01-07\ncash 0\nincome Pay: 9,000, monthly on 12\n"
 
@@ -61,7 +59,7 @@ fn expect_same_figures(text: Str) {
   (old_lines, new_lines) = (text.lines(), saved(text).lines().map(line => Text(line)))
   expect new_lines.size == old_lines.size
   expect new_lines.count(line => not old_lines.has(line)) == moved.size
-  expect plan.Plan.of(again.budget).moves.all(move => not moved.has(move.item))
+  expect plan.make(again.budget).0.moves.all(move => not moved.has(move.item))
 }
 
 test "the saved budget gives the plan's figures" (household: Household) {
