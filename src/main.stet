@@ -89,7 +89,7 @@ fn outputs_of(outlook: Outlook, options: Options, text: Str) -> List<Output> {
       fail Failure.clash("--save and --svg name the same place")
     }
 
-    saved = saved_budget.with_moves(text, chosen.moves)
+    saved = saved_budget.write(text, chosen.moves, outlook.budget)
     if saved != text and save.path() is some(output) and is_budget_file(output, input, text) {
       fail Failure.clash("--save would overwrite the budget")
     }

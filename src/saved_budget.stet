@@ -1,12 +1,25 @@
 // Writes a plan's dates into the text of its budget, and keeps every other byte.
 import unicode
+import ./budget { Budget }
 import ./budget_file
 import ./moves { Move }
 import ./phrases
 import ./schedule { Series }
 
-// `text` is the budget that the moves were found for.
-pub fn with_moves(text: Str, chosen: [Move]) -> Text {
+// `text` is the budget that the moves were found for, and `planned` is the one that the plan shows.
+pub fn write(text: Str, chosen: [Move], planned: Budget) -> Text {
+  claim reads_as(result, planned)
+
+  saved = with_moves(text, chosen)
+  if not reads_as(saved, planned) { panic("the saved budget is the plan's") }
+  saved
+}
+
+fn reads_as(text: Str, planned: Budget) -> Bool {
+  (budget_file.parse(text) catch _ { return false }) == planned
+}
+
+fn with_moves(text: Str, chosen: [Move]) -> Text {
   item_lines = budget_file.item_lines(text) catch _ { panic("the budget has been read once") }
   var lines = text.split('\n').map(line => Text(line))
   for move in chosen {

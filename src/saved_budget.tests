@@ -2,7 +2,10 @@ import ./households { Household }
 import ./outlook { Outlook }
 import ./plan
 
-fn saved(text: Str) -> Text { with_moves(text, plan.make(budget_file.parse(text)).0.moves) }
+fn saved(text: Str) -> Text {
+  (chosen, planned) = plan.make(budget_file.parse(text))
+  write(text, chosen.moves, planned)
+}
 
 const opening = "start 2027-01-07\ncash 0\nincome Pay: 9,000, monthly on 12\n"
 
@@ -47,6 +50,13 @@ test "a byte-order mark, comments, blank lines and line endings are kept" {
   expect saved(before) == before
   expect saved("\u{FEFF}bill Car: 6, monthly on 10, movable\n{opening}")
     == "\u{FEFF}bill Car: 6, every month from 2027-01-13\n{opening}"
+}
+
+test "the check on what's saved rejects other dates, a bill that can still move, and a mistake" {
+  planned = budget_file.parse(opening + "bill Car: 6, once on 2027-01-13")
+  expect reads_as(opening + "bill  Car: 6.00, once on 2027-01-13\n", planned)
+  wrong = each("once on 2027-01-14", "once on 2027-01-13, movable", "once on 2027-01-13,")
+  expect not reads_as(opening + "bill Car: 6, {wrong}", planned)
 }
 
 fn expect_same_figures(text: Str) {
