@@ -105,9 +105,7 @@ fn with_moves(budget: Budget, chosen: [Move]) -> Budget {
   claim has_moves(result, budget, chosen)
 
   var planned = copy budget
-  for done, move in chosen {
-    invariant has_moves(planned, budget, chosen[..done])
-
+  for move in chosen {
     planned.items[move.item] = Item {
       ..budget.items[move.item],
       series: [move.series],

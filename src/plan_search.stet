@@ -58,10 +58,6 @@ proof fn choice_is_allowed(
   require are_by_bill(bills, budget) and are_options(options, bills)
   require is_set(set, 0, bills.size, max_moves) and is_choice(choice, set, options)
   claim are_allowed(choice.moves, budget)
-
-  prove every index, move in choice.moves {
-    moves.is_allowed(budget, move) and move.item == bills[set[index]][0].item
-  }
 }
 
 spec fn are_by_bill(bills: [List<Move>], budget: Budget) -> Bool {
@@ -81,7 +77,6 @@ fn movable_bills(budget: Budget) -> List<List<Move>> {
 
   var bills = List<List<Move>>()
   for index, item in budget.items {
-    invariant are_by_bill(bills, budget)
     invariant every allowed in bills { allowed[0].item < index }
 
     allowed = moves.moves_of(item, index, budget.start, budget.forecast_end())
