@@ -36,7 +36,7 @@
 - When plans' lowest points are compared, a payment that's pushed past those days counts as made on the last of them. The rise that's shown, and what to bring in, have it on its real day.
 - A plan never moves a bill to a date outside the years 1900 to 2999, since the saved budget couldn't be read.
 - For each run of days below the cushion, a plan brings in the deepest shortfall by the first day, to be paid back the day after the last. That money is in no balance, and is never safe to spend.
-- A plan's panel on the chart gives the most that's brought in at one time. Its dashed line is drawn where it leaves the worst case, or all along it if it never does on the chart's days.
+- A plan's panel on the chart gives the most that's brought in at one time. Its dashed line is drawn where it leaves the worst case, or all along it if it never does on the chart's days. A line of the plan that's too long shrinks, and then runs on to another.
 - In a saved budget, a moved bill's `movable` and `paid` each go with the comma and the spaces before them. Bills that weren't moved can still be moved by a second plan.
 - A comment is refused if it has a line separator in it, or a control character other than a tab, since an editor may show what follows as a line of its own.
 - A name, title or currency is refused if it has a colon, a comma and then words such as "monthly on 1", since that's a payment that has run on from another line.

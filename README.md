@@ -2,7 +2,8 @@
 
 Reads a household's cash, paydays and bills, and shows the balance for each day in the worst,
 expected and best case. It names the bills behind each dip, works out what's safe to spend, and
-suggests one bill to move. It prints a report, and draws the same as an SVG step chart.
+suggests one bill to move, or a whole plan. It prints a report, and draws the same as an SVG step
+chart.
 
     stet build
     tmp/main examples/okafors.txt --svg tmp/okafors.svg
@@ -24,6 +25,30 @@ That saves the chart, and prints a report that begins:
 A budget of `-` is read from standard input, and `--svg -` prints the chart in place of the report.
 The exit code is 1 for a mistake in the budget, 2 for a wrong command or a file that can't be read,
 and 3 if the output can't be written.
+
+## Making a plan
+
+    tmp/main examples/okafors.txt --plan --save tmp/planned.txt
+
+`--plan` moves up to three bills, as few as will keep the cushion or come nearest to it, over the
+chart and the five weeks after it. Then it says what to bring in on the days that are still short.
+The report and the chart are for the new dates. If the Okafors had $650, their plan would be:
+
+    Plan, up to Sat 13 Mar:
+      Move Car loan from Mon 11 Jan to Sat 16 Jan.
+      Move Electric from Tue 12 Jan to Sat 16 Jan.
+      Move Phones from Tue 19 Jan to Sat 30 Jan.
+      The lowest point rises from -$515.18 to -$59.18.
+      Bring in $77.00 by Sat 9 Jan. You can pay it back on Fri 15 Jan.
+      Bring in $159.18 by Mon 25 Jan. You can pay it back on Fri 29 Jan.
+
+Money that's brought in is never counted in a balance, or as safe to spend. NOTES.md says how plans
+are ranked. A budget with more than 20 movable bills is refused, with exit code 1.
+
+`--save FILE` also writes the budget with the plan's dates, and `--save -` prints it in place of the
+report. A moved bill loses `movable` and `paid`, so a second plan can't put it off again, and the rest
+of the text is kept. Nothing is written, and the exit code is 2, if `--plan` is missing, if `--save`
+and `--svg` name the same place, or if saving would change the budget or an exact copy of it.
 
 ## Writing a budget
 
@@ -67,6 +92,9 @@ and are under a trillion. Dates are in the years 1900 to 2999.
 - What's safe to spend allows for the five weeks after the chart, and no further. A note names
   each bill whose first payment after the chart is later than that, and each one-off payment that was
   due before the start. If those weeks leave nothing safe to spend, a note gives the day.
+- A plan says nothing about the days after its last, even if it pushes a payment there. With 20
+  movable bills, a year's plan takes under a second. The time grows with the chart's length, to about
+  three minutes for 1,000 years of bills that are all alike.
 - Weekend rules don't know public holidays. Write pay that a holiday may delay as a range.
 - The chart's labels are fitted to Helvetica's widths, which Arial shares, and a name is shortened so
   that it stops before its amount. In a viewer that has neither font, a wider one can make labels
@@ -96,10 +124,22 @@ these are measured against.
   after it, or else has a note.
 - If the worst case is at or below the cushion in those five weeks, a note has its lowest balance in
   them, on the first day that has it.
+- With `--plan`, the balances, lowest point, safe amounts and notes are proved as above, for the
+  budget with the plan's dates. It differs from yours only in the moved bills' dates and marks.
+- A plan moves at most three bills, each once. Each is a movable bill's next payment, and keeps the
+  same limits as a suggested move. The two lowest points in its rise are the worst case's, over the
+  chart and the five weeks after it.
+- If you make a plan's moves, bring in what it says and spend every daily amount, the worst case keeps
+  the cushion on all of those days. Each run of days below the cushion has one sum to bring in, which
+  is its deepest shortfall.
 
 The proofs start after the budget's text is read, and stop before a figure is written or drawn. They
 are about runs that finish, so they don't rule out a crash or a refusal. No rule above rests on a
 check at run time.
+
+Checked on every call, so that the program would stop before it wrote a wrong answer:
+- Leaving any move out of a plan would lower the plan's lowest point.
+- The text that `--save` writes reads back as the very budget that the plan's figures are for.
 
 Only tested, mostly against a separate model that walks the calendar (src/model.tests), on generated
 households that use every kind of date and option:
@@ -108,14 +148,18 @@ households that use every kind of date and option:
 - That the daily amounts are as large as they can evenly be.
 - That a move is suggested whenever an allowed one helps, and that it's the best. The model tries
   every delay of every bill.
+- That a plan is the best one. The model ranks every delay of every set of up to three bills, on
+  households with up to five that can move. The plan's wording, with its days to bring money in and
+  pay it back, is compared with the model's too.
+- That `--save` keeps every other byte, and when it refuses to write. These are tested by examples.
 - That a move keeps to the bill's limit after its 48th payment too.
 - Which days are dips, and which bills are behind each.
 - The rest of the notes: that there are none too many, that a bill which is counted once still gets
   one for a payment past the five weeks, the dates and amounts given for bills, and their wording and
   order.
 - That the report shows each figure on its day, and that the chart draws its lines, dates, paydays,
-  safe amounts, dips and notes in the right places. The tests read those back from the SVG, by its own
-  axes. The wording of the advice is tested by examples.
+  safe amounts, dips, plan and notes in the right places. The tests read those back from the SVG, by
+  its own axes. The wording of the advice and of the plan's panel is tested by examples.
 - That no label covers another, by the tests' own table of Helvetica's widths.
 - That each line in the key can be seen, and that the lowest point is red just when it's below the
   cushion. The tests work that out from the SVG's style sheet, and don't check its other colors.
