@@ -1,7 +1,7 @@
 # Notes
 
 ## Open questions
-- Is the day of pay that could be nothing (`0..200`) a payday, when plans are ranked? It's taken to be one, as it is for a single move, since a bill on that day could still race the pay. The chart doesn't mark it.
+- Should a move take a bill's `until` date along with it? It doesn't, since the date is the household's word. Putting the last payment off past it would lose that payment (rule 2) or count one that's due too late (rule 12), so no such move is made. That means a bill whose `until` is the very day of its last payment can't move, even if that day is years off.
 
 ## Rules that must always hold
 1. Every balance is exact to the cent: my cash, plus what has come in, less what has gone out.
@@ -15,21 +15,28 @@
 9. No bill's amount or dip's number on the chart is covered by another label.
 10. If I follow a plan and spend what's called safe, I never go below my cushion on its days, however my bills and pay fall.
 11. A saved budget gives the balances and safe amounts that the plan showed.
+12. No balance or safe amount counts a payment that's first due after its line's `until` date.
+13. A budget without `until` gives just what it gave before there was such an option.
 
 ## Other rules
 - The expected case takes the middle of each range. Half a day or half a cent goes against the household.
-- A payment that was wholly due before the start is taken to be in the cash. If it's a one-off, a note gives its last possible day, after its weekend rule. A payment that wouldn't repeat until after the year 9999 counts as a one-off.
-- A repeating payment's range of dates can't run into its next one, and no two payments' lines can share a name. So days that are joined by "and" can't overlap. If a short month brings two payments onto its last day, both are made.
+- A payment that was wholly due before the start is taken to be in the cash. If it's a one-off, a note gives its last possible day, after its weekend rule. A payment that wouldn't repeat until after the year 9999 counts as a one-off, unless its line has `until`.
+- A payment is made only if the first day of its range, before any weekend rule, is on or before its line's `until` date. It then keeps its whole range and its weekend rule. Days that are joined by "and" are each judged alone. A later payment doesn't exist, so it can't be marked `paid` or `unpaid`.
+- A line with `until` gets a note that it has no payments left, if none could be made on or after the start. That includes a line whose last payment is marked `paid`, which keeps the note on its mark too.
+- `until` is refused if it's given twice, is on a `once` payment, isn't followed by one valid date, or is before the first `from` date.
+- A repeating payment's range of dates can't run into its next one, even one that `until` rules out, and no two payments' lines can share a name. So days that are joined by "and" can't overlap. If a short month brings two payments onto its last day, both are made.
 - The daily amount is level until the tightest day is past, and then rises. Odd cents wait until then. It's for the dates as they are, before any suggested move, or with `--plan` for the plan's dates.
 - If the worst case goes lower in the five weeks after the chart, a note says so. The lowest point is still the chart's own. If it goes no lower, but is at or below the cushion in those weeks, a note says that nothing is safe to spend. Each gives the lowest balance in those weeks, on the first day that has it.
 - If a bill's first payment after the chart is past the five weeks too, a note gives its earliest day and largest amount. A payment is after the chart if its earliest day is, after its weekend rule.
-- Notes on paid and unpaid come first, then one-offs before the start, the five weeks' lowest balance, and bills past the five weeks. Each kind is in the budget's order, and the chart shows them all.
+- Notes on paid and unpaid come first, then one-offs before the start together with lines that have no payments left, the five weeks' lowest balance, and bills past the five weeks. Each kind is in the budget's order, and the chart shows them all.
 - A dip is a fall in the worst case that lasts until the next rise, or the chart's end. Its bills are those from the day of the last rise to the bottom.
 - The chart gives the six deepest dips a card, where the smallest bills may share a row, and gives each other dip a line. The report names every bill.
 - Where two dips' numbers have no room on the plot, the shallower is left off, or the later of equals. It keeps its card or line.
 - A chart of up to 31 days shows every payday's names and amount. One that has no room above the plot gets a dated line below it. The amount is the worst case's, so pay that could be nothing isn't marked as a payday.
 - The lowest point's figure is red just when it's below the cushion.
 - A move puts off a bill's next payment, and the later ones follow. Monthly ones keep the new day of the month, so they may shift by a few days more or fewer, but never past the bill's limit. It never reaches the following due date, and isn't offered while a payment may be under way, or for a bill with "and" in its dates.
+- A move, alone or in a plan, keeps the bill's `until` date and every payment that's left, so it never puts the last one off past that date.
+- The day of pay that could be nothing (`0..200`) is a payday when moves and plans are ranked.
 - A single move that pushes a payment off the chart also has to raise the lowest point up to the day on which that payment lands. The advice then gives its figures up to that day, and the move is ranked by the smaller of its two rises.
 - Among single moves that help equally, the one that lands on the fewest paydays wins, then the shortest, then the first in the budget.
 - A plan covers the chart and the five weeks after it. It moves up to three bills, each once, whose next payments are on those days. The best plan is the one whose lowest point reaches the cushion or comes nearest, then has the fewest moves, the highest lowest point, the fewest payments of moved bills on paydays, and the fewest days' delay. Ties go to the earliest bills in the budget, and only then to the shortest delay for each in turn.
