@@ -14,8 +14,10 @@ pub type DayOfMonth = Int where 1 <= it <= 31
 // The dates on which one payment might be due, including both ends.
 pub data Window { first: Date, last: Date } where first <= last
 
-// A payment that's first due in `opening`, and then repeats.
-pub data Series { opening: Window, repeat: Repeat }
+// A payment that's first due in `opening`, and then repeats. It has no payment whose window opens
+// after `until`.
+pub data Series { opening: Window, repeat: Repeat, until: Date? = none }
+  where opening.first <= (until else opening.first)
 
 // Where a payment goes if it's due on a Saturday or a Sunday.
 pub type WeekendRule = stay | before | after | nearest
@@ -114,7 +116,10 @@ pub spec fn Series.first_day(self, count: Int) -> Int { @repeat.due_day(@opening
 pub spec fn Series.last_day(self, count: Int) -> Int { @repeat.due_day(@opening.last, count) }
 
 pub spec fn Series.has_payment(self, count: Int) -> Bool {
-  count >= 0 and @first_day(count) < past_calendar and @last_day(count) < past_calendar
+  count >= 0
+    and @first_day(count) < past_calendar
+    and @last_day(count) < past_calendar
+    and if @until is some(until) { @first_day(count) <= time.epoch_day(until) }
 }
 
 pub spec fn Series.is_window(self, count: Int, window: Window) -> Bool {
@@ -127,15 +132,15 @@ pub fn Series.window(self, count: Size) -> Window? {
   claim (result is not none) == @has_payment(count)
   claim if result is some(window) { @is_window(count, window) }
 
-  Window {
-    first: try @repeat.advance(@opening.first, count),
-    last: try @repeat.advance(@opening.last, count),
-  }
+  first = try @repeat.advance(@opening.first, count)
+  if @until is some(until) and first > until { return none }
+  Window { first, last: try @repeat.advance(@opening.last, count) }
 }
 
-// Whether the first payment's range of dates runs into the second's.
+// Whether the first payment's range of dates runs into the second's, even if it stops before that.
 pub fn Series.overlaps(self) -> Bool {
-  @window(1) is some(second) and second.first <= @opening.last
+  endless = Series { ..self, until: none }
+  endless.window(1) is some(second) and second.first <= @opening.last
 }
 
 // Whether two series that both come from `monthly`, or both from `weekly`, can be due on one day of
@@ -271,7 +276,7 @@ pub fn Series.next_after(self, date: Date, rule: WeekendRule) -> Date? {
   rule.apply((try @window(next)).first)
 }
 
-// The window of the last payment that the calendar has room for.
+// The window of the last payment, which without `until` is the last that the calendar has room for.
 pub fn Series.final_window(self) -> Window {
   claim any count: Size {
     @has_payment(count) and @is_window(count, result) and not @has_payment(count + 1)

@@ -60,3 +60,29 @@ test "a weekend rule carries a payment across either end of the dates" {
   expect due(monthly(1, 1), "2027-05-03", "2027-05-31", :after) == "2027-05-01"
   expect due(monthly(1, 1), "2027-04-02", "2027-05-02", :after) == ""
 }
+
+fn ending(series: Series, until: Str) -> Series { Series { ..series, until: date(until) } }
+
+test "a payment is made on its until date, and none after it" {
+  expect due(ending(monthly(10, 10), "2027-03-10"), "2027-02-01", "2028-01-01")
+    == "2027-02-10 2027-03-10"
+  expect due(ending(monthly(10, 10), "2027-03-09"), "2027-02-01", "2028-01-01") == "2027-02-10"
+  expect due(ending(monthly(31, 31), "2027-02-28"), "2027-02-01", "2028-01-01") == "2027-02-28"
+}
+
+test "until goes by the first day of a range, before any weekend rule" {
+  expect due(ending(monthly(30, 2), "2027-01-30"), "2027-02-01", "2028-01-01")
+    == "2027-01-30..2027-02-02"
+
+  // 1 May 2027 is a Saturday.
+  expect due(ending(monthly(1, 1), "2027-05-01"), "2027-05-03", "2028-01-01", :after)
+    == "2027-05-01"
+  expect due(ending(monthly(1, 1), "2027-04-30"), "2027-04-02", "2028-01-01", :before) == ""
+}
+
+test "a series that stops has a last payment, and no next one after that" {
+  series = ending(series_from("2027-01-22", :days(14)), "2027-02-18")
+  expect series.final_window().first == date("2027-02-05")
+  expect series.next_after(date("2027-02-04"), :stay) == date("2027-02-05")
+  expect series.next_after(date("2027-02-05"), :stay) is none
+}
