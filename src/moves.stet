@@ -72,15 +72,18 @@ pub spec fn is_allowed(budget: Budget, move: Move) -> Bool {
 // The new dates are those of the next payment, `delay` days later. Changing to them drops no
 // payment, since each other one was made before the start, or is due after the new date.
 pub spec fn puts_off_next(move: Move, series: Series, item: Item, start: Date) -> Bool {
-  move.series.repeat == series.repeat and any next in 0..schedule.max_repeats {
-    is_next(next, series, item, start)
-      and time.epoch_day(move.was_due) == series.first_day(next)
-      and time.epoch_day(move.series.opening.first) == series.first_day(next) + move.delay
-      and time.epoch_day(move.series.opening.last) == series.last_day(next) + move.delay
-      and keeps_limit(move.series, series, next, item.max_delay)
-      and (not series.has_payment(next + 1)
-        or series.first_day(next + 1) > series.first_day(next) + move.delay)
-  }
+  move.series.repeat == series.repeat
+    and move.series.until == series.until
+    and any next in 0..schedule.max_repeats {
+      is_next(next, series, item, start)
+        and time.epoch_day(move.was_due) == series.first_day(next)
+        and time.epoch_day(move.series.opening.first) == series.first_day(next) + move.delay
+        and time.epoch_day(move.series.opening.last) == series.last_day(next) + move.delay
+        and keeps_limit(move.series, series, next, item.max_delay)
+        and keeps_payments(move.series, series, next)
+        and (not series.has_payment(next + 1)
+          or series.first_day(next + 1) > series.first_day(next) + move.delay)
+    }
 }
 
 // The limit holds for later payments too, although months differ in length.
@@ -91,6 +94,12 @@ spec fn keeps_limit(moved: Series, series: Series, next: Int, limit: Int) -> Boo
         and moved.last_day(count) <= series.last_day(next + count) + limit
     }
   }
+}
+
+// A bill that stops has just as many payments to come, however far off the last of them is.
+spec fn keeps_payments(moved: Series, series: Series, next: Int) -> Bool {
+  series.until is none
+    or every count: Size { moved.has_payment(count) == series.has_payment(next + count) }
 }
 
 // This payment can't have been made yet, and all those before it have been.
@@ -251,7 +260,14 @@ pub fn moves_of(item: Item, index: Size, start: Date, end: Date) -> List<Move> {
 
     // Going as far as the following payment would skip one, and not move it.
     if following is some(window) and opening.first >= window.first { break }
+
+    // A payment that's put off past `until` would be lost, be it this one or a later one.
+    if series.until is some(until) and opening.first > until { break }
     moved = Series { ..series, opening }
+    if series.until is not none and moved.payment_count() != series.payment_count() - count {
+      continue
+    }
+
     if not moved.overlaps() and is_within_limit(moved, series, count, item.max_delay) {
       moves.push(Move { item: index, was_due: next.first, delay, series: moved })
     }

@@ -193,3 +193,29 @@ test "no payment is ever brought forward, or put off past the limit" (
     }
   }
 }
+
+// The delays that are allowed on 7 January 2027, for a bill that can move by 14 days.
+fn delays_until(dates: Str, until: Str) -> List<Int> {
+  budget = budget_of(0, ["bill Loan: 1, {dates}, movable"])
+  loan = budget.items[0]
+  item = with_series(loan, Series { ..loan.series[0], until: date(until) })
+  moves_of(item, 0, budget.start, budget.forecast_end()).map(move => Int(move.delay))
+}
+
+test "no move puts the last payment off past the until date, however far off that is" {
+  month = each("2027-01", "2027-02", "2027-06", "2999-12")
+  dates = each("monthly on 10", "monthly on 10..20", "monthly on 10, weekend before")
+  expect delays_until(dates, "{month}-10") == []
+  expect delays_until(dates, "{month}-13") == [1, 2, 3]
+  expect delays_until(dates, "{month}-28").size == 14
+}
+
+test "a bill with no payments left isn't moved" {
+  expect delays_until("monthly on 10", "2027-01-09") == []
+}
+
+// 25 February to 11 March is 14 days, but 25 March to 11 April would be 17.
+test "a payment that's after the until date doesn't limit a move" {
+  expect delays_until("every month from 2027-02-25", "2027-03-24").last() == 14
+  expect delays_until("every month from 2027-02-25", "2027-04-24").last() == 11
+}

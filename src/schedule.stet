@@ -276,14 +276,19 @@ pub fn Series.next_after(self, date: Date, rule: WeekendRule) -> Date? {
   rule.apply((try @window(next)).first)
 }
 
-// The window of the last payment, which without `until` is the last that the calendar has room for.
+// Counts all its payments. Without `until`, those are as many as the calendar has room for.
+pub fn Series.payment_count(self) -> Size {
+  claim every count: Size { @has_payment(count) == (count < result) }
+
+  @count_by(Date { year: 9999, month: 12, day: 31 }, :stay)
+}
+
 pub fn Series.final_window(self) -> Window {
   claim any count: Size {
     @has_payment(count) and @is_window(count, result) and not @has_payment(count + 1)
   }
 
-  count = @count_by(Date { year: 9999, month: 12, day: 31 }, :stay)
-  @window(count - 1) else panic("a series has a first payment")
+  @window(@payment_count() - 1) else panic("a series has a first payment")
 }
 
 // A series with no first date opens before any budget starts. July and August both have a 31st.
