@@ -4,7 +4,7 @@ import unicode
 import ./budget { AmountRange, Budget, Delay, Item, Kind, Status }
 import ./money { Amount, Money }
 import ./phrases { Mistake, mistake }
-import ./schedule { WeekendRule }
+import ./schedule { Series, WeekendRule }
 
 // What the lines so far have said.
 type Draft {
@@ -132,6 +132,7 @@ fn parse_item(kind: Kind, text: Str) -> Item {
   }
 
   var weekend: WeekendRule? = none, status: Status? = none, max_delay: Delay? = none
+  var until: Date? = none
   for clause in clauses[2..] {
     match clause.words().list()[..] {
       ["weekend", rule] => set_once(edit weekend, parse_weekend_rule(rule), "weekend")
@@ -139,13 +140,15 @@ fn parse_item(kind: Kind, text: Str) -> Item {
       ["movable", days, "days" | "day"] => set_once(edit max_delay, parse_delay(days), "movable")
       ["paid"] => set_once(edit status, :paid, "paid or unpaid")
       ["unpaid"] => set_once(edit status, :unpaid, "paid or unpaid")
+      ["until", date] => set_once(edit until, phrases.parse_date(date), "until")
+      ["until", ..] => fail mistake("expected one date after 'until', but found '{clause}'")
       else => fail mistake(
         "expected 'weekend RULE', 'movable', 'movable N days', 'paid' or 'unpaid', but found '{clause}'"
       )
     }
   }
 
-  series = phrases.parse_schedule(clauses[1])
+  series = phrases.parse_schedule(clauses[1]).map(endless => with_until(endless, until))
   if max_delay is not none and (kind is :income or series.size > 1) {
     fail mistake("only a bill with one due date at a time can be movable")
   }
@@ -159,6 +162,16 @@ fn parse_item(kind: Kind, text: Str) -> Item {
     status: status else :unknown,
     max_delay: max_delay else 0,
   }
+}
+
+fn with_until(series: Series, until: Date?) -> Series {
+  last = until else return series
+  if series.repeat is :once { fail mistake("only a payment that repeats can have 'until'") }
+  if last < series.opening.first {
+    fail mistake("'until {last}' is before the first date, {series.opening.first}")
+  }
+
+  Series { ..series, until }
 }
 
 const default_delay: Delay = 14

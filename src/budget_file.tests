@@ -128,3 +128,45 @@ test "a name or a title can have colons, commas and words about dates" {
   budget = parse(opening + "title {words}\nbill {words}: 5, monthly on 1")
   expect budget.title == words and budget.items[0].name == words
 }
+
+test "until goes with any other options, in any order" {
+  options = each(
+    "until 2027-03-10, weekend after, movable, paid",
+    "weekend after, UNTIL  2027-03-10, paid, movable",
+    "paid, movable, weekend after, until\t2027-03-10",
+  )
+  endless = parse(opening + "bill Gas: 1, monthly on 6..8, weekend after, movable, paid").items[0]
+  expect parse(opening + "bill Gas: 1, monthly on 6..8, {options}").items
+    == [Item { ..endless, series: [Series { ..endless.series[0], until: date("2027-03-10") }] }]
+}
+
+test "until needs just one valid date, which isn't before the first" {
+  options = each(
+    "until",
+    "until march",
+    "until 2027-02-29",
+    "until 3000-01-01",
+    "until 2027-03-10..2027-03-12",
+    "until 2027-03-10 2027-03-12",
+    "until 2027-03-10 weekend after",
+    "until 2027-03-10, until 2027-03-10",
+    "until 2027-01-31",
+  )
+  expect refusal(opening + "bill Gas: 1, every month from 2027-02-01..2027-02-03, {options}")
+    .starts_with("line 3: ")
+}
+
+test "until can be the first date, or long before the start" {
+  dates = each(
+    "every month from 2027-02-01..2027-02-03, until 2027-02-01",
+    "monthly on 31, until 1900-01-01",
+    "weekly on sun, until 1900-01-01",
+  )
+  expect refusal(opening + "income Pay: 1, {dates}") == "accepted"
+}
+
+test "a payment that's after until can't be marked" {
+  mark = each("paid", "unpaid")
+  expect refusal(opening + "bill Gas: 1, monthly on 6..8, until 2027-01-05, {mark}")
+    .starts_with("'Gas' can only be marked {mark} if")
+}

@@ -716,3 +716,159 @@ test "a budget that can't be saved exits with 3, and prints nothing" with scenar
     expect outcome.exit_code == 3 and outcome.stdout == ""
   })
 }
+
+test "pay and bills stop at their until dates" with scenarios {
+  budget = """
+    start 2027-03-01
+    end 2027-03-10
+    cash 500
+    income Temp job: 200, weekly on tuesday, until 2027-03-08
+    bill Sofa: 150, weekly on wednesday, until 2027-03-10
+    """
+  expect_report(budget, """
+    The month's low point, 1 Mar 2027 to 10 Mar 2027
+
+    Lowest point: $400.00 on Wed 10 Mar, in the worst case. Every bill in these dates is covered.
+
+    No bill can move. Mark a bill 'movable' to see if a later date would help.
+
+    Safe to spend, on top of what's listed:
+      $40.00 a day  Mon 1 Mar to Wed 10 Mar
+
+    Dips in the worst case:
+      1.  Wed 10 Mar  $400.00  after Sofa ×2 $300.00
+
+    End of day    Worst  Expected     Best  Safe a day  Safe in all  In the worst case
+    Mon 1 Mar   $500.00   $500.00  $500.00      $40.00      $400.00
+    Tue 2 Mar   $700.00   $700.00  $700.00      $40.00      $400.00  Temp job +$200.00
+    Wed 3 Mar   $550.00   $550.00  $550.00      $40.00      $400.00  Sofa -$150.00
+    Thu 4 Mar   $550.00   $550.00  $550.00      $40.00      $400.00
+    Fri 5 Mar   $550.00   $550.00  $550.00      $40.00      $400.00
+    Sat 6 Mar   $550.00   $550.00  $550.00      $40.00      $400.00
+    Sun 7 Mar   $550.00   $550.00  $550.00      $40.00      $400.00
+    Mon 8 Mar   $550.00   $550.00  $550.00      $40.00      $400.00
+    Tue 9 Mar   $550.00   $550.00  $550.00      $40.00      $400.00
+    Wed 10 Mar  $400.00   $400.00  $400.00      $40.00      $400.00  Sofa -$150.00
+
+    'Safe in all' is the most you can have spent by that day, in place of the daily amounts.
+
+    """)
+}
+
+test "days joined by 'and' stop one by one, and a payment after until gets no note" with scenarios {
+  budget = """
+    start 2027-02-24
+    end 2027-03-02
+    cash 900
+    bill Daycare: 400, monthly on 15 and 31, until 2027-02-28
+    bill Water: 90, every 3 months from 2027-02-25, until 2027-05-24
+    bill Tax: 60, every 3 months from 2027-02-26, until 2027-05-26
+    """
+  expect_report(budget, """
+    The month's low point, 24 Feb 2027 to 2 Mar 2027
+
+    Lowest point: $350.00 on Sun 28 Feb, in the worst case. Every bill in these dates is covered.
+    Note: What's safe to spend doesn't allow for Tax, $60.00 on 26 May 2027.
+
+    No bill can move. Mark a bill 'movable' to see if a later date would help.
+
+    Safe to spend, on top of what's listed:
+      $50.00 a day  Wed 24 Feb to Tue 2 Mar
+
+    Dips in the worst case:
+      1.  Sun 28 Feb  $350.00  after Daycare $400.00, Water $90.00, Tax $60.00
+
+    End of day    Worst  Expected     Best  Safe a day  Safe in all  In the worst case
+    Wed 24 Feb  $900.00   $900.00  $900.00      $50.00      $350.00
+    Thu 25 Feb  $810.00   $810.00  $810.00      $50.00      $350.00  Water -$90.00
+    Fri 26 Feb  $750.00   $750.00  $750.00      $50.00      $350.00  Tax -$60.00
+    Sat 27 Feb  $750.00   $750.00  $750.00      $50.00      $350.00
+    Sun 28 Feb  $350.00   $350.00  $350.00      $50.00      $350.00  Daycare -$400.00
+    Mon 1 Mar   $350.00   $350.00  $350.00      $50.00      $350.00
+    Tue 2 Mar   $350.00   $350.00  $350.00      $50.00      $350.00
+
+    'Safe in all' is the most you can have spent by that day, in place of the daily amounts.
+
+    """)
+}
+
+test "a bill that stops can move, if its last payment is still in time" with scenarios {
+  budget = """
+    start 2027-03-08
+    end 2027-03-17
+    cash 100
+    income Pay: 400, monthly on 15
+    bill Car loan: 250, monthly on 11, movable 7 days, until 2027-04-30
+    """
+  expect_report(budget, """
+    The month's low point, 8 Mar 2027 to 17 Mar 2027
+
+    Lowest point: -$150.00 on Thu 11 Mar, in the worst case. You could run short by $150.00.
+    Note: Nothing is safe to spend, because after Wed 17 Mar the worst case is down to $0.00 on Sun 11 Apr.
+
+    Move Car loan from Thu 11 Mar to Tue 16 Mar. The lowest point rises by $250.00, to $100.00.
+    To try it, change its dates to: every month from 2027-03-16
+
+    Safe to spend, on top of what's listed:
+      $0.00 a day  Mon 8 Mar to Wed 17 Mar
+
+    Dips in the worst case:
+      1.  Thu 11 Mar  -$150.00  after Car loan $250.00
+
+    End of day     Worst  Expected      Best  Safe a day  Safe in all  In the worst case
+    Mon 8 Mar    $100.00   $100.00   $100.00       $0.00        $0.00
+    Tue 9 Mar    $100.00   $100.00   $100.00       $0.00        $0.00
+    Wed 10 Mar   $100.00   $100.00   $100.00       $0.00        $0.00
+    Thu 11 Mar  -$150.00  -$150.00  -$150.00       $0.00        $0.00  Car loan -$250.00
+    Fri 12 Mar  -$150.00  -$150.00  -$150.00       $0.00        $0.00
+    Sat 13 Mar  -$150.00  -$150.00  -$150.00       $0.00        $0.00
+    Sun 14 Mar  -$150.00  -$150.00  -$150.00       $0.00        $0.00
+    Mon 15 Mar   $250.00   $250.00   $250.00       $0.00        $0.00  Pay +$400.00
+    Tue 16 Mar   $250.00   $250.00   $250.00       $0.00        $0.00
+    Wed 17 Mar   $250.00   $250.00   $250.00       $0.00        $0.00
+
+    'Safe in all' is the most you can have spent by that day, in place of the daily amounts.
+
+    """)
+}
+
+test "a saved plan keeps a line that stops" with scenarios {
+  budget = """
+    start 2027-03-08
+    end 2027-03-17
+    cash 100
+    income Pay: 400, monthly on 15
+    bill Sofa: 80, monthly on 9, until 2027-03-09
+    bill Car loan: 250, monthly on 11, movable 7 days
+
+    """
+  stdout = """
+    start 2027-03-08
+    end 2027-03-17
+    cash 100
+    income Pay: 400, monthly on 15
+    bill Sofa: 80, monthly on 9, until 2027-03-09
+    bill Car loan: 250, every month from 2027-03-16
+
+    """
+  with_tool(() => {
+    expect run_command("- --plan --save -", input: budget) == CommandResult { stdout }
+  })
+}
+
+test "until on a one-off, or before the first date, exits with 1" with scenarios {
+  (lines, message) = each(
+    (
+      "bill Vet: 75, once on 2027-03-02, until 2027-03-31",
+      "line 3: only a payment that repeats can have 'until'",
+    ),
+    (
+      "income Pay: 400, monthly on 15\nbill Loan: 75, every month from 2027-04-02, until 2027-04-01",
+      "line 4: 'until 2027-04-01' is before the first date, 2027-04-02",
+    ),
+  )
+  with_tool(() => {
+    expect run_command("-", input: "start 2027-03-01\ncash 100\n{lines}\n")
+      == CommandResult { exit_code: 1, stderr: "lowpoint: {message}\n" }
+  })
+}

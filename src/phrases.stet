@@ -115,7 +115,8 @@ pub fn begins_as_schedule(phrase: Str) -> Bool {
   }
 }
 
-// Writes a series as a phrase that `parse_schedule` reads back.
+// Writes a series as a phrase that `parse_schedule` reads back. Its `until` is an option of its
+// own.
 pub fn describe(series: Series) -> Text {
   Window { first, last } = series.opening
   dates = if first == last { "{first}" } else { "{first}..{last}" }

@@ -27,6 +27,10 @@ test "only the dates, 'movable' and 'paid' change on a moved bill's line" {
       "bill Car: 6, every year from 2020-01-10, movable",
       "bill Car: 6, every 12 months from 2027-01-13",
     ),
+    (
+      "bill Car: 6, monthly on 10, movable,  Until 2027-03-13",
+      "bill Car: 6, {dates},  Until 2027-03-13",
+    ),
   )
   expect saved(opening + line) == opening + expected
 }
