@@ -33,7 +33,28 @@ pub fn Item.count_open(self, start: Date) -> Int {
   @series.sum(series => series.count_open(start, @weekend))
 }
 
-// The last day on which any of its money could move. If it repeats, that's thousands of years off.
+// Days that are joined by "and" share their line's date.
+pub fn Item.until(self) -> Date? { (try @series.first()).until }
+
+// A payment could be made on or after `start`, unless it's the one that's marked as paid.
+spec fn Item.could_pay(self, series: Series, count: Int, start: Date) -> Bool {
+  due = if @status is :paid { series.first_day(count) } else { series.last_day(count) }
+  series.has_payment(count) and @weekend.paid_day(due) >= time.epoch_day(start)
+}
+
+pub fn Item.has_payments_left(self, start: Date) -> Bool {
+  claim result == any series in @series {
+    any count: Size { @could_pay(series, count, start) }
+  }
+
+  @series.any(series => {
+    window = series.final_window()
+    @weekend.apply(if @status is :paid { window.first } else { window.last }) >= start
+  })
+}
+
+// The last day on which any of its money could move. If it repeats without `until`, that's
+// thousands of years off.
 pub fn Item.last_day(self) -> Date? {
   claim if result is some(day) {
     any series in @series {

@@ -872,3 +872,81 @@ test "until on a one-off, or before the first date, exits with 1" with scenarios
       == CommandResult { exit_code: 1, stderr: "lowpoint: {message}\n" }
   })
 }
+
+test "a payment that's due in time keeps its range and its weekend rule" with scenarios {
+  budget = """
+    start 2027-03-01
+    end 2027-03-09
+    cash 1,000
+    bill Loan: 300, monthly on 6, weekend after, until 2027-03-06
+    bill Gym: 40, weekly on sunday, until 2027-03-05, weekend before
+    bill Gas: 80..120, monthly on 2..4, UNTIL 2027-03-02
+    """
+  expect_report(budget, """
+    The month's low point, 1 Mar 2027 to 9 Mar 2027
+
+    Lowest point: $580.00 on Mon 8 Mar, in the worst case. Every bill in these dates is covered.
+    Note: Gym has no payments left, since it only runs until 5 Mar 2027.
+
+    No bill can move. Mark a bill 'movable' to see if a later date would help.
+
+    Safe to spend, on top of what's listed:
+      $64.44 a day  Mon 1 Mar to Tue 9 Mar
+
+    Dips in the worst case:
+      1.  Mon 8 Mar  $580.00  after Loan $300.00, Gas $120.00
+
+    End of day      Worst   Expected       Best  Safe a day  Safe in all  In the worst case
+    Mon 1 Mar   $1,000.00  $1,000.00  $1,000.00      $64.44      $580.00
+    Tue 2 Mar     $880.00  $1,000.00  $1,000.00      $64.44      $580.00  Gas -$120.00
+    Wed 3 Mar     $880.00    $900.00  $1,000.00      $64.44      $580.00
+    Thu 4 Mar     $880.00    $900.00    $920.00      $64.44      $580.00
+    Fri 5 Mar     $880.00    $900.00    $920.00      $64.44      $580.00
+    Sat 6 Mar     $880.00    $900.00    $920.00      $64.44      $580.00
+    Sun 7 Mar     $880.00    $900.00    $920.00      $64.44      $580.00
+    Mon 8 Mar     $580.00    $600.00    $620.00      $64.44      $580.00  Loan -$300.00
+    Tue 9 Mar     $580.00    $600.00    $620.00      $64.44      $580.00
+
+    'Safe in all' is the most you can have spent by that day, in place of the daily amounts.
+
+    """)
+}
+
+test "lines with no payments left get notes among the one-offs before the start" with scenarios {
+  budget = """
+    start 2027-03-08
+    end 2027-03-12
+    cash 300
+    income Grant: 500, monthly on 1, until 2026-12-31
+    bill Vet: 75, once on 2027-03-02
+    bill Phone: 50, monthly on 5, until 2027-03-31
+    bill Gas: 100, monthly on 6..10, until 2027-03-06
+    """
+  expect_report(budget, """
+    The month's low point, 8 Mar 2027 to 12 Mar 2027
+
+    Lowest point: $200.00 on Mon 8 Mar, in the worst case. Every bill in these dates is covered.
+    Note: Gas may have been paid before the start, so the band covers both. Mark it 'paid' or 'unpaid'.
+    Note: Grant has no payments left, since it only runs until 31 Dec 2026.
+    Note: Vet was due by 2 Mar 2027, so it's taken to be in the cash already.
+    Note: Phone has no payments left, since it only runs until 31 Mar 2027.
+
+    No bill can move. Mark a bill 'movable' to see if a later date would help.
+
+    Safe to spend, on top of what's listed:
+      $40.00 a day  Mon 8 Mar to Fri 12 Mar
+
+    Dips in the worst case:
+      1.  Mon 8 Mar  $200.00  after Gas $100.00
+
+    End of day    Worst  Expected     Best  Safe a day  Safe in all  In the worst case
+    Mon 8 Mar   $200.00   $200.00  $300.00      $40.00      $200.00  Gas -$100.00
+    Tue 9 Mar   $200.00   $200.00  $300.00      $40.00      $200.00
+    Wed 10 Mar  $200.00   $200.00  $300.00      $40.00      $200.00
+    Thu 11 Mar  $200.00   $200.00  $300.00      $40.00      $200.00
+    Fri 12 Mar  $200.00   $200.00  $300.00      $40.00      $200.00
+
+    'Safe in all' is the most you can have spent by that day, in place of the daily amounts.
+
+    """)
+}

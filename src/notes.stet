@@ -12,6 +12,7 @@ part proofs/notes
 pub type Note =
   | under_way(item: Size)  // it may have been paid before the start
   | already_due(item: Size, Date)  // its last possible day is before the start
+  | ended(item: Size, Date)  // it has no payments left, since it stops at this date
   | falls_further(LowPoint)  // in the five weeks after the chart
   | nothing_safe(LowPoint)  // those weeks go no lower, but leave nothing over the cushion
   | not_allowed_for(item: Size, Date)  // its next payment is past those weeks
@@ -35,7 +36,8 @@ spec fn is_counted(bill: Item, start: Date, day: Int) -> Bool {
 
 spec fn is_named(index: Int, notes: [Note]) -> Bool {
   any note in notes {
-    (note is :under_way(item) | :already_due(item, _) | :not_allowed_for(item, _)) and item == index
+    (note is :under_way(item) | :already_due(item, _) | :ended(item, _) | :not_allowed_for(item, _))
+      and item == index
   }
 }
 
@@ -84,7 +86,9 @@ pub fn find(budget: Budget, worst: [Money]) -> List<Note> {
 
     proof counted_if_due(item, budget.start, worst.size - 1)
     if item.count_open(budget.start) > 0 { under_way.push(:under_way(index)) }
-    if item.last_day() is some(day) and day < budget.start {
+    if item.until() is some(until) {
+      if not item.has_payments_left(budget.start) { already_due.push(:ended(index, until)) }
+    } else if item.last_day() is some(day) and day < budget.start {
       already_due.push(:already_due(index, day))
     }
 
@@ -113,6 +117,8 @@ pub fn Note.describe(self, budget: Budget) -> Text {
   match self {
     :under_way(item) => describe_status(budget.items[item])
     :already_due(item, day) => "{budget.items[item].name} was due by {with_year(day)}, so it's taken to be in the cash already."
+    :ended(item, until) =>
+      "{budget.items[item].name} has no payments left, since it only runs until {with_year(until)}."
     :falls_further(low) => "After {end}, the worst case falls further, to {budget.show(low.balance)} on {budget.day_name(low.day)}. What's safe to spend allows for that."
     :nothing_safe(low) => "Nothing is safe to spend, because after {end} the worst case is down to {budget.show(low.balance)} on {budget.day_name(low.day)}."
     :not_allowed_for(item, day) => {

@@ -150,6 +150,23 @@ test "a bill whose next payment is centuries off, or past the calendar's end, is
   ]
 }
 
+test "a line has no payments left once the last can't be made on or after the start" {
+  (dates, has_ended) = each(
+    ("monthly on 7", false),
+    ("monthly on 6", true),
+    ("monthly on 8", true),
+    ("monthly on 6 and 7", false),
+    ("monthly on 5..7", false),
+    ("monthly on 5..7, unpaid", false),
+    ("monthly on 5..7, paid", true),
+    ("monthly on 3..7 and 8, paid", true),
+    ("every 7974 years from 2026-12-26", true),
+  )
+  budget = budget_of(9, ["{each("bill", "income")} Due: 1, {dates}, until 2027-01-07"])
+  note = "Due has no payments left, since it only runs until 7 Jan 2027."
+  expect Outlook.of(budget).cautions().has(note) == has_ended
+}
+
 test "rent that's due the day after the chart isn't spent" {
   outlook = Outlook.of(budget_of(1000, [
     "end 2027-01-31",
