@@ -381,6 +381,13 @@ test "the lowest point is red a cent below the cushion, and not at it or above i
   })
 }
 
+test "a chart has only the payments that are due in time, and notes the lines that have none" {
+  var model = households.busy()
+  for index, day in [17, -2, 40, 0, 10, 24] { model.lines[index].until = plus(model.start, day) }
+  expect note_model.notes(model).count(note => note.contains("no payments left")) == 1
+  _ = expect_true_picture(model)
+}
+
 test "the chart shows every kind of note, in order" {
   start = date("2027-01-07")
   once = Line { name: "", is_bill: true, least: 1, most: 2, dates: [], rule: :stay }

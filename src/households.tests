@@ -10,6 +10,7 @@ pub type Length = Int where 1 <= it <= 70
 pub type Small = Int where 0 <= it <= 4
 pub type MonthDay = Int where 1 <= it <= 31
 pub type Delay = Int where 0 <= it <= 31
+pub type Stop = Int where -40 <= it <= 150
 pub type Weekday = Int where 1 <= it <= 7
 
 // A first date, whose series comes round for the `repeats`th time in about the start's month.
@@ -36,6 +37,7 @@ pub data Entry {
   rule: Rule,
   mark: Mark,
   max_delay: Delay,
+  stop: Stop?,  // days from the start to its until date
 }
 
 pub data Household {
@@ -79,7 +81,16 @@ fn Entry.dates(self, start: Date) -> List<Dates> {
   }
 }
 
-// The entry's mark and delay are only written where the program allows them.
+// Gives a line an until date if it repeats. That can't be before its first date.
+fn ending(line: Line, until: Date) -> Line {
+  match line.dates[0] {
+    :from(_, _, :once) => line
+    :from(first, _, _) => Line { ..line, until: max(first, until) }
+    else => Line { ..line, until }
+  }
+}
+
+// The entry's mark, delay and until date are only written where the program allows them.
 fn Entry.line(self, name: Str, start: Date) -> Line {
   var line = Line {
     name,
@@ -90,6 +101,7 @@ fn Entry.line(self, name: Str, start: Date) -> Line {
     rule: @rule,
   }
 
+  if @stop is some(day) { line = ending(line, plus(start, day)) }
   if line.dues(start, 0).count(due => due.is_open()) == 1 { line.mark = @mark }
   if @is_bill and line.dates.size == 1 { line.max_delay = @max_delay }
   line
@@ -155,4 +167,12 @@ pub fn stretched(seed: u16) -> Model {
     cushion: 5000 * rng.below(4),
     lines,
   }
+}
+
+// A stretched household whose lines stop in the next ten weeks, often near a bill's last payment.
+pub fn winding_down(seed: u16) -> Model {
+  var model = stretched(seed), rng = random.new(Int(seed) + 65_536)
+  for edit each in model.lines { each = ending(each, plus(model.start, rng.below(70))) }
+
+  model
 }

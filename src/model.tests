@@ -20,6 +20,7 @@ pub data Line {
   rule: Rule,
   mark: Mark = :unmarked,
   max_delay: Int = 0,
+  until: Date? = none,
 }
 
 pub data Model { start: Date, days: Size, cash: Int, cushion: Int, lines: List<Line> }
@@ -56,6 +57,7 @@ fn Line.text(self) -> Text {
     "{@dates[0].lead()} {@dates.map(dates => dates.range()).join(" and ")}",
     "weekend {@rule.name}",
   ]
+  if @until is some(until) { clauses.push("until {until}") }
   if @mark is not :unmarked { clauses.push(@mark.name) }
   if @max_delay > 0 { clauses.push("movable {@max_delay} days") }
   "{if @is_bill { "bill" } else { "income" }} {@name}: {clauses.join(", ")}\n"
@@ -133,6 +135,7 @@ pub fn Due.is_open(self) -> Bool {
 pub fn Line.dues(self, start: Date, days: Size) -> List<Due> {
   var dues = List<Due>()
   for first in plus(start, -40).through(plus(start, days + 5)) {
+    if @until is some(until) and first > until { break }
     for dates in @dates {
       last = dates.closing(first) else continue
       paid_on = first.through(last).map(due => time.days_between(start, @rule.settle(due)))
@@ -141,6 +144,12 @@ pub fn Line.dues(self, start: Date, days: Size) -> List<Due> {
   }
 
   dues
+}
+
+// Lists the payments that could be made on or after the start, for a line that stops.
+pub fn Line.dues_left(self, start: Date) -> List<Due>? {
+  days = max(time.days_between(start, try @until), 0)
+  @dues(start, days).filter(due => @possible_days(due).any(day => day >= 0))
 }
 
 // The days that are still possible, given what the household has said about an open payment.

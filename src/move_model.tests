@@ -27,19 +27,21 @@ fn day_in(date: Date, months: Int, day: Int) -> Date {
   month.with_day(min(day, time.days_in_month(month.year, month.month)))
 }
 
-// The most that any of the next hundred payments is put off, if `next` is put off by `delay`.
-fn longest_delay(dates: Dates, next: Due, delay: Int) -> Int {
-  (first_day, last_day, months) = match dates {
+// The most that any payment is put off, if `next` is put off by `delay`. It tries a hundred, or all
+// of them if the line stops.
+fn longest_delay(line: Line, start: Date, next: Due, delay: Int) -> Int {
+  (first_day, last_day, months) = match line.dates[0] {
     :month_days(first, last) => (first, last, 1)
     :from(first, last, :months(count)) => (Int(first.day), Int(last.day), count)
     :from(first, last, :years(count)) => (Int(first.day), Int(last.day), 12 * count)
     else => return delay
   }
 
+  payments = line.dues_left(start)?.size else 100
   var longest = delay
   for (due, day) in [(next.first, first_day), (next.last, last_day)] {
     moved = plus(due, delay)
-    for count in 1..100 {
+    for count in 1..payments {
       (was, now) = (day_in(due, count * months, day), day_in(moved, count * months, moved.day))
       longest = max(longest, time.days_between(was, now))
     }
@@ -58,9 +60,13 @@ pub fn allowed_moves(model: Model, index: Size) -> List<ModelMove> {
   for delay in 1..=line.max_delay {
     (first, last) = (plus(dues[0].first, delay), plus(dues[0].last, delay))
     moved = Line { ..line, dates: [:from(first, last, step_of(line.dates[0]))], mark: :unmarked }
-    if longest_delay(line.dates[0], dues[0], delay) > line.max_delay { continue }
+    if longest_delay(line, model.start, dues[0], delay) > line.max_delay { continue }
     if dues.size > 1 and first >= dues[1].first { continue }
-    if moved.dues(first, 40).count(due => due.first <= last) > 1 { continue }
+    if Line { ..moved, until: none }.dues(first, 40).count(due => due.first <= last) > 1 {
+      continue
+    }
+
+    if moved.dues_left(model.start)?.size != line.dues_left(model.start)?.size { continue }
 
     var after = copy model
     after.lines[index] = moved

@@ -219,3 +219,15 @@ test "a payment that's after the until date doesn't limit a move" {
   expect delays_until("every month from 2027-02-25", "2027-03-24").last() == 14
   expect delays_until("every month from 2027-02-25", "2027-04-24").last() == 11
 }
+
+test "the suggested move is the best for households whose payments stop" {
+  set_time_limit(120s)
+  expect_best_move(households.winding_down(u16(each(0..200))))
+}
+
+test "a bill isn't moved out of existence" {
+  sofa = "bill Sofa: 600, monthly on 10, movable, until"
+  expect advice(["{sofa} 2027-01-10"]) == "none"
+  expect advice([pay, "{sofa} 2027-03-14"]) == "none"
+  expect advice([pay, "{sofa} 2027-03-15"]) == "Sofa every month from 2027-01-15: 500.00"
+}

@@ -15,6 +15,10 @@ fn open_note(line: Line, model: Model) -> Text? {
 }
 
 fn past_note(line: Line, model: Model) -> Text? {
+  if line.until is some(until) and line.dues_left(model.start)?.size == 0 {
+    return "{line.name} has no payments left, since it only runs until {with_year(until)}."
+  }
+
   :from(first, last, :once) = line.dates[0] else return none
   paid_by = try first.through(last).map(due => line.rule.settle(due)).max()
   if paid_by >= model.start { return none }
@@ -43,6 +47,7 @@ fn far_note(line: Line, model: Model) -> Text? {
       date => line.rule.settle(date) > end
         and line.dates.any(dates => dates.closing(date) is not none)
     )
+  if line.until is some(until) and opening > until { return none }
   earliest = line.rule.settle(opening)
   if earliest <= plus(end, 35) { return none }
   "What's safe to spend doesn't allow for {line.name}, {shown(line.most)} on {with_year(earliest)}."

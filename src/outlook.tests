@@ -109,6 +109,27 @@ test "the notes are the model's for a payment on each day around each edge" {
   expect_true_notes(Model { start, days: 7, cash: 1000, cushion: 0, lines })
 }
 
+test "the balances and notes are the model's for an until date on each day around a weekend start" {
+  set_time_limit(120s)
+  (start, rule, mark) = (plus(date("2027-01-08"), each(0..4)), each(Rule.all), each(Mark.all))
+  var lines = List<Line>()
+  for until in plus(start, -4).through(plus(start, 3)) {
+    for weekday in 4..=7 {
+      for last in [weekday, 1] {
+        dates: List<Dates> = [:weekdays(weekday, last)]
+        is_bill = lines.size % 3 > 0
+        var line = Line { name: "item{lines.size}", is_bill, least: 1, most: 2, dates, rule, until }
+        if line.dues(start, 0).any(due => due.is_open()) { line.mark = mark }
+        lines.push(line)
+      }
+    }
+  }
+
+  model = Model { start, days: 7, cash: 1000, cushion: 0, lines }
+  expect_same_balances(model)
+  expect_true_notes(model)
+}
+
 // The chart's lowest point and the five weeks' are each below the cushion, at it and above it.
 test "the notes are the model's however the two lowest balances compare" {
   (start, cushion) = (date("2027-01-07"), 500)

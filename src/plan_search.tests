@@ -95,3 +95,9 @@ test "the plan is the best for households that are stretched, whatever its numbe
   sizes = List.filled_by(300, seed => expect_best_plan(households.stretched(u16(seed))))
   for size in 0..=3 { expect sizes.count(each => each == size) >= 20 }
 }
+
+test "the plan is the best for households whose payments stop, whatever its number of moves" {
+  set_time_limit(120s)
+  sizes = List.filled_by(300, seed => expect_best_plan(households.winding_down(u16(seed))))
+  for size in 0..=3 { expect sizes.count(each => each == size) >= 10 }
+}

@@ -1,6 +1,7 @@
 import ./households { Household }
 import ./outlook { Outlook }
 import ./plan
+import ./schedule
 
 fn saved(text: Str) -> Text {
   (chosen, planned) = plan.make(budget_file.parse(text))
@@ -81,6 +82,17 @@ test "the saved budget gives the plan's figures" (household: Household) {
   expect_same_figures(
     Household { ..household, entries: household.entries.first_items(plan.max_movable) }.text()
   )
+}
+
+// This doesn't ask which moves are allowed. Everything has stopped by the end of the year.
+test "a saved plan comes to the same in the end, when every payment stops" {
+  set_time_limit(120s)
+  model = households.winding_down(u16(each(0..200)))
+  expect_same_figures(model.text())
+
+  budget = budget_file.parse(saved(model.text()))
+  year = Outlook.of(Budget { ..budget, end: schedule.add_days(budget.start, 365) })
+  expect year.forecast.worst[365].units == model.worst(366)[365]
 }
 
 test "a stretched household's saved budget gives the plan's figures" {
