@@ -24,6 +24,42 @@ pub spec fn series_total(case: Case, item: Item, series: Series, start: Date, da
   })
 }
 
+// A series that stops comes to those of the endless one's payments that are first due in time, each
+// with its whole range.
+pub proof fn only_what_is_due_in_time_counts(
+  case: Case,
+  item: Item,
+  series: Series,
+  until: Date,
+  start: Date,
+  day: Int,
+) {
+  require series.until == until
+
+  spec endless = Series { ..series, until: none }
+  claim series_total(case, item, series, start, day)
+    == range_list(0, schedule.max_repeats).sum(count => {
+      (first, last) = (endless.first_day(count), endless.last_day(count))
+      is_made = endless.has_payment(count) and first <= time.epoch_day(until)
+      if is_made { payment_total(case, item, first, last, start, day) } else { 0 }
+    })
+}
+
+// Once a weekend has had time to pass, a bill that has stopped takes no more from the worst case.
+pub proof fn a_stopped_bill_takes_no_more(
+  bill: Item,
+  series: Series,
+  until: Date,
+  start: Date,
+  day: Int,
+  later: Int,
+) {
+  require bill.kind is :bill and series.until == until
+  require max(time.days_between(start, until), 0) + 2 <= day <= later
+  claim series_total(:worst, bill, series, start, later)
+    == series_total(:worst, bill, series, start, day)
+}
+
 // What one payment, due from `first` to `last`, has added to the balance by the end of a day.
 pub spec fn payment_total(
   case: Case,

@@ -253,6 +253,8 @@ pub fn moves_of(item: Item, index: Size, start: Date, end: Date) -> List<Move> {
   following = series.window(count + 1)
   var moves = List<Move>()
   for delay in 1..=item.max_delay {
+    invariant every move in moves { puts_off_next(move, series, item, start) }
+
     opening = Window {
       first: schedule.add_days(next.first, delay),
       last: schedule.add_days(next.last, delay),
@@ -264,16 +266,19 @@ pub fn moves_of(item: Item, index: Size, start: Date, end: Date) -> List<Move> {
     // A payment that's put off past `until` would be lost, be it this one or a later one.
     if series.until is some(until) and opening.first > until { break }
     moved = Series { ..series, opening }
-    if series.until is not none and moved.payment_count() != series.payment_count() - count {
-      continue
-    }
-
+    if not has_same_payments(moved, series, count) { continue }
     if not moved.overlaps() and is_within_limit(moved, series, count, item.max_delay) {
       moves.push(Move { item: index, was_due: next.first, delay, series: moved })
     }
   }
 
   moves
+}
+
+fn has_same_payments(moved: Series, series: Series, next: Size) -> Bool {
+  claim if result { keeps_payments(moved, series, next) }
+
+  series.until is none or moved.payment_count() == series.payment_count() - next
 }
 
 // Whatever a series' interval, its months and leap years have all come round after this many

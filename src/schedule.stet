@@ -288,7 +288,22 @@ pub fn Series.final_window(self) -> Window {
     @has_payment(count) and @is_window(count, result) and not @has_payment(count + 1)
   }
 
-  @window(@payment_count() - 1) else panic("a series has a first payment")
+  claim every count: Size {
+    if @has_payment(count) {
+      @first_day(count) <= time.epoch_day(result.first)
+        and @last_day(count) <= time.epoch_day(result.last)
+    }
+  }
+
+  last = @payment_count() - 1
+  prove every count in 0..=last {
+    @first_day(count) <= @first_day(last) and @last_day(count) <= @last_day(last)
+  } by {
+    repeats_advance(@repeat, @opening.first, count, last)
+    repeats_advance(@repeat, @opening.last, count, last)
+  }
+
+  @window(last) else panic("a series has a first payment")
 }
 
 // A series with no first date opens before any budget starts. July and August both have a 31st.
