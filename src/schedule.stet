@@ -298,9 +298,6 @@ pub fn Series.final_window(self) -> Window {
   last = @payment_count() - 1
   prove every count in 0..=last {
     @first_day(count) <= @first_day(last) and @last_day(count) <= @last_day(last)
-  } by {
-    repeats_advance(@repeat, @opening.first, count, last)
-    repeats_advance(@repeat, @opening.last, count, last)
   }
 
   @window(last) else panic("a series has a first payment")
