@@ -59,6 +59,7 @@ and `--svg` name the same place, or if saving would change the budget or an exac
     income Pay: 1,420..1,510, every 2 weeks from 2027-01-15
     bill Rent: 1,525, monthly on 31, weekend after
     bill Electric: 118..196, monthly on 12..14, movable
+    bill Sofa: 150, monthly on 10, until 2027-03-10
 
 | Line | Meaning |
 |-|-|
@@ -83,6 +84,7 @@ and are under a trillion. Dates are in the years 1900 to 2999.
 | `weekend before`, `weekend after`, `weekend nearest` | If it's due on a weekend, it's paid on Friday, on Monday or on the nearer one. Without this, or with `weekend stay`, it isn't shifted. |
 | `movable`, `movable 10 days` | Each of the bill's due dates could be put off by up to 14 days, or by the number given, up to 31. |
 | `paid`, `unpaid` | If the payment's range of dates opens before the start and hasn't closed, this says whether it was made before the start. Without it, the band covers both. |
+| `until 2027-03-10` | A repeating payment is only made if it's due by this date, going by the first day of its range, before any weekend rule. A note says if none is left. |
 
 ## Limits
 
@@ -95,6 +97,9 @@ and are under a trillion. Dates are in the years 1900 to 2999.
 - A plan says nothing about the days after its last, even if it pushes a payment there. With 20
   movable bills, a year's plan takes under a second. The time grows with the chart's length, to about
   three minutes for 1,000 years of bills that are all alike.
+- A move never changes `until`, and never puts a payment off past it. So a bill can't move if `until`
+  is the very day of its last payment. If that payment can be late too, give a later date that's
+  still before another would be due.
 - Weekend rules don't know public holidays. Write pay that a holiday may delay as a range.
 - The chart's labels are fitted to Helvetica's widths, which Arial shares, and a name is shortened so
   that it stops before its amount. In a viewer that has neither font, a wider one can make labels
@@ -107,6 +112,8 @@ these are measured against.
 - Each day's worst and best balance is exactly the cash, plus what has come in, less what has gone
   out. Every repeat of every bill and payday is counted once, by its weekend rule and any `paid` or
   `unpaid`. That holds for five weeks past the chart too.
+- No balance or safe amount counts a payment that's first due after its `until` date. One that's due
+  in time is counted with its whole range and its weekend rule.
 - A date that repeats by months lands in the right month, on its own day or else that month's last.
 - Whatever day and amount each payment takes within its ranges, every day's balance is between the
   worst case and the best. Both of those could really happen, and the expected case is between them.
@@ -117,9 +124,9 @@ these are measured against.
   daily amount of all its days.
 - If a move is suggested, it raises the chart's lowest point. It puts off a movable bill's next
   payment, and none of the next 48 is put off by more days than the bill allows. It doesn't reach the
-  following due date, or drop a payment that may be under way. The rise and the new lowest point in
-  the advice are the worst case's, over the chart and on until any payment that's pushed off it has
-  been made.
+  following due date, or drop a payment that may be under way. A bill with `until` keeps that date,
+  and has just as many payments to come. The rise and the new lowest point in the advice are the
+  worst case's, over the chart and on until any payment that's pushed off it has been made.
 - Every bill of more than nothing has a payment in the worst case, on the chart or in the five weeks
   after it, or else has a note.
 - If the worst case is at or below the cushion in those five weeks, a note has its lowest balance in
@@ -155,8 +162,8 @@ households that use every kind of date and option:
 - That a move keeps to the bill's limit after its 48th payment too.
 - Which days are dips, and which bills are behind each.
 - The rest of the notes: that there are none too many, that a bill which is counted once still gets
-  one for a payment past the five weeks, the dates and amounts given for bills, and their wording and
-  order.
+  one for a payment past the five weeks, that each line with no payments left gets one, the dates and
+  amounts given for bills, and their wording and order.
 - That the report shows each figure on its day, and that the chart draws its lines, dates, paydays,
   safe amounts, dips, plan and notes in the right places. The tests read those back from the SVG, by
   its own axes. The wording of the advice and of the plan's panel is tested by examples.
