@@ -107,42 +107,57 @@ and are under a trillion. Dates are in the years 1900 to 2999.
 
 ## How sure the figures are
 
-Proved, for any budget once it has been read. src/cases.stet defines the worst and best case that
-these are measured against.
+These rules are proved for every budget. The proofs start once its text has been read and turned into
+dates and amounts, and stop before a figure is written or drawn. They don't rule out a crash or a
+refusal. None of them rests on a check at run time.
+
+Balances, on the chart and in the five weeks after it (src/cases.stet defines the worst and best case):
 - Each day's worst and best balance is exactly the cash, plus what has come in, less what has gone
   out. Every repeat of every bill and payday is counted once, by its weekend rule and any `paid` or
-  `unpaid`. That holds for five weeks past the chart too.
-- No balance or safe amount counts a payment that's first due after its `until` date. One that's due
-  in time is counted with its whole range and its weekend rule.
-- A date that repeats by months lands in the right month, on its own day or else that month's last.
+  `unpaid`.
 - Whatever day and amount each payment takes within its ranges, every day's balance is between the
-  worst case and the best. Both of those could really happen, and the expected case is between them.
+  worst case and the best. Both of those could really happen.
+- The expected case is between the worst and the best. Just where it lies is only tested.
+- A payment that's first due after its `until` date is in no worst or best balance, and no safe
+  amount. One that's due in time keeps its whole range and its weekend rule.
+- A date that repeats by months lands in the right month, on its own day or else that month's last.
 - The lowest point is the smallest of the chart's worst-case balances, on the first day that has it.
-- Spending every daily amount never takes the worst case below the budget's cushion, on the chart or
-  in the five weeks after it, and nothing is spent on or before a day that's below it already. "Safe
-  in all" is safe too, and one cent more wouldn't be. Each run of days under "Safe to spend" has the
-  daily amount of all its days.
-- If a move is suggested, it raises the chart's lowest point. It puts off a movable bill's next
-  payment, and none of the next 48 is put off by more days than the bill allows. It doesn't reach the
-  following due date, or drop a payment that may be under way. A bill with `until` keeps that date,
-  and has just as many payments to come. The rise and the new lowest point in the advice are the
-  worst case's, over the chart and on until any payment that's pushed off it has been made.
-- Every bill of more than nothing has a payment in the worst case, on the chart or in the five weeks
-  after it, or else has a note.
-- If the worst case is at or below the cushion in those five weeks, a note has its lowest balance in
-  them, on the first day that has it.
-- With `--plan`, the balances, lowest point, safe amounts and notes are proved as above, for the
-  budget with the plan's dates. It differs from yours only in the moved bills' dates and marks.
-- A plan moves at most three bills, each once. Each is a movable bill's next payment, and keeps the
-  same limits as a suggested move. The two lowest points in its rise are the worst case's, over the
-  chart and the five weeks after it.
-- If you make a plan's moves, bring in what it says and spend every daily amount, the worst case keeps
-  the cushion on all of those days. Each run of days below the cushion has one sum to bring in, which
-  is its deepest shortfall.
 
-The proofs start after the budget's text is read, and stop before a figure is written or drawn. They
-are about runs that finish, so they don't rule out a crash or a refusal. No rule above rests on a
-check at run time.
+What's safe to spend:
+- Spending every daily amount never takes the worst case below your cushion, on the chart or in the
+  five weeks after it. Nothing is called safe on or before a day that's below the cushion already.
+- "Safe in all" is safe too, and one cent more wouldn't be.
+- Each row under "Safe to spend" gives the right daily amount for all of its days.
+
+Notes:
+- Every bill of more than nothing is either counted at least once in the worst case, on the chart or
+  in the five weeks after it, or named in a note.
+- If the worst case is at or below the cushion in those five weeks, a note gives its lowest balance in
+  them, on the first day that has it.
+
+Any move, whether it's suggested alone or is in a plan:
+- It puts off the next payment of a movable bill, but not as far as the following due date. It isn't
+  offered while a payment may be under way.
+- None of the bill's next 48 due dates is put off by more days than it allows. The weekend rule comes
+  after that, so the day on which it's paid can slip further.
+- A bill with `until` keeps that date, and has just as many payments to come.
+
+A move that's suggested alone:
+- It raises the chart's lowest point.
+- The rise and the new lowest point in the advice are the worst case's. They cover the chart, and run
+  on until any payment that's pushed off it has been made.
+
+A plan, over the chart and the five weeks after it:
+- It moves at most three bills, each once. It changes their dates, takes away their `movable` and
+  `paid`, and leaves the rest of the budget alone.
+- The rules above on balances, safe amounts and notes hold for the new dates.
+- The lowest points that it gives, before and after its moves, are the worst case's.
+- Each run of days below the cushion has one sum to bring in, which is its deepest shortfall.
+- If you make its moves, bring in what it says and spend every daily amount, the worst case keeps the
+  cushion on all of those days.
+
+Nothing is promised about the days after those five weeks. If a plan pushes a payment past them, its
+money can be called safe to spend, and there may be no note.
 
 Checked on every call, so that the program would stop before it wrote a wrong answer:
 - Leaving any move out of a plan would lower the plan's lowest point.
