@@ -68,3 +68,67 @@ Smaller things:
 - A misspelt `untill` is refused with a list of options that leaves out `until`.
 
 The owner has already settled same-day pay and bills, public holidays and the five weeks' limit.
+
+## 7 Jan 2027, second review, at 1e5e441: no bug found
+
+### What was tried
+This review looked where the first one didn't.
+- 8,000 random budgets against a new model, for the expected case, dips and their bills, which move is
+  suggested, and the days and sums to bring in, as well as the daily table. Many had tied bills, and 835
+  of the plans moved three. Each "To try it" line and saved budget was run too. Everything agreed.
+- 1,000 budgets without `until`, against a build of 99e3298, from before that option. Reports, plans,
+  charts and saved budgets were the same to the byte.
+- 400 charts measured in Chromium, with long names, several scripts, other currencies and large
+  amounts. No text covered other text or left the page. Two more by eye: Hebrew names, and a year's plan.
+- Saving through symbolic, hard, dangling and looped links, named pipes and redirected streams. The
+  budget that was being read was never harmed.
+- Time: 42 year-long plans with 20 tied bills took at most 0.11 s each.
+
+### For the owner to decide
+These go on from the first review's list. Each follows the rules as they're written, and the worst is
+first. Each budget has `start 2027-01-07` and `cash 0`.
+
+7. **A plan can say to borrow every month, where one move would end the shortfall for good.**
+
+       income Pay: 900, monthly on 15
+       bill Rent: 900, monthly on 10, movable
+
+   This is the very family that SPEC.md describes. Without `--plan`, the advice is to move the rent to
+   16 January, after which no day is short. With `--plan`, nothing moves, the chart says "Keep your
+   dates", and $900.00 is to be brought in three times. That's because March's rent, once moved, is
+   ranked as paid on the plan's last day, 13 March, but the pay that comes before it on the 15th isn't
+   counted. With `end 2027-02-10`, the plan moves the rent and borrows nothing. Should pay that comes
+   before a pushed payment count too? Gap 1 is about the same days, so decide the two together.
+
+8. **A shortfall that no move can mend stops a plan from mending the others.**
+
+       income Pay: 1,000, monthly on 15
+       bill Dentist: 900, once on 2027-01-14, movable
+       bill Tax: 2,000, once on 2027-03-01
+
+   The plan moves nothing, and brings in $900.00 by 14 January and again by 1 March. Moving the dentist
+   by two days, as the advice without `--plan` says, does away with the first loan. Should less
+   borrowing rank above fewer moves?
+
+9. **Following "To try it" twice takes a bill past its limit.**
+
+       income Pay: 200, weekly on friday
+       bill Tax: 900, once on 2027-01-08, movable 10 days
+
+   The advice is to change its date to 16 January. Do just that, and it says 23 January, and then 30
+   January, which is 22 days late. `--save` takes `movable` away to prevent this. Should "To try it"
+   say to remove it, as it does for `paid`?
+
+10. **A slip of the command can destroy another budget.** With two different budgets, feb.txt and
+    jan.txt, `tmp/main --svg *.txt` exits with 0 and leaves a chart in feb.txt. Refusing to draw over a
+    budget, as gap 6 asks, would cover this too. Running `--save planned.txt` again also silently loses
+    any bill that has been added to planned.txt since.
+
+Smaller things:
+- A dip's line on the chart can be cut inside an amount, so that $125.00 reads "Internet $12…". It
+  took about nine bills in one dip. The report has them in full.
+- A run-on line that also lacks a colon, `bill Rent 900, monthly on 8 bill Gas: 50, monthly on 10`,
+  is read as one bill of $50.
+- Days written backwards, as in `monthly on 14..12`, are read as a range of nearly a month.
+- If `--save` names a missing folder, the exit code is 3, but the `--svg` file has been replaced.
+- In December 2999, "To try it" can give a date in 3000, which a budget can't have.
