@@ -9,7 +9,8 @@ import ./payments { Change, Payment }
 import ./schedule { Series, Window }
 
 // A bill's next payment is put off from `was_due` by `delay` days, and the rest follow in step.
-pub data Move { item: Size, was_due: Date, delay: Delay, series: Series }
+// `next` is that payment's number in the bill's old series.
+pub data Move { item: Size, next: Size, was_due: Date, delay: Delay, series: Series }
 
 pub fn Move.describe(self, budget: Budget) -> Text {
   dates = "from {budget.date_name(@was_due)} to {budget.date_name(@series.opening.first)}"
@@ -72,18 +73,26 @@ pub spec fn is_allowed(budget: Budget, move: Move) -> Bool {
 // The new dates are those of the next payment, `delay` days later. Changing to them drops no
 // payment, since each other one was made before the start, or is due after the new date.
 pub spec fn puts_off_next(move: Move, series: Series, item: Item, start: Date) -> Bool {
+  next = move.next
   move.series.repeat == series.repeat
     and move.series.until == series.until
-    and any next in 0..schedule.max_repeats {
-      is_next(next, series, item, start)
-        and time.epoch_day(move.was_due) == series.first_day(next)
-        and time.epoch_day(move.series.opening.first) == series.first_day(next) + move.delay
-        and time.epoch_day(move.series.opening.last) == series.last_day(next) + move.delay
-        and keeps_limit(move.series, series, next, item.max_delay)
-        and keeps_payments(move.series, series, next)
-        and (not series.has_payment(next + 1)
-          or series.first_day(next + 1) > series.first_day(next) + move.delay)
-    }
+    and is_next(next, series, item, start)
+    and time.epoch_day(move.was_due) == series.first_day(next)
+    and time.epoch_day(move.series.opening.first) == series.first_day(next) + move.delay
+    and time.epoch_day(move.series.opening.last) == series.last_day(next) + move.delay
+    and keeps_limit(move.series, series, next, item.max_delay)
+    and keeps_payments(move.series, series, next)
+    and (not series.has_payment(next + 1)
+      or series.first_day(next + 1) > series.first_day(next) + move.delay)
+}
+
+// The move takes the earliest day of this payment, counted from the next, from `end` or before to
+// after it.
+pub spec fn Move.pushes(self, bill: Item, count: Int, end: Date) -> Bool {
+  bill.series[..] is [series]
+    and series.has_opened(@next + count, end, bill.weekend)
+    and @series.has_payment(count)
+    and not @series.has_opened(count, end, bill.weekend)
 }
 
 // The limit holds for later payments too, although months differ in length.
@@ -268,7 +277,7 @@ pub fn moves_of(item: Item, index: Size, start: Date, end: Date) -> List<Move> {
     moved = Series { ..series, opening }
     if not has_same_payments(moved, series, count) { continue }
     if not moved.overlaps() and is_within_limit(moved, series, count, item.max_delay) {
-      moves.push(Move { item: index, was_due: next.first, delay, series: moved })
+      moves.push(Move { item: index, next: count, was_due: next.first, delay, series: moved })
     }
   }
 

@@ -52,6 +52,16 @@ pub spec fn loses_no_bill(notes: [Note], budget: Budget, days: Int) -> Bool {
   }
 }
 
+// A note says that what's safe to spend doesn't allow for this bill, and gives a day that's past the
+// five weeks, but no later than `latest`.
+pub spec fn warns_by(notes: [Note], index: Int, latest: Int, budget: Budget) -> Bool {
+  any note in notes {
+    note is :not_allowed_for(item, day)
+      and item == index
+      and time.epoch_day(budget.end) + 5 * 7 < time.epoch_day(day) <= latest
+  }
+}
+
 // If a day after the chart has nothing over the cushion, a note has the first of the lowest of
 // them.
 pub spec fn explains_nothing_safe(

@@ -6,7 +6,7 @@ import ./dips { Dip }
 import ./forecast { Forecast, LowPoint }
 import ./loans { Loan }
 import ./money { Money }
-import ./moves { Suggestion }
+import ./moves { Move, Suggestion }
 import ./notes { Note }
 import ./payments { Payment }
 import ./plan { Plan }
@@ -94,6 +94,17 @@ spec fn gets_through(allowances: [Money], loans: [Loan], budget: Budget) -> Bool
   }
 }
 
+// Each payment that a move pushes past the plan's last day has its bill named in a note.
+spec fn warns_of_pushed(found: [Note], chosen: [Move], budget: Budget) -> Bool {
+  every move in chosen {
+    budget.items.get(move.item) is some(bill) and every count: Size {
+      if move.pushes(bill, count, budget.forecast_end()) {
+        notes.warns_by(found, move.item, bill.weekend.paid_day(move.series.first_day(count)), budget)
+      }
+    }
+  }
+}
+
 pub fn Outlook.planned(budget: Budget) -> Outlook {
   claim if succeeds { has_true_figures(result) }
   claim if succeeds {
@@ -105,6 +116,7 @@ pub fn Outlook.planned(budget: Budget) -> Outlook {
       and plan.is_sound(chosen, result.budget, budget, safe_days(budget))
       and loans.are_exact(chosen.loans, result.forecast.worst, budget.cushion)
       and gets_through(result.allowances, chosen.loans, result.budget)
+      and warns_of_pushed(result.notes, chosen.moves, budget)
   }
 
   (chosen, planned) = plan.make(budget)

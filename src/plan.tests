@@ -32,7 +32,8 @@ fn expect_no_harm(model: Model) {
       else panic("a move isn't allowed")
   })
 
-  worst = plan_model.with_moves(model, made).worst(days)
+  after = plan_model.with_moves(model, made)
+  worst = after.worst(days)
   for day, least in worst {
     spent = outlook.allowances.first_items(day + 1).sum()
     owed = chosen.loans.filter(loan => loan.first <= day <= loan.last).sum(loan => loan.amount)
@@ -42,6 +43,14 @@ fn expect_no_harm(model: Model) {
   for move in made {
     others = made.filter(other => other.line != move.line)
     expect lowest(plan_model.with_moves(model, others).worst(days)) < lowest(worst)
+  }
+
+  // A bill that takes less on the plan's days than it did is named, once.
+  (was, now) = (model.worst_payments(days), after.worst_payments(days))
+  for index, line in model.lines {
+    if now.count(due => due.line == index) < was.count(due => due.line == index) {
+      expect outlook.cautions().count(note => note.contains("doesn't allow for {line.name},")) == 1
+    }
   }
 }
 
