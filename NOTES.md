@@ -16,7 +16,7 @@
 10. If I follow a plan and spend what's called safe, I never go below my cushion on its days, however my bills and pay fall.
 11. A saved budget gives the balances and safe amounts that the plan showed.
 12. No balance or safe amount counts a payment that's first due after its line's `until` date.
-13. A budget without `until` gives just what it gave before there was such an option.
+13. Every payment that a plan pushes past its last day has its bill named in a note.
 
 ## Other rules
 - The expected case takes the middle of each range. Half a day or half a cent goes against the household.
@@ -28,6 +28,7 @@
 - The daily amount is level until the tightest day is past, and then rises. Odd cents wait until then. It's for the dates as they are, before any suggested move, or with `--plan` for the plan's dates.
 - If the worst case goes lower in the five weeks after the chart, a note says so. The lowest point is still the chart's own. If it goes no lower, but is at or below the cushion in those weeks, a note says that nothing is safe to spend. Each gives the lowest balance in those weeks, on the first day that has it.
 - If a bill's first payment after the chart is past the five weeks too, a note gives its earliest day and largest amount. A payment is after the chart if its earliest day is, after its weekend rule.
+- A payment is pushed if a plan's move takes its earliest day, after its weekend rule, from the plan's days to beyond them. It gets that same note, and a bill gets one at most, for the earliest.
 - Notes on paid and unpaid come first, then one-offs before the start together with lines that have no payments left, the five weeks' lowest balance, and bills past the five weeks. Each kind is in the budget's order, and the chart shows them all.
 - A dip is a fall in the worst case that lasts until the next rise, or the chart's end. Its bills are those from the day of the last rise to the bottom.
 - The chart gives the six deepest dips a card, where the smallest bills may share a row, and gives each other dip a line. The report names every bill.
@@ -43,7 +44,7 @@
 - When plans' lowest points are compared, a payment that's pushed past those days counts as made on the last of them. The rise that's shown, and what to bring in, have it on its real day.
 - A plan never moves a bill to a date outside the years 1900 to 2999, since the saved budget couldn't be read.
 - For each run of days below the cushion, a plan brings in the deepest shortfall by the first day, to be paid back the day after the last. That money is in no balance, and is never safe to spend.
-- A plan's panel on the chart gives the most that's brought in at one time. Its dashed line is drawn where it leaves the worst case, or all along it if it never does on the chart's days. A line of the plan that's too long shrinks, and then runs on to another.
+- A plan's panel on the chart gives the most that's brought in at one time. Its dashed line is drawn where it leaves the worst case, or all along it if it never does on the chart's days. A note or a line of the plan that's too long shrinks, and then runs on to another.
 - In a saved budget, a moved bill's `movable` and `paid` each go with the comma and the spaces before them. Bills that weren't moved can still be moved by a second plan.
 - A comment is refused if it has a line separator in it, or a control character other than a tab, since an editor may show what follows as a line of its own.
 - A name, title or currency is refused if it has a colon, a comma and then words such as "monthly on 1", since that's a payment that has run on from another line.

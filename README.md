@@ -94,9 +94,10 @@ and are under a trillion. Dates are in the years 1900 to 2999.
 - What's safe to spend allows for the five weeks after the chart, and no further. A note names
   each bill whose first payment after the chart is later than that, and each one-off payment that was
   due before the start. If those weeks leave nothing safe to spend, a note gives the day.
-- A plan says nothing about the days after its last, even if it pushes a payment there. With 20
-  movable bills, a year's plan takes under a second. The time grows with the chart's length, to about
-  three minutes for 1,000 years of bills that are all alike.
+- If a plan pushes a payment past its last day, what's safe to spend doesn't allow for it, and a note
+  says so. A saved budget doesn't repeat this warning, so keep the plan's report.
+- With 20 movable bills, a year's plan takes under a second. The time grows with the chart's length,
+  to about three minutes for 1,000 years of bills that are all alike.
 - A move never changes `until`, and never puts a payment off past it. So a bill can't move if `until`
   is the very day of its last payment. If that payment can be late too, give a later date that's
   still before another would be due.
@@ -155,9 +156,11 @@ A plan, over the chart and the five weeks after it:
 - Each run of days below the cushion has one sum to bring in, which is its deepest shortfall.
 - If you make its moves, bring in what it says and spend every daily amount, the worst case keeps the
   cushion on all of those days.
+- Every payment that it pushes past its last day has its bill named in a note, with a day that's after
+  the plan's last and no later than the payment's.
 
-Nothing is promised about the days after those five weeks. If a plan pushes a payment past them, its
-money can be called safe to spend, and there may be no note.
+Nothing is promised about the balances after those five weeks. If a plan pushes a payment past them,
+its money can still be called safe to spend.
 
 Checked on every call, so that the program would stop before it wrote a wrong answer:
 - Leaving any move out of a plan would lower the plan's lowest point.

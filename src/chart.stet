@@ -80,11 +80,13 @@ fn footer(outlook: Outlook, top: F64) -> Section {
   notes: List<Text> = [
     "The worst case has every bill early and at its largest, and all pay late and at its smallest.",
   ]
+  room = width - plot_area.left
   for note in notes + outlook.cautions() {
-    y += 20
-    shapes.push(
-      svg.text("quiet", plot_area.left, y, svg.size_to_fit(note, 12, width - plot_area.left), note)
-    )
+    size = svg.size_to_fit(note, 12, room)
+    for piece in svg.split_to_fit(note, size, room) {
+      y += 20
+      shapes.push(svg.text("quiet", plot_area.left, y, size, piece))
+    }
   }
 
   Section { shapes: Html.join(shapes), bottom: y }

@@ -21,6 +21,7 @@ pub data Line {
   mark: Mark = :unmarked,
   max_delay: Int = 0,
   until: Date? = none,
+  pushed_to: Int? = none,  // the day of the first payment that a plan pushed past its days
 }
 
 pub data Model { start: Date, days: Size, cash: Int, cushion: Int, lines: List<Line> }

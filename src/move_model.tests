@@ -89,6 +89,13 @@ pub fn ModelMove.reach(self, model: Model) -> Int? {
   max(model.days, try (try @landings(model)).last() + 1)
 }
 
+// The new days of the payments that the move takes from the first `days` days to beyond them.
+pub fn ModelMove.pushed(self, model: Model, days: Size) -> List<Int> {
+  were_due = coming(model.lines[@line], model.start, days).size
+  dues = coming(@after.lines[@line], model.start, days + 40)
+  dues[..were_due].map(due => due.paid_on[0]).filter(day => day >= days)
+}
+
 pub fn paydays_of(model: Model, days: Size) -> List<Int> {
   model.lines
     .filter(line => not line.is_bill)

@@ -95,6 +95,18 @@ pub spec fn Move.pushes(self, bill: Item, count: Int, end: Date) -> Bool {
     and not @series.has_opened(count, end, bill.weekend)
 }
 
+// The earliest day of the first payment that the move pushes past `end`.
+pub fn Move.first_pushed(self, bill: Item, end: Date) -> Date? {
+  claim every count: Size {
+    if @pushes(bill, count, end) { result is not none }
+  }
+
+  [series] = bill.series[..] else panic("a movable bill has one series")
+  were_due = series.count_by(end, bill.weekend) - @next
+  if @series.count_by(end, bill.weekend) >= were_due { return none }
+  @series.next_after(end, bill.weekend)
+}
+
 // The limit holds for later payments too, although months differ in length.
 spec fn keeps_limit(moved: Series, series: Series, next: Int, limit: Int) -> Bool {
   every count in 0..48 {

@@ -38,8 +38,7 @@ fn five_weeks_note(model: Model) -> Text? {
 }
 
 // No generated bill waits as long as six years for its next payment.
-fn far_note(line: Line, model: Model) -> Text? {
-  if not line.is_bill { return none }
+fn far_day(line: Line, model: Model) -> Date? {
   end = plus(model.start, model.days - 1)
   opening = try plus(end, -7)
     .through(plus(end, 6 * 365))
@@ -49,7 +48,13 @@ fn far_note(line: Line, model: Model) -> Text? {
     )
   if line.until is some(until) and opening > until { return none }
   earliest = line.rule.settle(opening)
-  if earliest <= plus(end, 35) { return none }
+  if earliest <= plus(end, 35) { none } else { earliest }
+}
+
+fn far_note(line: Line, model: Model) -> Text? {
+  if not line.is_bill { return none }
+  days = [far_day(line, model), line.pushed_to.map(day => plus(model.start, day))]
+  earliest = try days.filter_map(day => day).min()
   "What's safe to spend doesn't allow for {line.name}, {shown(line.most)} on {with_year(earliest)}."
 }
 

@@ -15,7 +15,7 @@ pub type Note =
   | ended(item: Size, Date)  // it has no payments left, since it stops at this date
   | falls_further(LowPoint)  // in the five weeks after the chart
   | nothing_safe(LowPoint)  // those weeks go no lower, but leave nothing over the cushion
-  | not_allowed_for(item: Size, Date)  // its next payment is past those weeks
+  | not_allowed_for(item: Size, Date)  // its next payment, or a pushed one, is past those weeks
 
 // The worst case has the whole of one of the bill's payments by the end of a day.
 spec fn is_counted(bill: Item, start: Date, day: Int) -> Bool {
@@ -52,8 +52,8 @@ pub spec fn loses_no_bill(notes: [Note], budget: Budget, days: Int) -> Bool {
   }
 }
 
-// A note says that what's safe to spend doesn't allow for this bill, and gives a day that's past the
-// five weeks, but no later than `latest`.
+// A note says that what's safe to spend doesn't allow for this bill, and gives a day that's past
+// the five weeks, but no later than `latest`.
 pub spec fn warns_by(notes: [Note], index: Int, latest: Int, budget: Budget) -> Bool {
   any note in notes {
     note is :not_allowed_for(item, day)
@@ -79,11 +79,27 @@ pub spec fn explains_nothing_safe(
   }
 }
 
-// Lists the notes in the order that they're shown. `worst` runs on past the chart.
-pub fn find(budget: Budget, worst: [Money]) -> List<Note> {
+// If the item is a bill, its first payment past the five weeks has a note.
+pub spec fn warns_of_next(notes: [Note], index: Int, budget: Budget) -> Bool {
+  item = budget.items.get(index) else return true
+  every series in item.series {
+    every count: Size {
+      if item.kind is :bill
+          and series.has_payment(count)
+          and not series.has_opened(count, budget.forecast_end(), item.weekend) {
+        warns_by(notes, index, item.weekend.paid_day(series.first_day(count)), budget)
+      }
+    }
+  }
+}
+
+// Lists the notes in the order that they're shown. `worst` runs on past the chart, and `pushed` has
+// the positions of the bills that a plan pushes past those days.
+pub fn find(budget: Budget, worst: [Money], pushed: [Size]) -> List<Note> {
   require worst.size == budget.forecast_days()
   claim loses_no_bill(result, budget, worst.size)
   claim explains_nothing_safe(result, worst, budget.cushion, budget.days())
+  claim every index in pushed { warns_of_next(result, index, budget) }
 
   var under_way = List<Note>(), already_due = List<Note>(), too_far = List<Note>()
   for index, item in budget.items {
@@ -94,6 +110,10 @@ pub fn find(budget: Budget, worst: [Money]) -> List<Note> {
         or is_named(done, too_far)
     }
 
+    invariant every done in pushed {
+      if done < index { warns_of_next(too_far, done, budget) }
+    }
+
     proof counted_if_due(item, budget.start, worst.size - 1)
     if item.count_open(budget.start) > 0 { under_way.push(:under_way(index)) }
     if item.until() is some(until) {
@@ -102,9 +122,8 @@ pub fn find(budget: Budget, worst: [Money]) -> List<Note> {
       already_due.push(:already_due(index, day))
     }
 
-    if item.kind is :bill
-        and item.next_after(budget.end) is some(day)
-        and day > budget.forecast_end() {
+    after = if pushed.has(index) { budget.forecast_end() } else { budget.end }
+    if item.kind is :bill and item.next_after(after) is some(day) and day > budget.forecast_end() {
       too_far.push(:not_allowed_for(index, day))
     }
   }

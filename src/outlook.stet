@@ -81,7 +81,7 @@ pub fn Outlook.of(budget: Budget) -> Outlook {
 
   claim if succeeds and result.suggestion is some(suggestion) { moves.is_sound(suggestion, budget) }
 
-  Outlook { ..without_advice(budget), suggestion: moves.suggest(budget) }
+  Outlook { ..without_advice(budget, []), suggestion: moves.suggest(budget) }
 }
 
 // With every daily amount spent, each day keeps the cushion by itself, or by that day's loan.
@@ -99,7 +99,12 @@ spec fn warns_of_pushed(found: [Note], chosen: [Move], budget: Budget) -> Bool {
   every move in chosen {
     budget.items.get(move.item) is some(bill) and every count: Size {
       if move.pushes(bill, count, budget.forecast_end()) {
-        notes.warns_by(found, move.item, bill.weekend.paid_day(move.series.first_day(count)), budget)
+        notes.warns_by(
+          found,
+          move.item,
+          bill.weekend.paid_day(move.series.first_day(count)),
+          budget,
+        )
       }
     }
   }
@@ -120,11 +125,15 @@ pub fn Outlook.planned(budget: Budget) -> Outlook {
   }
 
   (chosen, planned) = plan.make(budget)
-  Outlook { ..without_advice(planned), plan: chosen }
+  Outlook { ..without_advice(planned, chosen.pushed_bills(budget)), plan: chosen }
 }
 
-fn without_advice(budget: Budget) -> Outlook {
+fn without_advice(budget: Budget, pushed: [Size]) -> Outlook {
   claim if succeeds { result.budget == budget and has_true_figures(result) }
+  claim if succeeds {
+    every index in pushed { notes.warns_of_next(result.notes, index, budget) }
+  }
+
   claim if succeeds {
     result.allowances == spending.allowances(result.forecast.worst, budget.cushion, budget.days())
   }
@@ -141,7 +150,7 @@ fn without_advice(budget: Budget) -> Outlook {
     dips: dips.find(budget.cash, band.worst[..days], by_day),
     allowances: spending.allowances(band.worst, budget.cushion, days),
     spare: spending.spare_by_day(band.worst, budget.cushion)[..days],
-    notes: notes.find(budget, band.worst),
+    notes: notes.find(budget, band.worst, pushed),
   }
 }
 

@@ -17,6 +17,22 @@ pub data TooManyMovable { count: Size }
 // `without` is the worst case if no bill is moved. It and `rise` are for all the plan's days.
 pub data Plan { moves: List<Move>, rise: Rise, loans: List<Loan>, without: List<Money> }
 
+// The positions of the bills that have a payment pushed past the plan's last day. `budget` has
+// their old dates.
+pub fn Plan.pushed_bills(self, budget: Budget) -> List<Size> {
+  claim every move in @moves {
+    every count: Size {
+      if move.pushes(budget.items[move.item], count, budget.forecast_end()) {
+        result.has(move.item)
+      }
+    }
+  }
+
+  @moves
+    .filter(move => move.first_pushed(budget.items[move.item], budget.forecast_end()) is not none)
+    .map(move => move.item)
+}
+
 // `planned` is the budget with the moved bills' new dates, and nothing else that counts is changed.
 spec fn has_moves(planned: Budget, budget: Budget, chosen: [Move]) -> Bool {
   planned == Budget { ..budget, items: planned.items }

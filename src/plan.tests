@@ -22,6 +22,29 @@ test "money can be paid back on the plan's last day, but not after it" {
     == ["Bring in $5.00 by Thu 7 Jan. You {repayment} Sat 13 Mar."]
 }
 
+// The plan's last day is Sat 13 Mar.
+test "a pushed bill gets one note, for its earliest day after its weekend rule" {
+  (dates, day) = each(
+    ("monthly on 10..11", "16 Mar 2027"),
+    ("every 3 days from 2027-01-14", "14 Mar 2027"),
+    ("every 8 weeks from 2027-01-11, weekend after", "15 Mar 2027"),
+    ("every 2 months from 2027-01-10", "16 Mar 2027"),
+    ("monthly on 14", ""),
+    ("every 8 weeks from 2027-01-11", ""),
+  )
+  outlook = Outlook.planned(budget_of(0, [
+    "income Grant: 90,000, once on 2027-01-15",
+    "bill Tax: 1, once on 2027-06-01",
+    "bill Rent: 800..900, {dates}, movable",
+    "bill Vet: 2, once on 2027-04-01",
+  ]))
+  expect outlook.plan?.moves.size == 1
+
+  var bills: List<Text> = ["Tax, $1.00 on 1 Jun 2027", "Vet, $2.00 on 1 Apr 2027"]
+  if not day.is_empty() { bills.insert(1, "Rent, $900.00 on {day}") }
+  expect outlook.cautions() == bills.map(bill => "What's safe to spend doesn't allow for {bill}.")
+}
+
 // Follows the program's plan through the model's calendar, without asking which plan is best.
 fn expect_no_harm(model: Model) {
   outlook = Outlook.planned(budget_file.parse(model.text()))

@@ -1,7 +1,7 @@
 // Finds the best plan slowly, by the ticket's words. It ranks every delay of every set of bills,
 // and doesn't assume that a longer delay does more.
 import time
-import ./model { Model, shown }
+import ./model { Line, Model, shown }
 import ./move_model { ModelMove, lowest }
 
 // A move, with what it changes on each day as plans are ranked.
@@ -61,7 +61,11 @@ pub data ModelPlan { moves: List<ModelMove>, after: Model, lines: List<Text> }
 
 pub fn with_moves(model: Model, moves: [ModelMove]) -> Model {
   var after = copy model
-  for move in moves { after.lines[move.line] = move.after.lines[move.line] }
+  for move in moves {
+    pushed_to = move.pushed(model, model.days + 35).min()
+    after.lines[move.line] = Line { ..move.after.lines[move.line], pushed_to }
+  }
+
   after
 }
 

@@ -1,6 +1,7 @@
 import ./budget_file
 import ./households { Household }
 import ./model { Model, WorstPayment, shown }
+import ./note_model
 import ./plan_model
 
 // Returns the rows of the section that begins with `heading`, with their columns joined by bars.
@@ -88,6 +89,8 @@ test "a plan's report is the one for the new dates, with the plan in place of th
   plain = render(Outlook.of(budget_file.parse(best.after.text())))
   var sections = plain.split_text("\n\n").map(section => Text(section))
   if not best.moves.is_empty() { sections[0] += ", with the plan's dates" }
+  notes = note_model.notes(best.after).map(note => "\nNote: {note}")
+  sections[1] = "{sections[1].lines()[0]}{notes.join("")}"
   sections[2] = "Plan, up to {model.day_name(model.days + 34)}:\n  {best.lines.join("\n  ")}"
   expect render(Outlook.planned(budget_file.parse(model.text()))) == sections.join("\n\n")
 }

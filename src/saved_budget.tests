@@ -67,10 +67,15 @@ test "the check on what's saved rejects other dates, a bill that can still move,
 fn expect_same_figures(text: Str) {
   planned = Outlook.planned(budget_file.parse(text))
   again = Outlook.of(budget_file.parse(saved(text)))
-  expect Outlook { ..again, suggestion: none } == Outlook { ..planned, plan: none }
+  moved = (planned.plan else panic("it's planned")).moves.map(move => move.item)
+
+  // A saved budget doesn't know what was pushed, so it may lack a moved bill's warning.
+  notes = planned.notes.filter(
+    note => again.notes.has(note) or not (note is :not_allowed_for(item, _) and moved.has(item))
+  )
+  expect Outlook { ..again, suggestion: none } == Outlook { ..planned, plan: none, notes }
 
   // Only the moved bills' lines change, and a second plan leaves those bills alone.
-  moved = (planned.plan else panic("it's planned")).moves.map(move => move.item)
   (old_lines, new_lines) = (text.lines(), saved(text).lines().map(line => Text(line)))
   expect new_lines.size == old_lines.size
   expect new_lines.count(line => not old_lines.has(line)) == moved.size

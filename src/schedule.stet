@@ -226,7 +226,7 @@ pub spec fn Series.has_opened(self, count: Int, date: Date, rule: WeekendRule) -
 }
 
 // Counts the payments that have opened, by a binary search.
-fn Series.count_by(self, date: Date, rule: WeekendRule) -> Size {
+pub fn Series.count_by(self, date: Date, rule: WeekendRule) -> Size {
   claim every count: Size { @has_opened(count, date, rule) == (count < result) }
 
   var low = 0, high = max_repeats
