@@ -1016,3 +1016,23 @@ test "rent that a plan pushes past its last day gets a note" with scenarios {
 
     """)
 }
+
+const rent_budget = """
+  start 2027-01-07
+  cash 0
+  income Pay: 900, monthly on 15
+  bill Rent: 900, monthly on 10, movable
+
+  """
+
+test "the chart never replaces another budget" with scenarios {
+  files = [("feb.txt", grant_budget), ("jan.txt", rent_budget)]
+  scenarios.run(main, autostart: false, files: files.map(x => (x.0, x.1.bytes)), () => {
+    expect run_command("--svg feb.txt jan.txt") == CommandResult {
+      exit_code: 2,
+      stderr: "lowpoint: the chart would overwrite a file that isn't a chart\n",
+    }
+
+    expect read_file("feb.txt") == grant_budget
+  })
+}
