@@ -1,5 +1,5 @@
 // These tests run the real main on a simulated machine.
-import server/scenarios { CommandResult, read_file, run_command }
+import server/scenarios { CommandResult, read_file, read_file_bytes, run_command }
 
 const small_budget = """
   start 2027-02-25
@@ -1034,5 +1034,26 @@ test "the chart never replaces another budget" with scenarios {
     }
 
     expect read_file("feb.txt") == grant_budget
+  })
+}
+
+// The file is any bytes, and then the first part of a budget, of a chart or of something like one.
+test "the chart only replaces an empty file or a chart, or else nothing is written" (
+  lead: List<u8>?,
+  size: u8?,
+) with scenarios {
+  set_time_limit(120s)
+  rest = each(twins, grant_budget, "<svg></svg>", "<SVG>", "<?xml?><svg>", "# <svg>\n{twins}").bytes
+  contents = concat([lead else [], rest.first_items(Int(size else 255))])
+  scenarios.run(main, autostart: false, files: [("old", contents)], () => {
+    outcome = run_command("- --plan --save new.txt --svg old", input: twins)
+    if contents.is_empty() or contents.starts_with("<svg") {
+      expect outcome == CommandResult { stdout: twins_report }
+      expect read_file("old") == run_command("- --plan --svg -", input: twins).stdout
+    } else {
+      expect outcome.exit_code == 2 and outcome.stderr.contains("overwrite")
+      expect read_file_bytes("old") == contents
+      expect read_file("new.txt") is none and outcome.stdout == ""
+    }
   })
 }
