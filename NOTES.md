@@ -17,6 +17,7 @@
 11. A saved budget gives the balances and safe amounts that the plan showed.
 12. No balance or safe amount counts a payment that's first due after its line's `until` date.
 13. Every payment that a plan pushes past its last day has its bill named in a note.
+14. Drawing a chart never destroys a budget, even one with a mistake in it.
 
 ## Other rules
 - The expected case takes the middle of each range. Half a day or half a cent goes against the household.
@@ -48,5 +49,6 @@
 - In a saved budget, a moved bill's `movable` and `paid` each go with the comma and the spaces before them. Bills that weren't moved can still be moved by a second plan.
 - A comment is refused if it has a line separator in it, or a control character other than a tab, since an editor may show what follows as a line of its own.
 - A name, title or currency is refused if it has a colon, a comma and then words such as "monthly on 1", since that's a payment that has run on from another line.
-- The chart is never saved over the budget, or over an exact copy of it. Nor is a plan's budget, unless its text is the same. Any other file is replaced. If either is refused, neither is written.
+- A plan's budget is never saved over the budget, or over an exact copy of it, unless its text is the same. It replaces any other file.
+- The chart isn't saved over a file that can't be read, since that might be a budget.
 - A budget whose payments add up to more than 9 quadrillion is refused, since its cents couldn't be counted.

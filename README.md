@@ -26,6 +26,9 @@ A budget of `-` is read from standard input, and `--svg -` prints the chart in p
 The exit code is 1 for a mistake in the budget, 2 for a wrong command or a file that can't be read,
 and 3 if the output can't be written.
 
+`--svg` only replaces a file that's empty or begins with `<svg`. For any other, the exit code is 2 and
+nothing is written, even for `--save`. Devices, pipes and standard output are written as usual.
+
 ## Making a plan
 
     tmp/main examples/okafors.txt --plan --save tmp/planned.txt
@@ -177,6 +180,8 @@ households that use every kind of date and option:
   households with up to five that can move. The plan's wording, with its days to bring money in and
   pay it back, is compared with the model's too.
 - That `--save` keeps every other byte, and when it refuses to write. These are tested by examples.
+- That `--svg` replaces only an empty file or a chart. This is tested on generated files, and by
+  examples for links, pipes and devices.
 - That a move keeps to the bill's limit after its 48th payment too.
 - Which days are dips, and which bills are behind each.
 - The rest of the notes: that there are none too many, that a bill which is counted once still gets

@@ -57,6 +57,18 @@ fn is_budget_file(output: Path, input: Path?, bytes: [u8]) -> Bool {
     and io.read(output) == bytes
 }
 
+// Whether saving would replace a file that isn't known to be empty or a chart.
+fn holds_other_data(output: Path) -> Bool {
+  // A standard stream is only added to, even if it's redirected to a file. Its name in /dev is a
+  // link that stays unresolved, and a save is denied the target of any other link to it.
+  target = file_details.resolve_link(output) catch io.Error { reason: :denied, .. } { return false }
+  details = file_details.metadata(target, follow: false) else return false
+  if details.kind is not :file or details.size == 0 { return false }
+
+  file = io.open(target) catch io.Error { reason: :denied, .. } { return true }
+  not (file.read_exact(0, "<svg".size) is some(opening) and opening.starts_with("<svg"))
+}
+
 fn is_stdout(output: cli.FileOrDash) -> Bool { output.text() is "-" | "/dev/stdout" | "/dev/fd/1" }
 
 fn is_same_place(first: cli.FileOrDash, second: cli.FileOrDash) -> Bool {
@@ -77,8 +89,14 @@ fn outputs_of(outlook: Outlook, options: Options, text: Str) -> List<Output> {
   input = options.budget.path()
   var outputs = List<Output>()
   if options.svg is some(svg) {
-    if svg.path() is some(output) and is_budget_file(output, input, text) {
-      fail Failure.clash("the chart would overwrite the budget")
+    if svg.path() is some(output) {
+      if is_budget_file(output, input, text) {
+        fail Failure.clash("the chart would overwrite the budget")
+      }
+
+      if holds_other_data(output) {
+        fail Failure.clash("the chart would overwrite a file that isn't a chart")
+      }
     }
 
     outputs.push(Output { path: svg.path(), text: chart.render(outlook) })

@@ -1057,3 +1057,11 @@ test "the chart only replaces an empty file or a chart, or else nothing is writt
     }
   })
 }
+
+test "the chart doesn't replace a file that it can't read" with scenarios {
+  with_twins(() => {
+    scenarios.main_host().run_function(() => file_details.chmod("copy.txt", 0o200))
+    outcome = run_command("- --svg copy.txt", input: small_budget)
+    expect outcome.exit_code == 2 and outcome.stderr.contains("overwrite")
+  })
+}

@@ -49,12 +49,39 @@ for output in budget.txt ./budget.txt symlink.txt hardlink.txt; do
   done
 done
 
-# Any other file is replaced, even one of the budget's size, and a pipe is written without being read.
-tr 1 2 < budget.txt > other.svg
+# So does another budget, by any of its names.
+sed 's/cash 100/cash 200/' budget.txt > other.txt
+for output in budget.txt symlink.txt hardlink.txt; do
+  expect_exit 2 "$PROGRAM" other.txt --svg $output
+  expect_text err 'overwrite'
+  cmp "$output" original.txt
+done
+
+# Sending the report to a file doesn't make that file's own name a stream.
+expect_exit 2 sh -c '"$PROGRAM" other.txt --svg budget.txt >> budget.txt'
+cmp budget.txt original.txt
+
+# A chart is replaced, even one of the budget's size.
+head -c "$(wc -c < budget.txt)" chart.svg > other.svg
 expect_exit 0 "$PROGRAM" - --svg other.svg < budget.txt
 cmp other.svg chart.svg
+
+# A device, a pipe or a standard stream is written without being read.
+expect_exit 0 "$PROGRAM" budget.txt --svg /dev/null
 "$PROGRAM" - --svg /dev/stdout < budget.txt | cat > piped.txt
 expect_text piped.txt '</svg>'
+mkfifo named_pipe
+timeout 20 cat named_pipe > piped.txt &
+expect_exit 0 timeout 20 "$PROGRAM" budget.txt --svg named_pipe
+wait
+cmp piped.txt chart.svg
+ln -s /dev/stdout stream
+for output in /dev/stdout /dev/stderr /dev/fd/1 stream; do
+  echo 'An earlier line' > log.txt
+  "$PROGRAM" budget.txt --svg $output >> log.txt 2>&1
+  expect_text log.txt 'An earlier line'
+  expect_text log.txt '</svg>'
+done
 
 # A plan's budget is refused the same names, and any name that leads to the chart's file.
 cat > movable.txt <<'END'
