@@ -176,3 +176,24 @@ pub fn winding_down(seed: u16) -> Model {
 
   model
 }
+
+// A household whose bills fall around its plan's last day, with pay soon after that covers some.
+pub fn short_at_the_end(seed: u16) -> Model {
+  var rng = random.new(seed)
+  (start, days) = (plus(Date { year: 2027, month: 1, day: 1 }, rng.below(800)), 1 + rng.below(10))
+  last_day = plus(start, days + 34)
+  var lines = List<Line>()
+  for index in 0..5 {
+    is_bill = index >= 2
+    first = plus(last_day, if is_bill { -rng.below(9) } else { rng.below(10) - 1 })
+    step = [Step.once, :once, :months(1), :days(5)][rng.below(4)]
+    dollars = 50 + 50 * rng.below(4)
+    dates: List<Dates> = [:from(first, plus(first, rng.below(3)), step)]
+    var due = line("Line {index}", is_bill, dollars - 50, dollars, dates)
+    due.rule = Rule.all[rng.below(4)]
+    if is_bill { due.max_delay = 3 + rng.below(10) }
+    lines.push(due)
+  }
+
+  Model { start, days, cash: 5000 * rng.below(8), cushion: 5000 * rng.below(2), lines }
+}

@@ -1,10 +1,10 @@
 import ./budget_file
 import ./households { Household }
-import ./model { Model }
+import ./model { Model, plus }
 import ./move_model { lowest }
 import ./outlook { Outlook }
 import ./plan_model
-import ./samples { budget_of }
+import ./samples { budget_of, date }
 
 test "the rise has a payment that's pushed past the plan's days on its real day" {
   budget = budget_of(0, [
@@ -86,4 +86,25 @@ test "a plan keeps the cushion, and each move is allowed and needed" (household:
 test "a stretched household's plan keeps the cushion, and each move is needed" (seed: u16) {
   set_time_limit(120s)
   expect_no_harm(households.stretched(seed))
+}
+
+test "the plan of a household that's short at its end does no harm" (seed: u16) {
+  set_time_limit(120s)
+  expect_no_harm(households.short_at_the_end(seed))
+}
+
+type Wait = Int where 1 <= it <= 13
+
+// This doesn't ask how plans are ranked.
+test "nobody borrows if one move lets each month's pay meet its rent, wherever the plan ends" (
+  wait: Wait,
+) {
+  set_time_limit(120s)
+  end = plus(date("2027-01-07"), each(0..62))
+  budget = budget_of(0, [
+    "end {end}",
+    "income Pay: 900, monthly on {10 + wait}",
+    "bill Rent: 900, monthly on 10, movable",
+  ])
+  expect make(budget).0.loans == []
 }

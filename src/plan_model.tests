@@ -1,24 +1,30 @@
 // Finds the best plan slowly, by the ticket's words. It ranks every delay of every set of bills,
 // and doesn't assume that a longer delay does more.
 import time
-import ./model { Line, Model, shown }
+import ./model { Line, Model, WorstPayment, shown }
 import ./move_model { ModelMove, lowest }
 
-// A move, with what it changes on each day as plans are ranked.
-data Effect { move: ModelMove, changes: List<Int>, on_paydays: Int }
+// A move, with what it changes on each day. `pushed` is what it takes past the last of them, in
+// cents, and `is_covered` is whether each of those payments is covered.
+data Effect { move: ModelMove, changes: List<Int>, pushed: Int, is_covered: Bool, on_paydays: Int }
 
 fn alone(model: Model, line: Size) -> Model {
   Model { ..model, cash: 0, lines: [model.lines[line]] }
 }
 
-fn effect_of(move: ModelMove, model: Model, paydays: [Int]) -> Effect {
-  days = model.days + 35
+// `later_pay` is the worst case's pay after the plan's last day.
+fn effect_of(move: ModelMove, model: Model, paydays: [Int], later_pay: [WorstPayment]) -> Effect {
+  (days, most) = (model.days + 35, model.lines[move.line].most)
   (was, now) = (alone(model, move.line), alone(move.after, move.line))
   (before, after, landings) = (was.worst(days), now.worst(days), now.worst_payments(days))
-  var changes = List.filled_by(days, day => after[day] - before[day])
-  pushed = was.worst_payments(days).size - landings.size
-  changes[days - 1] -= pushed * model.lines[move.line].most
-  Effect { move, changes, on_paydays: landings.count(payment => paydays.has(payment.day)) }
+  Effect {
+    move,
+    changes: List.filled_by(days, day => after[day] - before[day]),
+    pushed: (was.worst_payments(days).size - landings.size) * most,
+    is_covered: move.pushed(model, days)
+      .all(day => later_pay.filter(pay => pay.day <= day).sum(pay => pay.cents) >= most),
+    on_paydays: landings.count(payment => paydays.has(payment.day)),
+  }
 }
 
 // Lists the plans that add up to three moves of later bills to `chosen`, as positions in `effects`.
@@ -37,14 +43,20 @@ fn plans_from(chosen: List<Int>, effects: [Effect]) -> List<List<Int>> {
 pub fn best_moves(model: Model) -> List<ModelMove> {
   days = model.days + 35
   (worst, paydays) = (model.worst(days), move_model.paydays_of(model, days))
+  later_pay = model.worst_payments(days + 40).filter(due => due.day >= days and due.cents > 0)
   effects = List
     .filled_by(model.lines.size, line => line)
     .flat_map(line => move_model.allowed_moves(Model { ..model, days }, line))
-    .map(move => effect_of(move, model, paydays))
+    .map(move => effect_of(move, model, paydays, later_pay))
 
   plans = plans_from([], effects)
   best = plans.min_by(plan => {
-    low = lowest(List.filled_by(days, day => worst[day] + plan.sum(at => effects[at].changes[day])))
+    var steps = List.filled_by(days, day => worst[day] + plan.sum(at => effects[at].changes[day]))
+    if not plan.all(at => effects[at].is_covered) {
+      steps[days - 1] -= plan.sum(at => effects[at].pushed)
+    }
+
+    low = lowest(steps)
     delays = plan.map(at => effects[at].move.delay)
     (
       (max(model.cushion - low, 0), plan.size, -low),

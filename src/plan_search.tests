@@ -101,3 +101,9 @@ test "the plan is the best for households whose payments stop, whatever its numb
   sizes = List.filled_by(300, seed => expect_best_plan(households.winding_down(u16(seed))))
   for size in 0..=3 { expect sizes.count(each => each == size) >= 10 }
 }
+
+test "the plan is the best for households that are short at its end, whatever its number of moves" {
+  set_time_limit(120s)
+  sizes = List.filled_by(400, seed => expect_best_plan(households.short_at_the_end(u16(seed))))
+  for size in 0..=3 { expect sizes.count(each => each == size) >= 10 }
+}
