@@ -45,8 +45,9 @@ The report and the chart are for the new dates. If the Okafors had $650, their p
       Bring in $77.00 by Sat 9 Jan. You can pay it back on Fri 15 Jan.
       Bring in $159.18 by Mon 25 Jan. You can pay it back on Fri 29 Jan.
 
-Money that's brought in is never counted in a balance, or as safe to spend. NOTES.md says how plans
-are ranked. A budget with more than 20 movable bills is refused, with exit code 1.
+Money that's brought in is never counted in a balance, or as safe to spend. Pushing a payment past the
+plan's last day only lifts that day if enough pay comes between the two. NOTES.md says how plans are
+ranked. A budget with more than 20 movable bills is refused, with exit code 1.
 
 `--save FILE` also writes the budget with the plan's dates, and `--save -` prints it in place of the
 report. A moved bill loses `movable` and `paid`, so a second plan can't put it off again, and the rest
@@ -176,9 +177,9 @@ households that use every kind of date and option:
 - That the daily amounts are as large as they can evenly be.
 - That a move is suggested whenever an allowed one helps, and that it's the best. The model tries
   every delay of every bill.
-- That a plan is the best one. The model ranks every delay of every set of up to three bills, on
-  households with up to five that can move. The plan's wording, with its days to bring money in and
-  pay it back, is compared with the model's too.
+- That a plan is the best one, and which pushed payments are covered. The model ranks every delay of
+  every set of up to three bills, on households with up to five that can move. The plan's wording,
+  with its days to bring money in and pay it back, is compared with the model's too.
 - That `--save` keeps every other byte, and when it refuses to write. These are tested by examples.
 - That `--svg` replaces only an empty file or a chart. This is tested on generated files, and by
   examples for links, pipes and devices.

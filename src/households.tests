@@ -187,7 +187,7 @@ pub fn short_at_the_end(seed: u16) -> Model {
     is_bill = index >= 2
     first = plus(last_day, if is_bill { -rng.below(9) } else { rng.below(10) - 1 })
     step = [Step.once, :once, :months(1), :days(5)][rng.below(4)]
-    dollars = 50 + 50 * rng.below(4)
+    dollars = 50 + 50 * rng.below(if is_bill { 4 } else { 7 })
     dates: List<Dates> = [:from(first, plus(first, rng.below(3)), step)]
     var due = line("Line {index}", is_bill, dollars - 50, dollars, dates)
     due.rule = Rule.all[rng.below(4)]
@@ -195,5 +195,5 @@ pub fn short_at_the_end(seed: u16) -> Model {
     lines.push(due)
   }
 
-  Model { start, days, cash: 5000 * rng.below(8), cushion: 5000 * rng.below(2), lines }
+  Model { start, days, cash: 5000 * rng.below(6), cushion: 5000 * rng.below(2), lines }
 }

@@ -3,11 +3,16 @@
 // A longer delay never leaves less on any day. So a set of bills does the most that it can with
 // each at its longest delay, which settles the lowest point and the sets that reach it. Shorter
 // delays are then only tried for those sets, on the days that have to rise.
+//
+// But a longer delay can push a payment past the last day that no pay covers. So the lowest point
+// is settled twice: for all moves with pushed payments on the last day, and for the covered moves
+// with them on their real days.
+import time { Date }
 import ./budget { Budget }
 import ./forecast
 import ./money { Money }
 import ./moves { Move }
-import ./payments { Payment }
+import ./payments { Change, Payment }
 import ./schedule
 
 const max_moves = 3
@@ -26,14 +31,14 @@ pub fn best_moves(budget: Budget) -> List<Move> {
 
   due = payments.expand(budget, budget.forecast_end())
   worst = moves.worst_steps(budget.cash, due, budget.forecast_days())
-  bills = movable_bills(budget)
-  longest = bills.map(allowed => gains(budget, allowed[allowed.size - 1]))
-  Goal { lowest, sets } = best_sets(worst, longest, budget.cushion)
+  Goal { bills, pushed_on, sets, rank: (_, _, lowest) } = best_goal(budget, worst)
 
   short_days = List.filled_by(worst.size, day => day).filter(day => worst[day] < lowest)
   shortfalls = short_days.map(day => lowest - worst[day])
   paydays = payments.paydays(due)
-  options = bills.map(allowed => allowed.map(move => Option.of(move, budget, short_days, paydays)))
+  options = bills.map(
+    allowed => allowed.map(move => Option.of(move, budget, pushed_on, short_days, paydays))
+  )
   prove are_options(options, bills)
   choices = sets.map(set => cheapest(set, options, shortfalls))
   best = choices.find_min_by(choice => choice.cost) else panic("some set is the best")
@@ -71,8 +76,8 @@ spec fn are_by_bill(bills: [List<Move>], budget: Budget) -> Bool {
     }
 }
 
-// Lists the moves of each bill that has any, shortest first.
-fn movable_bills(budget: Budget) -> List<List<Move>> {
+// Lists the wanted moves of each bill that has any, shortest first.
+fn movable_bills(budget: Budget, is_wanted: fn(Move) -> Bool) -> List<List<Move>> {
   claim are_by_bill(result, budget)
 
   var bills = List<List<Move>>()
@@ -80,7 +85,7 @@ fn movable_bills(budget: Budget) -> List<List<Move>> {
     invariant every allowed in bills { allowed[0].item < index }
 
     allowed = moves.moves_of(item, index, budget.start, budget.forecast_end())
-      .filter(move => can_be_saved(move))
+      .filter(move => can_be_saved(move) and is_wanted(move))
     if not allowed.is_empty() { bills.push(allowed) }
   }
 
@@ -92,36 +97,99 @@ fn can_be_saved(move: Move) -> Bool {
   schedule.first_year <= opening.first.year and opening.last.year <= schedule.last_year
 }
 
+fn first_pushed(move: Move, budget: Budget) -> Date? {
+  move.first_pushed(budget.items[move.item], budget.forecast_end())
+}
+
+// The worst case's pay after the last day. It has all that comes by `end`.
+fn later_pay(budget: Budget, end: Date) -> List<Change> {
+  var due = List<Payment>()
+  for index, item in budget.items {
+    if item.kind is :income { due += payments.of_item(item, index, budget.start, end) }
+  }
+
+  due.map(payment => payment.worst()).filter(pay => pay.day >= budget.forecast_days())
+}
+
+// Each payment is judged alone, so pay that covers a bill's first covers its later ones too. This
+// pay is outside the limit on a budget's total, and might not fit in Money.
+fn is_covered(move: Move, pay: [Change], budget: Budget) -> Bool {
+  day = time.days_between(budget.start, first_pushed(move, budget) else return true)
+  cents = pay.filter(change => change.day <= day).sum(change => i128(change.amount.units))
+  cents >= budget.items[move.item].amount.high.units
+}
+
 fn moved_payments(budget: Budget, move: Move) -> List<Payment> {
   moved = moves.with_series(budget.items[move.item], move.series)
   payments.of_item(moved, move.item, budget.start, budget.forecast_end())
 }
 
-// What a move adds to each day's worst case. A payment that's pushed past the last day counts as
-// made on it, so that day gains nothing.
-fn gains(budget: Budget, move: Move) -> List<Money> {
+// Where a payment that's pushed past the last day counts, when lowest points are compared.
+type PushedOn = last_day | real_day
+
+// What a move adds to each day's worst case. The last day gains nothing if pushed payments are on
+// it.
+fn gains(budget: Budget, move: Move, pushed_on: PushedOn) -> List<Money> {
   days = budget.forecast_days()
   due = payments.of_item(budget.items[move.item], move.item, budget.start, budget.forecast_end())
   (before, after) =
     (moves.worst_steps(0, due, days), moves.worst_steps(0, moved_payments(budget, move), days))
-  List.filled_by(days, day => if day + 1 < days { after[day] - before[day] } else { 0 })
+  List.filled_by(days, day => if day + 1 < days or pushed_on is :real_day {
+    after[day] - before[day]
+  } else {
+    0
+  })
 }
 
-// The best plan's lowest point, and the sets of bills that can reach it with no move to spare.
-data Goal { lowest: Money, sets: List<List<Size>> }
+// The best rank that the moves in `bills` can reach, and the sets of those bills that reach it. A
+// higher rank is better, and its last part is the lowest point.
+data Goal {
+  bills: List<List<Move>>,
+  pushed_on: PushedOn,
+  rank: (Money, Int, Money),
+  sets: List<List<Size>>,
+}
 
-// `longest` has the gains of each bill's longest move.
-fn best_sets(worst: [Money], longest: [List<Money>], cushion: Money) -> Goal {
-  claim every set in result.sets { is_set(set, 0, longest.size, max_moves) }
+spec fn is_goal(goal: Goal, budget: Budget) -> Bool {
+  are_by_bill(goal.bills, budget)
+    and every set in goal.sets { is_set(set, 0, goal.bills.size, max_moves) }
+}
 
-  ranked = sets_of(0, longest.size, max_moves).map(set => {
+// Real days only raise the last day's balance. So they change nothing unless that day holds the
+// lowest point down, and if they do no better, their best plans are among the others'.
+fn best_goal(budget: Budget, worst: [Money]) -> Goal {
+  claim is_goal(result, budget)
+
+  cautious = Goal.of(movable_bills(budget, _ => true), :last_day, budget, worst)
+  if cautious.rank.2 < worst[worst.size - 1] { return cautious }
+
+  landings =
+    cautious.bills.flat_map(allowed => allowed.filter_map(move => first_pushed(move, budget)))
+  pay = later_pay(budget, landings.max() else return cautious)
+  bills = movable_bills(budget, move => is_covered(move, pay, budget))
+  covered = Goal.of(bills, :real_day, budget, worst)
+  if covered.rank > cautious.rank { covered } else { cautious }
+}
+
+fn Goal.of(
+  take bills: List<List<Move>>,
+  pushed_on: PushedOn,
+  budget: Budget,
+  worst: [Money],
+) -> Goal {
+  proved require are_by_bill(bills, budget)
+  claim is_goal(result, budget)
+
+  longest = bills.map(allowed => gains(budget, allowed[allowed.size - 1], pushed_on))
+  ranked = sets_of(0, bills.size, max_moves).map(set => {
     steps = List.filled_by(worst.size, day => worst[day] + set.sum(bill => longest[bill][day]))
     lowest = forecast.low_point(steps).balance
-    ((min(lowest, cushion), -set.size, lowest), set)
+    ((min(lowest, budget.cushion), -set.size, lowest), set)
   })
 
   best = ranked.map(((rank, _)) => rank).max() else panic("the empty set is ranked")
-  Goal { lowest: best.2, sets: ranked.filter(((rank, _)) => rank == best).map(((_, set)) => set) }
+  sets = ranked.filter(((rank, _)) => rank == best).map(((_, set)) => set)
+  Goal { bills, pushed_on, rank: best, sets }
 }
 
 spec fn is_set(set: [Size], from: Int, to: Int, size: Int) -> Bool {
@@ -155,8 +223,14 @@ fn Cost.plus(self, other: Cost) -> Cost {
 // One way to move a bill. `gains` is only for the days that have to rise.
 data Option { move: Move, gains: List<Money>, cost: Cost }
 
-fn Option.of(move: Move, budget: Budget, short_days: [Int], paydays: Set<Size>) -> Option {
-  by_day = gains(budget, move)
+fn Option.of(
+  move: Move,
+  budget: Budget,
+  pushed_on: PushedOn,
+  short_days: [Int],
+  paydays: Set<Size>,
+) -> Option {
+  by_day = gains(budget, move, pushed_on)
   on_paydays = moved_payments(budget, move).count(payment => paydays.has(payment.earliest))
   Option {
     move,

@@ -35,8 +35,36 @@ test "no more bills move than the cushion needs, and never more than three" {
 test "pushing a bill past the plan's days gains nothing, unless pay comes first" {
   tax = "bill Tax: 600, once on 2027-03-10, movable"
   expect plan_for(0, [tax]) == ""
-  expect plan_for(0, [tax, "income Pay: 600, once on 2027-03-14"]) == ""
+  expect plan_for(0, [tax, "income Pay: 600, once on 2027-03-25"]) == ""
+  expect plan_for(0, [tax, "income Pay: 600, once on 2027-03-24"]) == "Tax 2027-03-24"
+  expect plan_for(0, [tax, "income Pay: 600, once on 2027-03-14"]) == "Tax 2027-03-14"
   expect plan_for(0, [tax, "income Pay: 600, once on 2027-03-13"]) == "Tax 2027-03-14"
+}
+
+test "each pushed payment is judged alone, and one that isn't covered holds them all back" {
+  lines = [
+    "income Pay: 600, once on 2027-03-15",
+    "bill Tax: 600, once on 2027-03-10, movable",
+    "bill Vet: 600, once on 2027-03-10, movable",
+  ].join("\n")
+  expect plan_for(0, [lines]) == "Tax 2027-03-15, Vet 2027-03-15"
+  expect plan_for(0, [lines + " 4 days"]) == "Tax 2027-03-15"
+}
+
+test "a bill whose longest move isn't covered can make a shorter one beside a covered bill" {
+  expect plan_for(0, [
+    "income Tips: 300, once on 2027-03-12",
+    "income Pay: 600, once on 2027-03-20",
+    "bill Tax: 600, once on 2027-03-11, movable",
+    "bill Vet: 300, once on 2027-03-10, movable 5 days",
+  ]) == "Tax 2027-03-20, Vet 2027-03-13"
+}
+
+test "pay after the plan's days can be more than a budget's total may be" {
+  gifts =
+    List.filled_by(3000, index => "income G{index}: 999,999,999,999, every day from 2027-03-14")
+  expect plan_for(0, ["bill Tax: 600, once on 2027-03-13, movable 31 days", gifts.join("\n")])
+    == "Tax 2027-03-14"
 }
 
 test "a later payment keeps off a payday too, even one whose pay could be nothing" {
