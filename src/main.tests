@@ -16,7 +16,7 @@ const small_report = """
   Lowest point: -$20.01 on Sat 27 Feb, in the worst case. You could run short by $20.01.
 
   Move Gas from Sat 27 Feb to Wed 3 Mar. Up to Wed 3 Mar, the lowest point rises by $120.01, to $100.00.
-  To try it, change its dates to: every month from 2027-03-03..2027-03-04
+  To try it, remove 'movable', and change its dates to: every month from 2027-03-03..2027-03-04
 
   Safe to spend, on top of what's listed:
       $0.00 a day  Thu 25 Feb to Mon 1 Mar
@@ -51,8 +51,9 @@ test "it prints the report for a file or for standard input" with scenarios {
 test "moving a bill that's marked paid starts with its next payment" with scenarios {
   budget = "start 2027-01-07\nend 2027-02-20\ncash 0\nincome Pay: 9, once on 2027-02-10\nbill Gas: 5, monthly on 6..8, paid, movable"
   with_tool(() => {
-    expect run_command("-", input: budget).stdout
-      .contains("remove 'paid' and change its dates to: every month from 2027-02-11..2027-02-13\n")
+    expect run_command("-", input: budget).stdout.contains(
+      "remove 'movable' and 'paid', and change its dates to: every month from 2027-02-11..2027-02-13\n"
+    )
   })
 }
 
@@ -809,7 +810,7 @@ test "a bill that stops can move, if its last payment is still in time" with sce
     Note: Nothing is safe to spend, because after Wed 17 Mar the worst case is down to $0.00 on Sun 11 Apr.
 
     Move Car loan from Thu 11 Mar to Tue 16 Mar. The lowest point rises by $250.00, to $100.00.
-    To try it, change its dates to: every month from 2027-03-16
+    To try it, remove 'movable', and change its dates to: every month from 2027-03-16
 
     Safe to spend, on top of what's listed:
       $0.00 a day  Mon 8 Mar to Wed 17 Mar
@@ -1017,6 +1018,58 @@ test "rent that a plan pushes past its last day gets a note" with scenarios {
     """)
 }
 
+const grant_report = """
+  The month's low point, 7 Jan 2027 to 6 Feb 2027
+
+  Lowest point: -$900.00 on Sun 10 Jan, in the worst case. You could run short by $900.00.
+  Note: Nothing is safe to spend, because after Sat 6 Feb the worst case is down to $0.00 on Wed 10 Mar.
+
+  Move Rent from Sun 10 Jan to Sat 16 Jan. The lowest point rises by $900.00, to $0.00.
+  To try it, remove 'movable', and change its dates to: every month from 2027-01-16
+
+  Safe to spend, on top of what's listed:
+    $0.00 a day  Thu 7 Jan to Sat 6 Feb
+
+  Dips in the worst case:
+    1.  Sun 10 Jan  -$900.00  after Rent $900.00
+
+  End of day      Worst   Expected       Best  Safe a day  Safe in all  In the worst case
+  Thu 7 Jan       $0.00      $0.00      $0.00       $0.00        $0.00
+  Fri 8 Jan       $0.00      $0.00      $0.00       $0.00        $0.00
+  Sat 9 Jan       $0.00      $0.00      $0.00       $0.00        $0.00
+  Sun 10 Jan   -$900.00   -$900.00   -$900.00       $0.00        $0.00  Rent -$900.00
+  Mon 11 Jan   -$900.00   -$900.00   -$900.00       $0.00        $0.00
+  Tue 12 Jan   -$900.00   -$900.00   -$900.00       $0.00        $0.00
+  Wed 13 Jan   -$900.00   -$900.00   -$900.00       $0.00        $0.00
+  Thu 14 Jan   -$900.00   -$900.00   -$900.00       $0.00        $0.00
+  Fri 15 Jan  $1,800.00  $1,800.00  $1,800.00       $0.00        $0.00  Grant +$2,700.00
+  Sat 16 Jan  $1,800.00  $1,800.00  $1,800.00       $0.00        $0.00
+  Sun 17 Jan  $1,800.00  $1,800.00  $1,800.00       $0.00        $0.00
+  Mon 18 Jan  $1,800.00  $1,800.00  $1,800.00       $0.00        $0.00
+  Tue 19 Jan  $1,800.00  $1,800.00  $1,800.00       $0.00        $0.00
+  Wed 20 Jan  $1,800.00  $1,800.00  $1,800.00       $0.00        $0.00
+  Thu 21 Jan  $1,800.00  $1,800.00  $1,800.00       $0.00        $0.00
+  Fri 22 Jan  $1,800.00  $1,800.00  $1,800.00       $0.00        $0.00
+  Sat 23 Jan  $1,800.00  $1,800.00  $1,800.00       $0.00        $0.00
+  Sun 24 Jan  $1,800.00  $1,800.00  $1,800.00       $0.00        $0.00
+  Mon 25 Jan  $1,800.00  $1,800.00  $1,800.00       $0.00        $0.00
+  Tue 26 Jan  $1,800.00  $1,800.00  $1,800.00       $0.00        $0.00
+  Wed 27 Jan  $1,800.00  $1,800.00  $1,800.00       $0.00        $0.00
+  Thu 28 Jan  $1,800.00  $1,800.00  $1,800.00       $0.00        $0.00
+  Fri 29 Jan  $1,800.00  $1,800.00  $1,800.00       $0.00        $0.00
+  Sat 30 Jan  $1,800.00  $1,800.00  $1,800.00       $0.00        $0.00
+  Sun 31 Jan  $1,800.00  $1,800.00  $1,800.00       $0.00        $0.00
+  Mon 1 Feb   $1,800.00  $1,800.00  $1,800.00       $0.00        $0.00
+  Tue 2 Feb   $1,800.00  $1,800.00  $1,800.00       $0.00        $0.00
+  Wed 3 Feb   $1,800.00  $1,800.00  $1,800.00       $0.00        $0.00
+  Thu 4 Feb   $1,800.00  $1,800.00  $1,800.00       $0.00        $0.00
+  Fri 5 Feb   $1,800.00  $1,800.00  $1,800.00       $0.00        $0.00
+  Sat 6 Feb   $1,800.00  $1,800.00  $1,800.00       $0.00        $0.00
+
+  'Safe in all' is the most you can have spent by that day, in place of the daily amounts.
+
+  """
+
 const rent_budget = """
   start 2027-01-07
   cash 0
@@ -1034,6 +1087,7 @@ test "the chart never replaces another budget" with scenarios {
     }
 
     expect read_file("feb.txt") == grant_budget
+    expect run_command("feb.txt") == CommandResult { stdout: grant_report }
   })
 }
 
@@ -1162,4 +1216,13 @@ test "pay that could be a cent short doesn't cover a pushed payment" with scenar
     'Safe in all' is the most you can have spent by that day, in place of the daily amounts.
 
     """)
+}
+
+test "the advice says to remove 'movable', so that the tax is only put off once" with scenarios {
+  opening = "start 2027-01-07\ncash 0\nincome Pay: 200, weekly on friday\nbill Tax: 900, once on"
+  with_tool(() => {
+    expect run_command("-", input: "{opening} 2027-01-08, movable 10 days").stdout
+      .contains("\nTo try it, remove 'movable', and change its dates to: once on 2027-01-16\n\n")
+    expect run_command("-", input: "{opening} 2027-01-16").stdout.contains("\nNo bill can move.")
+  })
 }
