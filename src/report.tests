@@ -1,6 +1,7 @@
 import ./budget_file
 import ./households { Household }
-import ./model { Model, WorstPayment, shown }
+import ./model { Model, WorstPayment, plus, shown }
+import ./moves
 import ./note_model
 import ./plan_model
 
@@ -93,4 +94,47 @@ test "a plan's report is the one for the new dates, with the plan in place of th
   sections[1] = "{sections[1].lines()[0]}{notes.join("")}"
   sections[2] = "Plan, up to {model.day_name(model.days + 34)}:\n  {best.lines.join("\n  ")}"
   expect render(Outlook.planned(budget_file.parse(model.text()))) == sections.join("\n\n")
+}
+
+// Edits a bill's line as the words of the advice say, and does nothing else.
+fn following(advice: [Str], line: Str) -> Text {
+  (removals, some(dates)) = advice[0].cut_text("change its dates to: ") else panic("it has dates")
+  var clauses = line.split_text(", ").map(clause => Text(clause))
+  clauses[1] = dates
+  clauses.retain(clause => not removals.contains("'{clause.cut(' ').0}'"))
+  clauses.join(", ")
+}
+
+fn expect_safe_to_follow(model: Model) {
+  text = model.text()
+  outlook = Outlook.of(budget_file.parse(text))
+  suggestion = outlook.suggestion else return
+  (index, start) = (suggestion.move.item, model.start)
+  advice = rows_under(render(outlook), "Move ")
+  edited = text.lines().map(line => if line.starts_with("bill {model.lines[index].name}:") {
+    following(advice.map(row => row[..]), line)
+  } else {
+    Text(line)
+  })
+
+  again = Outlook.of(budget_file.parse(edited.join("\n")))
+  expect again.forecast.worst[..model.days] == suggestion.worst
+
+  // It's never put off again, alone or in a plan.
+  bill = again.budget.items[index]
+  expect moves.moves_of(bill, index, start, again.budget.forecast_end()) == []
+
+  // It stops if it did before, and has just as many payments to come.
+  expect model.lines[index].dues_left(start)?.size == bill.until()
+    .map(until => bill.series[0].windows_between(start, plus(until, 2), bill.weekend).size)
+}
+
+test "a bill that's edited as advised keeps its payments, and isn't put off again" (
+  household: Household,
+  seed: u16,
+) {
+  set_time_limit(120s)
+  for model in [household.model(), households.stretched(seed), households.winding_down(seed)] {
+    expect_safe_to_follow(model)
+  }
 }
