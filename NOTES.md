@@ -18,6 +18,7 @@
 12. No balance or safe amount counts a payment that's first due after its line's `until` date.
 13. Every payment that a plan pushes past its last day has its bill named in a note.
 14. Drawing a chart never destroys a budget, even one with a mistake in it.
+15. If I edit or save my budget as advised, the moved bill has just as many payments to come, and isn't put off again.
 
 ## Other rules
 - The expected case takes the middle of each range. Half a day or half a cent goes against the household.
@@ -47,6 +48,7 @@
 - A plan never moves a bill to a date outside the years 1900 to 2999, since the saved budget couldn't be read.
 - For each run of days below the cushion, a plan brings in the deepest shortfall by the first day, to be paid back the day after the last. That money is in no balance, and is never safe to spend.
 - A plan's panel on the chart gives the most that's brought in at one time. Its dashed line is drawn where it leaves the worst case, or all along it if it never does on the chart's days. A note or a line of the plan that's too long shrinks, and then runs on to another.
+- "To try it" says to remove `movable`, and `paid` too if the bill is marked so.
 - In a saved budget, a moved bill's `movable` and `paid` each go with the comma and the spaces before them. Bills that weren't moved can still be moved by a second plan.
 - A comment is refused if it has a line separator in it, or a control character other than a tab, since an editor may show what follows as a line of its own.
 - A name, title or currency is refused if it has a colon, a comma and then words such as "monthly on 1", since that's a payment that has run on from another line.

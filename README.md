@@ -15,7 +15,7 @@ That saves the chart, and prints a report that begins:
     Lowest point: -$115.18 on Tue 12 Jan, in the worst case. You could run short by $115.18.
 
     Move Car loan from Mon 11 Jan to Sat 16 Jan. The lowest point rises by $342.18, to $227.00.
-    To try it, change its dates to: every month from 2027-01-16
+    To try it, remove 'movable', and change its dates to: every month from 2027-01-16
 
     Safe to spend, on top of what's listed:
        $0.00 a day  Thu 7 Jan to Thu 14 Jan
@@ -183,6 +183,8 @@ households that use every kind of date and option:
 - That `--save` keeps every other byte, and when it refuses to write. These are tested by examples.
 - That `--svg` replaces only an empty file or a chart. This is tested on generated files, and by
   examples for links, pipes and devices.
+- That a budget which is edited just as "To try it" says gives the promised balances, keeps the bill's
+  payments, and can't put it off again.
 - That a move keeps to the bill's limit after its 48th payment too.
 - Which days are dips, and which bills are behind each.
 - The rest of the notes: that there are none too many, that a bill which is counted once still gets

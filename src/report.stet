@@ -34,8 +34,10 @@ fn summary(outlook: Outlook) -> Text {
 fn advice(outlook: Outlook) -> Text {
   (heading, detail) = outlook.advice()
   move = outlook.suggestion?.move else return "{heading}. {detail}\n"
-  unmark = if outlook.budget.items[move.item].status is :paid { "remove 'paid' and " } else { "" }
-  "{heading}. {detail}\nTo try it, {unmark}change its dates to: {phrases.describe(move.series)}\n"
+  is_paid = outlook.budget.items[move.item].status is :paid
+  options = if is_paid { "'movable' and 'paid'" } else { "'movable'" }
+  dates = phrases.describe(move.series)
+  "{heading}. {detail}\nTo try it, remove {options}, and change its dates to: {dates}\n"
 }
 
 fn plan_section(chosen: Plan, budget: Budget) -> Text {
