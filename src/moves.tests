@@ -231,3 +231,14 @@ test "a bill isn't moved out of existence" {
   expect advice([pay, "{sofa} 2027-03-14"]) == "none"
   expect advice([pay, "{sofa} 2027-03-15"]) == "Sofa every month from 2027-01-15: 500.00"
 }
+
+test "no bill is advised to move to a date that a budget can't have" {
+  (payday, delay) = each((29, 2), (30, 3), (31, 3), (1, 0))
+  budget = budget_file.parse("""
+    start 2999-12-20
+    cash 0
+    income Pay: 9, monthly on {payday}
+    bill Tax: 9, once on 2999-12-28, movable
+    """)
+  expect (suggest(budget)?.move.delay else 0) == delay
+}
