@@ -80,6 +80,7 @@ pub spec fn puts_off_next(move: Move, series: Series, item: Item, start: Date) -
     and time.epoch_day(move.was_due) == series.first_day(next)
     and time.epoch_day(move.series.opening.first) == series.first_day(next) + move.delay
     and time.epoch_day(move.series.opening.last) == series.last_day(next) + move.delay
+    and is_in_budget_years(move.series)
     and keeps_limit(move.series, series, next, item.max_delay)
     and keeps_payments(move.series, series, next)
     and (not series.has_payment(next + 1)
@@ -105,6 +106,10 @@ pub fn Move.first_pushed(self, bill: Item, end: Date) -> Date? {
   were_due = series.count_by(end, bill.weekend) - @next
   if @series.count_by(end, bill.weekend) >= were_due { return none }
   @series.next_after(end, bill.weekend)
+}
+
+spec fn is_in_budget_years(series: Series) -> Bool {
+  1900 <= series.opening.first.year and series.opening.last.year <= 2999
 }
 
 // The limit holds for later payments too, although months differ in length.
