@@ -45,7 +45,7 @@
 - A plan covers the chart and the five weeks after it. It moves up to three bills, each once, whose next payments are on those days. The best plan is the one whose lowest point reaches the cushion or comes nearest, then has the fewest moves, the highest lowest point, the fewest payments of moved bills on paydays, and the fewest days' delay. Ties go to the earliest bills in the budget, and only then to the shortest delay for each in turn.
 - A pushed payment is covered if the worst case's pay after the plan's last day, up to and including the payment's day, is at least its largest amount. Each is judged alone. Covered payments get the note too.
 - When plans' lowest points are compared, a plan's pushed payments count on their real days if all are covered, and otherwise they all count on its last day. The rise that's shown, and what to bring in, always have them on their real days. Only paydays on the plan's days count against a plan.
-- A plan never moves a bill to a date outside the years 1900 to 2999, since the saved budget couldn't be read.
+- No move takes a bill to a date outside the years 1900 to 2999, since the edited or saved budget couldn't be read.
 - For each run of days below the cushion, a plan brings in the deepest shortfall by the first day, to be paid back the day after the last. That money is in no balance, and is never safe to spend.
 - A plan's panel on the chart gives the most that's brought in at one time. Its dashed line is drawn where it leaves the worst case, or all along it if it never does on the chart's days. A note or a line of the plan that's too long shrinks, and then runs on to another.
 - "To try it" says to remove `movable`, and `paid` too if the bill is marked so.

@@ -145,6 +145,7 @@ Any move, whether it's suggested alone or is in a plan:
   offered while a payment may be under way.
 - None of the bill's next 48 due dates is put off by more days than it allows. The weekend rule comes
   after that, so the day on which it's paid can slip further.
+- Its new dates are in the years that a budget can have.
 - A bill with `until` keeps that date, and has just as many payments to come.
 
 A move that's suggested alone:

@@ -292,13 +292,18 @@ pub fn moves_of(item: Item, index: Size, start: Date, end: Date) -> List<Move> {
     // A payment that's put off past `until` would be lost, be it this one or a later one.
     if series.until is some(until) and opening.first > until { break }
     moved = Series { ..series, opening }
-    if not has_same_payments(moved, series, count) { continue }
+    if not can_be_written(moved) or not has_same_payments(moved, series, count) { continue }
     if not moved.overlaps() and is_within_limit(moved, series, count, item.max_delay) {
       moves.push(Move { item: index, next: count, was_due: next.first, delay, series: moved })
     }
   }
 
   moves
+}
+
+fn can_be_written(series: Series) -> Bool {
+  schedule.first_year <= series.opening.first.year
+    and series.opening.last.year <= schedule.last_year
 }
 
 fn has_same_payments(moved: Series, series: Series, next: Size) -> Bool {

@@ -13,7 +13,6 @@ import ./forecast
 import ./money { Money }
 import ./moves { Move }
 import ./payments { Change, Payment }
-import ./schedule
 
 const max_moves = 3
 
@@ -85,16 +84,11 @@ fn movable_bills(budget: Budget, is_wanted: fn(Move) -> Bool) -> List<List<Move>
     invariant every allowed in bills { allowed[0].item < index }
 
     allowed = moves.moves_of(item, index, budget.start, budget.forecast_end())
-      .filter(move => can_be_saved(move) and is_wanted(move))
+      .filter(move => is_wanted(move))
     if not allowed.is_empty() { bills.push(allowed) }
   }
 
   bills
-}
-
-fn can_be_saved(move: Move) -> Bool {
-  opening = move.series.opening
-  schedule.first_year <= opening.first.year and opening.last.year <= schedule.last_year
 }
 
 fn first_pushed(move: Move, budget: Budget) -> Date? {
