@@ -1226,3 +1226,120 @@ test "the advice says to remove 'movable', so that the tax is only put off once"
     expect run_command("-", input: "{opening} 2027-01-16").stdout.contains("\nNo bill can move.")
   })
 }
+
+const sofa_budget = """
+  start 2027-01-07
+  cash 0
+  income Pay: 500, monthly on 12
+  bill Sofa: 150, monthly on 10, movable, until 2027-03-10
+
+  """
+
+test "a plan takes a bill's until date along" with scenarios {
+  expect_plan(sofa_budget, """
+    The month's low point, 7 Jan 2027 to 6 Feb 2027, with the plan's dates
+
+    Lowest point: $0.00 on Thu 7 Jan, in the worst case. Every bill in these dates is covered.
+
+    Plan, up to Sat 13 Mar:
+      Move Sofa from Sun 10 Jan to Wed 13 Jan. Change its 'until' to 2027-03-13.
+      The lowest point rises from -$150.00 to $0.00.
+
+    Safe to spend, on top of what's listed:
+       $0.00 a day  Thu 7 Jan to Mon 11 Jan
+      $13.46 a day  Tue 12 Jan to Sat 6 Feb
+
+    Dips in the worst case:
+      1.  Wed 13 Jan  $350.00  after Sofa $150.00
+
+    End of day    Worst  Expected     Best  Safe a day  Safe in all  In the worst case
+    Thu 7 Jan     $0.00     $0.00    $0.00       $0.00        $0.00
+    Fri 8 Jan     $0.00     $0.00    $0.00       $0.00        $0.00
+    Sat 9 Jan     $0.00     $0.00    $0.00       $0.00        $0.00
+    Sun 10 Jan    $0.00     $0.00    $0.00       $0.00        $0.00
+    Mon 11 Jan    $0.00     $0.00    $0.00       $0.00        $0.00
+    Tue 12 Jan  $500.00   $500.00  $500.00      $13.46      $350.00  Pay +$500.00
+    Wed 13 Jan  $350.00   $350.00  $350.00      $13.46      $350.00  Sofa -$150.00
+    Thu 14 Jan  $350.00   $350.00  $350.00      $13.46      $350.00
+    Fri 15 Jan  $350.00   $350.00  $350.00      $13.46      $350.00
+    Sat 16 Jan  $350.00   $350.00  $350.00      $13.46      $350.00
+    Sun 17 Jan  $350.00   $350.00  $350.00      $13.46      $350.00
+    Mon 18 Jan  $350.00   $350.00  $350.00      $13.46      $350.00
+    Tue 19 Jan  $350.00   $350.00  $350.00      $13.46      $350.00
+    Wed 20 Jan  $350.00   $350.00  $350.00      $13.46      $350.00
+    Thu 21 Jan  $350.00   $350.00  $350.00      $13.46      $350.00
+    Fri 22 Jan  $350.00   $350.00  $350.00      $13.46      $350.00
+    Sat 23 Jan  $350.00   $350.00  $350.00      $13.46      $350.00
+    Sun 24 Jan  $350.00   $350.00  $350.00      $13.46      $350.00
+    Mon 25 Jan  $350.00   $350.00  $350.00      $13.46      $350.00
+    Tue 26 Jan  $350.00   $350.00  $350.00      $13.46      $350.00
+    Wed 27 Jan  $350.00   $350.00  $350.00      $13.46      $350.00
+    Thu 28 Jan  $350.00   $350.00  $350.00      $13.46      $350.00
+    Fri 29 Jan  $350.00   $350.00  $350.00      $13.46      $350.00
+    Sat 30 Jan  $350.00   $350.00  $350.00      $13.46      $350.00
+    Sun 31 Jan  $350.00   $350.00  $350.00      $13.46      $350.00
+    Mon 1 Feb   $350.00   $350.00  $350.00      $13.46      $350.00
+    Tue 2 Feb   $350.00   $350.00  $350.00      $13.46      $350.00
+    Wed 3 Feb   $350.00   $350.00  $350.00      $13.46      $350.00
+    Thu 4 Feb   $350.00   $350.00  $350.00      $13.46      $350.00
+    Fri 5 Feb   $350.00   $350.00  $350.00      $13.46      $350.00
+    Sat 6 Feb   $350.00   $350.00  $350.00      $13.46      $350.00
+
+    'Safe in all' is the most you can have spent by that day, in place of the daily amounts.
+
+    """)
+}
+
+test "--save writes the new until date in place of the old" with scenarios {
+  stdout = """
+    start 2027-01-07
+    cash 0
+    income Pay: 500, monthly on 12
+    bill Sofa: 150, every month from 2027-01-13, until 2027-03-13
+
+    """
+  with_tool(() => {
+    expect run_command("- --plan --save -", input: sofa_budget) == CommandResult { stdout }
+  })
+}
+
+test "a single move takes an until date along, even one that's years off" with scenarios {
+  budget = """
+    start 2027-03-08
+    end 2027-03-17
+    cash 100
+    income Pay: 400, monthly on 15
+    bill Car loan: 250, monthly on 11, movable 7 days, until 2029-06-11
+    """
+  expect_report(budget, """
+    The month's low point, 8 Mar 2027 to 17 Mar 2027
+
+    Lowest point: -$150.00 on Thu 11 Mar, in the worst case. You could run short by $150.00.
+    Note: Nothing is safe to spend, because after Wed 17 Mar the worst case is down to $0.00 on Sun 11 Apr.
+
+    Move Car loan from Thu 11 Mar to Tue 16 Mar. The lowest point rises by $250.00, to $100.00.
+    To try it, remove 'movable', and change its dates to: every month from 2027-03-16
+    Change its 'until' to 2029-06-16.
+
+    Safe to spend, on top of what's listed:
+      $0.00 a day  Mon 8 Mar to Wed 17 Mar
+
+    Dips in the worst case:
+      1.  Thu 11 Mar  -$150.00  after Car loan $250.00
+
+    End of day     Worst  Expected      Best  Safe a day  Safe in all  In the worst case
+    Mon 8 Mar    $100.00   $100.00   $100.00       $0.00        $0.00
+    Tue 9 Mar    $100.00   $100.00   $100.00       $0.00        $0.00
+    Wed 10 Mar   $100.00   $100.00   $100.00       $0.00        $0.00
+    Thu 11 Mar  -$150.00  -$150.00  -$150.00       $0.00        $0.00  Car loan -$250.00
+    Fri 12 Mar  -$150.00  -$150.00  -$150.00       $0.00        $0.00
+    Sat 13 Mar  -$150.00  -$150.00  -$150.00       $0.00        $0.00
+    Sun 14 Mar  -$150.00  -$150.00  -$150.00       $0.00        $0.00
+    Mon 15 Mar   $250.00   $250.00   $250.00       $0.00        $0.00  Pay +$400.00
+    Tue 16 Mar   $250.00   $250.00   $250.00       $0.00        $0.00
+    Wed 17 Mar   $250.00   $250.00   $250.00       $0.00        $0.00
+
+    'Safe in all' is the most you can have spent by that day, in place of the daily amounts.
+
+    """)
+}
