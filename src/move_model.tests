@@ -50,6 +50,17 @@ fn longest_delay(line: Line, start: Date, next: Due, delay: Int) -> Int {
   longest
 }
 
+// Walks a moved line's dates to the last of its payments, and returns the day that's first due on.
+fn last_due(moved: Line, from: Date, payments: Size) -> Date {
+  var date = plus(from, -1), left = payments
+  while left > 0 {
+    date = plus(date, 1)
+    if moved.dates[0].closing(date) is not none { left -= 1 }
+  }
+
+  date
+}
+
 pub fn allowed_moves(model: Model, index: Size) -> List<ModelMove> {
   line = model.lines[index]
   if line.max_delay == 0 or coming(line, model.start, model.days).is_empty() { return [] }
@@ -59,14 +70,21 @@ pub fn allowed_moves(model: Model, index: Size) -> List<ModelMove> {
   var moves = List<ModelMove>()
   for delay in 1..=line.max_delay {
     (first, last) = (plus(dues[0].first, delay), plus(dues[0].last, delay))
-    moved = Line { ..line, dates: [:from(first, last, step_of(line.dates[0]))], mark: :unmarked }
+    var moved = Line {
+      ..line,
+      dates: [:from(first, last, step_of(line.dates[0]))],
+      mark: :unmarked,
+    }
+
     if longest_delay(line, model.start, dues[0], delay) > line.max_delay { continue }
     if dues.size > 1 and first >= dues[1].first { continue }
     if Line { ..moved, until: none }.dues(first, 40).count(due => due.first <= last) > 1 {
       continue
     }
 
-    if moved.dues_left(model.start)?.size != line.dues_left(model.start)?.size { continue }
+    if line.until is some(until) and line.dues_left(model.start) is some(left) {
+      moved.until = max(until, last_due(moved, first, left.size))
+    }
 
     var after = copy model
     after.lines[index] = moved

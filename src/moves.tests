@@ -210,6 +210,22 @@ test "no move puts the last payment off past the until date, however far off tha
   expect delays_until(dates, "{month}-28").size == 14
 }
 
+// This doesn't ask where the until date goes.
+test "giving a bill a last date never takes a move away" (household: Household, seed: u16) {
+  set_time_limit(120s)
+  for model in [household.model(), households.winding_down(seed)] {
+    budget = budget_file.parse(model.text())
+    for index, item in budget.items {
+      if not item.has_payments_left(budget.start) { continue }
+      endless = with_series(item, Series { ..item.series[0], until: none })
+      delays = [item, endless].map(
+        bill => moves_of(bill, index, budget.start, budget.forecast_end()).map(move => move.delay)
+      )
+      expect delays[1].all(delay => delays[0].has(delay))
+    }
+  }
+}
+
 test "a bill with no payments left isn't moved" {
   expect delays_until("monthly on 10", "2027-01-09") == []
 }

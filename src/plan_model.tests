@@ -87,7 +87,12 @@ pub fn best_plan(model: Model) -> ModelPlan {
   var lines = moves.map(move => {
     day = time.days_between(model.start, move.was_due)
     name = model.lines[move.line].name
-    "Move {name} from {model.day_name(day)} to {model.day_name(day + move.delay)}."
+    line = "Move {name} from {model.day_name(day)} to {model.day_name(day + move.delay)}."
+    if after.lines[move.line].until is some(until) and model.lines[move.line].until != until {
+      "{line} Change its 'until' to {until}."
+    } else {
+      line
+    }
   })
 
   worst = after.worst(days)
