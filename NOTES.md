@@ -1,7 +1,7 @@
 # Notes
 
 ## Open questions
-- Should a move take a bill's `until` date along with it? It doesn't, since the date is the household's word. Putting the last payment off past it would lose that payment (rule 2) or count one that's due too late (rule 12), so no such move is made. That means a bill whose `until` is the very day of its last payment can't move, even if that day is years off.
+- Should a covered payment keep off a payday after the plan's last day? It doesn't, since only paydays on the plan's days count against a plan. So with `bill Tax: 600, once on 2027-03-10, movable` and pay on 14 March, a plan that ends on the 13th moves the tax to the 14th, and not the 15th.
 
 ## Rules that must always hold
 1. Every balance is exact to the cent: my cash, plus what has come in, less what has gone out.
@@ -15,7 +15,7 @@
 9. No bill's amount or dip's number on the chart is covered by another label.
 10. If I follow a plan and spend what's called safe, I never go below my cushion on its days, however my bills and pay fall.
 11. A saved budget gives the balances and safe amounts that the plan showed.
-12. No balance or safe amount counts a payment that's first due after its line's `until` date.
+12. No balance or safe amount counts a payment that's first due after its line's `until` date, as any move leaves it.
 13. Every payment that a plan pushes past its last day has its bill named in a note.
 14. Drawing a chart never destroys a budget, even one with a mistake in it.
 15. If I edit or save my budget as advised, the moved bill has just as many payments to come, and isn't put off again.
@@ -38,14 +38,14 @@
 - A chart of up to 31 days shows every payday's names and amount. One that has no room above the plot gets a dated line below it. The amount is the worst case's, so pay that could be nothing isn't marked as a payday.
 - The lowest point's figure is red just when it's below the cushion.
 - A move puts off a bill's next payment, and the later ones follow. Monthly ones keep the new day of the month, so they may shift by a few days more or fewer, but never past the bill's limit. It never reaches the following due date, and isn't offered while a payment may be under way, or for a bill with "and" in its dates.
-- A move, alone or in a plan, keeps the bill's `until` date and every payment that's left, so it never puts the last one off past that date.
+- A move, alone or in a plan, takes `until` along. If the last payment would be first due after it, it becomes that day, before any weekend rule, and otherwise it stays. The figures use the new date. Only a change is mentioned: at the end of a plan's line, on the chart too, or on a line after "To try it".
 - The day of pay that could be nothing (`0..200`) is a payday when moves and plans are ranked.
 - A single move that pushes a payment off the chart also has to raise the lowest point up to the day on which that payment lands. The advice then gives its figures up to that day, and the move is ranked by the smaller of its two rises.
 - Among single moves that help equally, the one that lands on the fewest paydays wins, then the shortest, then the first in the budget.
 - A plan covers the chart and the five weeks after it. It moves up to three bills, each once, whose next payments are on those days. The best plan is the one whose lowest point reaches the cushion or comes nearest, then has the fewest moves, the highest lowest point, the fewest payments of moved bills on paydays, and the fewest days' delay. Ties go to the earliest bills in the budget, and only then to the shortest delay for each in turn.
 - A pushed payment is covered if the worst case's pay after the plan's last day, up to and including the payment's day, is at least its largest amount. Each is judged alone. Covered payments get the note too.
-- When plans' lowest points are compared, a plan's pushed payments count on their real days if all are covered, and otherwise they all count on its last day. The rise that's shown, and what to bring in, always have them on their real days. Only paydays on the plan's days count against a plan.
-- No move takes a bill to a date outside the years 1900 to 2999, since the edited or saved budget couldn't be read.
+- When plans' lowest points are compared, a plan's pushed payments count on their real days if all are covered, and otherwise they all count on its last day. The rise that's shown, and what to bring in, always have them on their real days.
+- No move takes a bill or its `until` to a date outside the years 1900 to 2999, since the edited or saved budget couldn't be read.
 - For each run of days below the cushion, a plan brings in the deepest shortfall by the first day, to be paid back the day after the last. That money is in no balance, and is never safe to spend.
 - A plan's panel on the chart gives the most that's brought in at one time. Its dashed line is drawn where it leaves the worst case, or all along it if it never does on the chart's days. A note or a line of the plan that's too long shrinks, and then runs on to another.
 - "To try it" says to remove `movable`, and `paid` too if the bill is marked so.

@@ -50,9 +50,10 @@ plan's last day only lifts that day if enough pay comes between the two. NOTES.m
 ranked. A budget with more than 20 movable bills is refused, with exit code 1.
 
 `--save FILE` also writes the budget with the plan's dates, and `--save -` prints it in place of the
-report. A moved bill loses `movable` and `paid`, so a second plan can't put it off again, and the rest
-of the text is kept. Nothing is written, and the exit code is 2, if `--plan` is missing, if `--save`
-and `--svg` name the same place, or if saving would change the budget or an exact copy of it.
+report. A moved bill loses `movable` and `paid`, so a second plan can't put it off again. It gets any
+new `until` date, and the rest of the text is kept. Nothing is written, and the exit code is 2, if
+`--plan` is missing, if `--save` and `--svg` name the same place, or if saving would change the budget
+or an exact copy of it.
 
 ## Writing a budget
 
@@ -102,9 +103,8 @@ and are under a trillion. Dates are in the years 1900 to 2999.
   says so. A saved budget doesn't repeat this warning, so keep the plan's report.
 - With 20 movable bills, a year's plan takes under a second. The time grows with the chart's length,
   to about three minutes for 1,000 years of bills that are all alike.
-- A move never changes `until`, and never puts a payment off past it. So a bill can't move if `until`
-  is the very day of its last payment. If that payment can be late too, give a later date that's
-  still before another would be due.
+- A move that would put a bill's last payment off past its `until` takes that date along, and says
+  so. If the last payment really can't be late, don't mark the bill `movable`.
 - Weekend rules don't know public holidays. Write pay that a holiday may delay as a range.
 - The chart's labels are fitted to Helvetica's widths, which Arial shares, and a name is shortened so
   that it stops before its amount. In a viewer that has neither font, a wider one can make labels
@@ -145,8 +145,9 @@ Any move, whether it's suggested alone or is in a plan:
   offered while a payment may be under way.
 - None of the bill's next 48 due dates is put off by more days than it allows. The weekend rule comes
   after that, so the day on which it's paid can slip further.
-- Its new dates are in the years that a budget can have.
-- A bill with `until` keeps that date, and has just as many payments to come.
+- Its new dates, and its `until`, are no later than 2999.
+- A bill with `until` has just as many payments to come. That date stays, unless the last payment would
+  be first due after it, and then it becomes that day.
 
 A move that's suggested alone:
 - It raises the chart's lowest point.
@@ -154,8 +155,8 @@ A move that's suggested alone:
   on until any payment that's pushed off it has been made.
 
 A plan, over the chart and the five weeks after it:
-- It moves at most three bills, each once. It changes their dates, takes away their `movable` and
-  `paid`, and leaves the rest of the budget alone.
+- It moves at most three bills, each once. It changes their dates and any `until` as above, takes away
+  their `movable` and `paid`, and leaves the rest of the budget alone.
 - The rules above on balances, safe amounts and notes hold for the new dates.
 - The lowest points that it gives, before and after its moves, are the worst case's.
 - Each run of days below the cushion has one sum to bring in, which is its deepest shortfall.
@@ -186,11 +187,12 @@ households that use every kind of date and option:
   examples for links, pipes and devices.
 - That a budget which is edited just as "To try it" says gives the promised balances, keeps the bill's
   payments, and can't put it off again.
+- That giving a bill a last date takes no move away, short of the year 3000.
 - That a move keeps to the bill's limit after its 48th payment too.
 - Which days are dips, and which bills are behind each.
 - The rest of the notes: that there are none too many, that a bill which is counted once still gets
-  one for a payment past the five weeks, that each line with no payments left gets one, the dates and
-  amounts given for bills, and their wording and order.
+  one if its next payment is past the five weeks, that each line with no payments left gets one, the
+  exact dates and amounts given for bills, and their wording and order.
 - That the report shows each figure on its day, and that the chart draws its lines, dates, paydays,
   safe amounts, dips, plan and notes in the right places. The tests read those back from the SVG, by
   its own axes. The wording of the advice and of the plan's panel is tested by examples.

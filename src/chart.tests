@@ -561,6 +561,13 @@ test "a plan's chart is the one for the new dates, with all the plan's lines" {
 
 test "a busy household's plan is drawn where it belongs" { expect_true_plan(households.busy()) }
 
+test "a plan's chart says which until dates change" {
+  set_time_limit(120s)
+  models = List.filled_by(20, seed => households.winding_down(u16(seed)))
+  expect models.any(model => plan_model.best_plan(model).lines[0].contains("'until'"))
+  for model in models { expect_true_plan(model) }
+}
+
 test "the panel sums up the plan" {
   (pay, car) = ("income Pay: 600, monthly on 12", "bill Car: 600, monthly on 10")
   rise = "The lowest point rises from -$100.00 to $500.00."

@@ -9,13 +9,27 @@ import ./payments { Change, Payment }
 import ./schedule { Series, Window }
 
 // A bill's next payment is put off from `was_due` by `delay` days, and the rest follow in step.
-// `next` is that payment's number in the bill's old series.
-pub data Move { item: Size, next: Size, was_due: Date, delay: Delay, series: Series }
+// `next` is that payment's number in the bill's old series, which stopped at `was_until`.
+pub data Move {
+  item: Size,
+  next: Size,
+  was_due: Date,
+  was_until: Date?,
+  delay: Delay,
+  series: Series,
+}
 
 pub fn Move.describe(self, budget: Budget) -> Text {
   dates = "from {budget.date_name(@was_due)} to {budget.date_name(@series.opening.first)}"
   "Move {budget.items[@item].name} {dates}"
 }
+
+// The bill's `until` date, if the move changes it.
+pub fn Move.new_until(self) -> Date? {
+  if @series.until == @was_until { none } else { @series.until }
+}
+
+pub fn Move.describe_until(self) -> Text? { "Change its 'until' to {try @new_until()}." }
 
 // The lowest point of the first `days` days, before and after a move.
 pub data Rise { days: Size, before: Money, after: Money }
@@ -75,7 +89,8 @@ pub spec fn is_allowed(budget: Budget, move: Move) -> Bool {
 pub spec fn puts_off_next(move: Move, series: Series, item: Item, start: Date) -> Bool {
   next = move.next
   move.series.repeat == series.repeat
-    and move.series.until == series.until
+    and move.was_until == series.until
+    and takes_until_along(move.series, series)
     and is_next(next, series, item, start)
     and time.epoch_day(move.was_due) == series.first_day(next)
     and time.epoch_day(move.series.opening.first) == series.first_day(next) + move.delay
@@ -109,7 +124,18 @@ pub fn Move.first_pushed(self, bill: Item, end: Date) -> Date? {
 }
 
 spec fn is_in_budget_years(series: Series) -> Bool {
-  1900 <= series.opening.first.year and series.opening.last.year <= 2999
+  1900 <= series.opening.first.year
+    and series.opening.last.year <= 2999
+    and if series.until is some(until) { until.year <= 2999 }
+}
+
+// `until` stays, or else becomes the later day on which a payment is first due.
+spec fn takes_until_along(moved: Series, series: Series) -> Bool {
+  (some(now), some(was)) = (moved.until, series.until) else return moved.until == series.until
+  now == was
+    or (now > was and any count: Size {
+      moved.has_payment(count) and moved.first_day(count) == time.epoch_day(now)
+    })
 }
 
 // The limit holds for later payments too, although months differ in length.
@@ -289,27 +315,59 @@ pub fn moves_of(item: Item, index: Size, start: Date, end: Date) -> List<Move> {
     // Going as far as the following payment would skip one, and not move it.
     if following is some(window) and opening.first >= window.first { break }
 
-    // A payment that's put off past `until` would be lost, be it this one or a later one.
-    if series.until is some(until) and opening.first > until { break }
-    moved = Series { ..series, opening }
-    if not can_be_written(moved) or not has_same_payments(moved, series, count) { continue }
-    if not moved.overlaps() and is_within_limit(moved, series, count, item.max_delay) {
-      moves.push(Move { item: index, next: count, was_due: next.first, delay, series: moved })
+    moved = reopened(series, count, opening)
+    if can_be_written(moved)
+        and not moved.overlaps()
+        and is_within_limit(moved, series, count, item.max_delay) {
+      moves.push(Move {
+        item: index,
+        next: count,
+        was_due: next.first,
+        was_until: series.until,
+        delay,
+        series: moved,
+      })
     }
   }
 
   moves
 }
 
-fn can_be_written(series: Series) -> Bool {
-  schedule.first_year <= series.opening.first.year
-    and series.opening.last.year <= schedule.last_year
+// The series from its `next` payment on, with that one put off to `opening`. If the last payment
+// would be first due after `until`, that goes along with it.
+fn reopened(series: Series, next: Size, opening: Window) -> Series {
+  proved require series.has_payment(next) and series.first_day(next) < time.epoch_day(opening.first)
+  proved require series.last_day(next) < time.epoch_day(opening.last)
+  claim result.opening == opening and result.repeat == series.repeat
+  claim takes_until_along(result, series)
+  claim keeps_payments(result, series, next)
+
+  endless = Series { opening, repeat: series.repeat }
+  until = series.until else return endless
+  left = series.payment_count() - next
+  last =
+    endless.window(left - 1) else panic("a budget's dates are far from the end of the calendar")
+  prove every count: Size {
+    endless.first_day(count) >= series.first_day(next + count)
+      and endless.last_day(count) >= series.last_day(next + count)
+  } by {
+    schedule.none_comes_forward(series.repeat, series.opening.first, next, opening.first, count)
+    schedule.none_comes_forward(series.repeat, series.opening.last, next, opening.last, count)
+  }
+
+  moved = Series { ..endless, until: max(until, last.first) }
+  prove moved.has_payment(left - 1) and not moved.has_payment(left)
+  prove every count: Size { moved.has_payment(count) == (count < left) } by {
+    schedule.payments_in_order(moved, count, left - 1, :stay)
+    schedule.payments_in_order(moved, left, count, :stay)
+  }
+
+  moved
 }
 
-fn has_same_payments(moved: Series, series: Series, next: Size) -> Bool {
-  claim if result { keeps_payments(moved, series, next) }
-
-  series.until is none or moved.payment_count() == series.payment_count() - next
+fn can_be_written(series: Series) -> Bool {
+  Window { first, last } = series.opening
+  schedule.first_year <= first.year and max(last, series.until else last).year <= schedule.last_year
 }
 
 // Whatever a series' interval, its months and leap years have all come round after this many

@@ -145,6 +145,12 @@ test "a suggestion holds when it's written into the budget, and lowers no day" (
   var clauses = lines[line_index].split_text(", ").map(clause => Text(clause))
   clauses[1] = phrases.describe(suggestion.move.series)
   clauses.retain(clause => clause != "paid")  // The report says to remove it.
+  for edit clause in clauses {
+    if clause.starts_with("until ") and suggestion.move.new_until() is some(until) {
+      clause = "until {until}"
+    }
+  }
+
   edited[line_index] = clauses.join(", ")
   expect charted_worst(budget_file.parse(edited.join("\n"))) == suggestion.worst
 
@@ -194,20 +200,35 @@ test "no payment is ever brought forward, or put off past the limit" (
   }
 }
 
-// The delays that are allowed on 7 January 2027, for a bill that can move by 14 days.
-fn delays_until(dates: Str, until: Str) -> List<Int> {
-  budget = budget_of(0, ["bill Loan: 1, {dates}, movable"])
-  loan = budget.items[0]
-  item = with_series(loan, Series { ..loan.series[0], until: date(until) })
-  moves_of(item, 0, budget.start, budget.forecast_end()).map(move => Int(move.delay))
+// The moves that are allowed on 7 January 2027, for a bill that can move by 14 days.
+fn moves_until(dates: Str, until: Str) -> List<Move> {
+  budget = budget_of(0, ["bill Loan: 1, {dates}, movable, until {until}"])
+  moves_of(budget.items[0], 0, budget.start, budget.forecast_end())
 }
 
-test "no move puts the last payment off past the until date, however far off that is" {
+fn delays_until(dates: Str, until: Str) -> List<Int> {
+  moves_until(dates, until).map(move => Int(move.delay))
+}
+
+test "until goes along with a last payment that would be past it, however far off that is" {
   month = each("2027-01", "2027-02", "2027-06", "2999-12")
   dates = each("monthly on 10", "monthly on 10..20", "monthly on 10, weekend before")
-  expect delays_until(dates, "{month}-10") == []
-  expect delays_until(dates, "{month}-13") == [1, 2, 3]
-  expect delays_until(dates, "{month}-28").size == 14
+  until = each(10, 13, 28)
+  expect moves_until(dates, "{month}-{until}").map(move => move.new_until())
+    == List.filled_by(14, index => if 11 + index > until {
+      date("{month}-{11 + index}")
+    } else {
+      none
+    })
+}
+
+test "until follows the last payment's own day, which a short month may not put off at all" {
+  expect moves_until("monthly on 28", "2027-02-28").first_items(4).map(move => move.new_until())
+    == [none, none, none, date("2027-03-01")]
+}
+
+test "no move takes until past the year 2999" {
+  expect delays_until("monthly on 27", "2999-12-{each(27, 31)}") == [1, 2, 3, 4]
 }
 
 // This doesn't ask where the until date goes.
@@ -244,8 +265,8 @@ test "the suggested move is the best for households whose payments stop" {
 test "a bill isn't moved out of existence" {
   sofa = "bill Sofa: 600, monthly on 10, movable, until"
   expect advice(["{sofa} 2027-01-10"]) == "none"
-  expect advice([pay, "{sofa} 2027-03-14"]) == "none"
-  expect advice([pay, "{sofa} 2027-03-15"]) == "Sofa every month from 2027-01-15: 500.00"
+  expect advice([pay, "{sofa} 2027-03-{each(10, 14, 15)}"])
+    == "Sofa every month from 2027-01-16: 500.00"
 }
 
 test "no bill is advised to move to a date that a budget can't have" {

@@ -158,7 +158,11 @@ pub fn heading(budget: Budget) -> Text { "Plan, up to {budget.date_name(budget.f
 
 // The plan in words, a sentence or two to a line.
 pub fn Plan.lines(self, budget: Budget) -> List<Text> {
-  var lines = @moves.map(move => "{move.describe(budget)}.")
+  var lines = @moves.map(move => {
+    until = if move.describe_until() is some(change) { " {change}" } else { "" }
+    "{move.describe(budget)}.{until}"
+  })
+
   if not @moves.is_empty() { lines.push(@describe_rise(budget)) }
   lines += @loans.map(loan => describe_loan(loan, budget))
   if lines.is_empty() { ["Nothing needs to change."] } else { lines }

@@ -37,7 +37,8 @@ fn advice(outlook: Outlook) -> Text {
   is_paid = outlook.budget.items[move.item].status is :paid
   options = if is_paid { "'movable' and 'paid'" } else { "'movable'" }
   dates = phrases.describe(move.series)
-  "{heading}. {detail}\nTo try it, remove {options}, and change its dates to: {dates}\n"
+  until = if move.describe_until() is some(change) { "{change}\n" } else { "" }
+  "{heading}. {detail}\nTo try it, remove {options}, and change its dates to: {dates}\n{until}"
 }
 
 fn plan_section(chosen: Plan, budget: Budget) -> Text {

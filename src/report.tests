@@ -102,6 +102,11 @@ fn following(advice: [Str], line: Str) -> Text {
   var clauses = line.split_text(", ").map(clause => Text(clause))
   clauses[1] = dates
   clauses.retain(clause => not removals.contains("'{clause.cut(' ').0}'"))
+  if advice.get(1)?.strip_prefix("Change its 'until' to ") is some(until) {
+    at = clauses.find_where(clause => clause.starts_with("until ")) else panic("it has one")
+    clauses[at] = "until {until.trim_suffix(".")}"
+  }
+
   clauses.join(", ")
 }
 

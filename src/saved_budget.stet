@@ -4,7 +4,6 @@ import ./budget { Budget }
 import ./budget_file
 import ./moves { Move }
 import ./phrases
-import ./schedule { Series }
 
 // `text` is the budget that the moves were found for, and `planned` is the one that the plan shows.
 pub fn write(text: Str, chosen: [Move], planned: Budget) -> Text {
@@ -24,23 +23,29 @@ fn with_moves(text: Str, chosen: [Move]) -> Text {
   var lines = text.split('\n').map(line => Text(line))
   for move in chosen {
     edit line = lines[item_lines[move.item]]
-    line = with_dates(line, move.series)
+    line = with_dates(line, move)
   }
 
   lines.join("\n")
 }
 
-fn with_dates(line: Str, series: Series) -> Text {
+fn with_dates(line: Str, move: Move) -> Text {
   (words, ending) = unicode.split_suffix_where(line, c => c.is_space())
   (name, some(details)) = words.cut_last(':') else panic("a bill's line has a colon")
   clauses = clauses_as_written(details)
-  dates = clauses[1].replace(clauses[1].trim(), phrases.describe(series))
-  options = clauses[2..].map(clause => {
-    is_dropped = clause.lower_ascii().words().first() is some("movable" | "paid")
-    if is_dropped { Text(clause[clause.trim_end().size..]) } else { ",{clause}" }
-  })
-
+  dates = clauses[1].replace(clauses[1].trim(), phrases.describe(move.series))
+  options = clauses[2..].map(clause => option_after(move, clause))
   "{name}:{clauses[0]},{dates}{options.join("")}{ending}"
+}
+
+// What takes the place of an option and the comma before it.
+fn option_after(move: Move, clause: Str) -> Text {
+  lower = clause.lower_ascii()
+  match (lower.words().list()[..], move.new_until()) {
+    (["movable" | "paid", ..], _) => clause[clause.trim_end().size..]
+    (["until", was], some(now)) => ",{clause.replace(was, "{now}")}"
+    else => ",{clause}"
+  }
 }
 
 // Splits at each comma that has a space or a tab after it, and drops only that comma.

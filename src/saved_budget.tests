@@ -10,7 +10,7 @@ fn saved(text: Str) -> Text {
 
 const opening = "start 2027-01-07\ncash 0\nincome Pay: 9,000, monthly on 12\n"
 
-test "only the dates, 'movable' and 'paid' change on a moved bill's line" {
+test "only the dates, 'until', 'movable' and 'paid' change on a moved bill's line" {
   dates = "every month from 2027-01-13"
   (line, expected) = each(
     ("bill Car: 1,600, monthly on 10, movable", "bill Car: 1,600, {dates}"),
@@ -31,6 +31,10 @@ test "only the dates, 'movable' and 'paid' change on a moved bill's line" {
     (
       "bill Car: 6, monthly on 10, movable,  Until 2027-03-13",
       "bill Car: 6, {dates},  Until 2027-03-13",
+    ),
+    (
+      "bill until 2027-03-10: 6, monthly on 10,\tUNTIL  2027-03-10 , movable\r\n",
+      "bill until 2027-03-10: 6, {dates},\tUNTIL  2027-03-13 \r\n",
     ),
   )
   expect saved(opening + line) == opening + expected

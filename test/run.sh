@@ -135,11 +135,15 @@ expect_exit 0 "$PROGRAM" centuries.txt --plan --svg chart.svg
 expect_text out 'Plan, up to Tue 4 Feb 3000:'
 expect_text out 'Move Rent from Sat 27 Jan 1900 to Thu 1 Feb 1900'
 
-# With an until date, the rent can only go as far as keeps the last of those payments.
+# With an until date, the rent can only go as far as keeps that date in 2999.
 sed 's/movable$/movable, until 2999-12-31/' centuries.txt > ending.txt
 expect_exit 0 "$PROGRAM" ending.txt --plan --svg chart.svg --save new.txt
 expect_text new.txt 'bill Rent: 1,000, every month from 1900-01-31, until 2999-12-31'
 grep -q '^Tue 31 Dec 2999  *\$132.00 ' out
+
+sed 's/movable$/movable, until 2999-11-27/' centuries.txt > ending.txt
+expect_exit 0 "$PROGRAM" ending.txt --plan --save new.txt
+expect_text new.txt 'bill Rent: 1,000, every month from 1900-02-01, until 2999-12-01'
 
 # A year's plan takes under ten seconds. These bills are all alike, so every three of them tie, and
 # each can take any of its 31 delays.

@@ -53,7 +53,7 @@ pub proof fn ends_in_order(series: Series, count: Int) {
   claim series.first_day(count) <= series.last_day(count)
 }
 
-proof fn payments_in_order(series: Series, count: Int, later: Int, rule: WeekendRule) {
+pub proof fn payments_in_order(series: Series, count: Int, later: Int, rule: WeekendRule) {
   claim if 0 <= count <= later and series.has_payment(later) {
     series.has_payment(count)
       and rule.paid_day(series.first_day(count)) <= rule.paid_day(series.first_day(later))
@@ -66,4 +66,10 @@ proof fn opened_in_order(series: Series, count: Int, later: Int, date: Date, rul
   }
 
   payments_in_order(series, count, later, rule)
+}
+
+// Starting again from a later day brings no payment forward, although months differ in length.
+pub proof fn none_comes_forward(repeat: Repeat, opening: Date, next: Int, later: Date, count: Int) {
+  require next >= 0 and count >= 0 and repeat.due_day(opening, next) < time.epoch_day(later)
+  claim repeat.due_day(later, count) >= repeat.due_day(opening, next + count)
 }
