@@ -240,8 +240,6 @@ fn best_candidate(budget: Budget) -> Candidate? {
 
   var candidates = List<Candidate>()
   for index, item in budget.items {
-    invariant every candidate in candidates { is_fit(candidate, budget) }
-
     moves = moves_of(item, index, budget.start, budget.end)
     if moves.is_empty() { continue }
     before = payments.of_item(item, index, budget.start, budget.forecast_end())

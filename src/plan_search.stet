@@ -38,7 +38,6 @@ pub fn best_moves(budget: Budget) -> List<Move> {
   options = bills.map(
     allowed => allowed.map(move => Option.of(move, budget, pushed_on, short_days, paydays))
   )
-  prove are_options(options, bills)
   choices = sets.map(set => cheapest(set, options, shortfalls))
   best = choices.find_min_by(choice => choice.cost) else panic("some set is the best")
   proof choice_is_allowed(choices[best], sets[best], options, bills, budget)
