@@ -45,9 +45,8 @@ The report and the chart are for the new dates. If the Okafors had $650, their p
       Bring in $77.00 by Sat 9 Jan. You can pay it back on Fri 15 Jan.
       Bring in $159.18 by Mon 25 Jan. You can pay it back on Fri 29 Jan.
 
-Money that's brought in is never counted in a balance, or as safe to spend. Pushing a payment past the
-plan's last day only lifts that day if enough pay comes between the two. NOTES.md says how plans are
-ranked. A budget with more than 20 movable bills is refused, with exit code 1.
+Money that's brought in is never counted in a balance, or as safe to spend. NOTES.md says how plans
+are ranked. A budget with more than 20 movable bills is refused, with exit code 1.
 
 `--save FILE` also writes the budget with the plan's dates, and `--save -` prints it in place of the
 report. A moved bill loses `movable` and `paid`, so a second plan can't put it off again. It gets any
@@ -101,6 +100,8 @@ and are under a trillion. Dates are in the years 1900 to 2999.
   due before the start. If those weeks leave nothing safe to spend, a note gives the day.
 - If a plan pushes a payment past its last day, what's safe to spend doesn't allow for it, and a note
   says so. A saved budget doesn't repeat this warning, so keep the plan's report.
+- Each pushed payment is checked alone against the pay that comes between the plan's last day and its
+  own. So a plan may push two bills that one payday can't both meet.
 - With 20 movable bills, a year's plan takes under a second. The time grows with the chart's length,
   to about three minutes for 1,000 years of bills that are all alike.
 - A move that would put a bill's last payment off past its `until` takes that date along, and says
@@ -145,7 +146,7 @@ Any move, whether it's suggested alone or is in a plan:
   offered while a payment may be under way.
 - None of the bill's next 48 due dates is put off by more days than it allows. The weekend rule comes
   after that, so the day on which it's paid can slip further.
-- Its new dates, and its `until`, are no later than 2999.
+- The dates that it has you write, with any `until`, are no later than 2999.
 - A bill with `until` has just as many payments to come. That date stays, unless the last payment would
   be first due after it, and then it becomes that day.
 
