@@ -26,8 +26,9 @@ A budget of `-` is read from standard input, and `--svg -` prints the chart in p
 The exit code is 1 for a mistake in the budget, 2 for a wrong command or a file that can't be read,
 and 3 if the output can't be written.
 
-`--svg` only replaces a file that's empty or begins with `<svg`. For any other, the exit code is 2 and
-nothing is written, even for `--save`. Devices, pipes and standard output are written as usual.
+`--svg` only replaces a file that's empty or begins with `<svg`. For any other, or one that it can't
+read, the exit code is 2 and nothing is written, even for `--save`. Devices, pipes and standard output
+are written as usual.
 
 ## Making a plan
 
@@ -106,6 +107,15 @@ and are under a trillion. Dates are in the years 1900 to 2999.
   to about three minutes for 1,000 years of bills that are all alike.
 - A move that would put a bill's last payment off past its `until` takes that date along, and says
   so. If the last payment really can't be late, don't mark the bill `movable`.
+- A repeating bill that's due before the start, or that a weekend rule brings before it, is taken as
+  paid, with no note. If it's still owed, list it again as a one-off.
+- A plan only raises its lowest point, so it may borrow for a dip that another move would cure.
+- A move in February can shrink a range such as `28..31` for good.
+- `monthly on 14..12` is a range of nearly a month.
+- A line that lacks its colon and runs on into another is read as one payment.
+- A dip's line on the chart may be cut short. The report has it whole.
+- `--save` replaces an earlier saved budget, or any other file but the budget that was read. If it
+  can't be written, the chart may have been.
 - Weekend rules don't know public holidays. Write pay that a holiday may delay as a range.
 - The chart's labels are fitted to Helvetica's widths, which Arial shares, and a name is shortened so
   that it stops before its amount. In a viewer that has neither font, a wider one can make labels
