@@ -111,16 +111,40 @@ pub spec fn Move.pushes(self, bill: Item, count: Int, end: Date) -> Bool {
     and not @series.has_opened(count, end, bill.weekend)
 }
 
-// The earliest day of the first payment that the move pushes past `end`.
-pub fn Move.first_pushed(self, bill: Item, end: Date) -> Date? {
+// A payment that a move takes from a plan's days to beyond them. `item` is its bill's position in
+// the budget, and `day` is its new earliest day, after its weekend rule.
+pub data PushedPayment { item: Size, day: Date }
+
+// It's one of the moved bill's payments past `end`, and none of the others past `end` is sooner.
+pub spec fn Move.is_first_past(self, payment: PushedPayment, bill: Item, end: Date) -> Bool {
+  payment.item == @item
+    and payment.day > end
+    and any count: Size {
+      @series.has_payment(count)
+        and bill.weekend.paid_day(@series.first_day(count)) == time.epoch_day(payment.day)
+    }
+    and every count: Size {
+      if @series.has_payment(count) and not @series.has_opened(count, end, bill.weekend) {
+        time.epoch_day(payment.day) <= bill.weekend.paid_day(@series.first_day(count))
+      }
+    }
+}
+
+// The first payment that the move pushes past a plan's last day. `budget` has the old dates.
+pub fn Move.first_pushed(self, budget: Budget) -> PushedPayment? {
   claim every count: Size {
-    if @pushes(bill, count, end) { result is not none }
+    if @pushes(budget.items[@item], count, budget.forecast_end()) { result is not none }
   }
 
+  claim if result is some(payment) {
+    @is_first_past(payment, budget.items[@item], budget.forecast_end())
+  }
+
+  (bill, end) = (budget.items[@item], budget.forecast_end())
   [series] = bill.series[..] else panic("a movable bill has one series")
   were_due = series.count_by(end, bill.weekend) - @next
   if @series.count_by(end, bill.weekend) >= were_due { return none }
-  @series.next_after(end, bill.weekend)
+  PushedPayment { item: @item, day: try @series.next_after(end, bill.weekend) }
 }
 
 spec fn is_in_budget_years(series: Series) -> Bool {

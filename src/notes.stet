@@ -4,6 +4,7 @@ import ./budget { Budget, Item, with_year }
 import ./cases
 import ./forecast { LowPoint }
 import ./money { Money }
+import ./moves { PushedPayment }
 import ./schedule { Series }
 
 part proofs/notes
@@ -79,56 +80,51 @@ pub spec fn explains_nothing_safe(
   }
 }
 
-// If the item is a bill, its first payment past the five weeks has a note.
-pub spec fn warns_of_next(notes: [Note], index: Int, budget: Budget) -> Bool {
-  item = budget.items.get(index) else return true
-  every series in item.series {
-    every count: Size {
-      if item.kind is :bill
-          and series.has_payment(count)
-          and not series.has_opened(count, budget.forecast_end(), item.weekend) {
-        warns_by(notes, index, item.weekend.paid_day(series.first_day(count)), budget)
-      }
-    }
+// Each pushed payment of the first `items` items has a note with its own day.
+pub spec fn names_pushed(notes: [Note], pushed: [PushedPayment], items: Int) -> Bool {
+  every payment in pushed {
+    if payment.item < items { notes.has(:not_allowed_for(payment.item, payment.day)) }
   }
 }
 
 // Lists the notes in the order that they're shown. `worst` runs on past the chart, and `pushed` has
-// the positions of the bills that a plan pushes past those days.
-pub fn find(budget: Budget, worst: [Money], pushed: [Size]) -> List<Note> {
+// a plan's pushed payments, one at most for each bill.
+pub fn find(budget: Budget, worst: [Money], pushed: [PushedPayment]) -> List<Note> {
   require worst.size == budget.forecast_days()
   claim loses_no_bill(result, budget, worst.size)
   claim explains_nothing_safe(result, worst, budget.cushion, budget.days())
-  claim every index in pushed { warns_of_next(result, index, budget) }
+  claim names_pushed(result, pushed, budget.items.size)
 
-  var under_way = List<Note>(), already_due = List<Note>(), too_far = List<Note>()
+  var under_way = List<Note>(), nothing_to_come = List<Note>(), too_far = List<Note>()
   for index, item in budget.items {
     invariant every done in 0..index {
       needs_no_note(budget.items[done], budget.start, worst.size)
         or is_named(done, under_way)
-        or is_named(done, already_due)
+        or is_named(done, nothing_to_come)
         or is_named(done, too_far)
     }
 
-    invariant every done in pushed {
-      if done < index { warns_of_next(too_far, done, budget) }
-    }
+    invariant names_pushed(too_far, pushed, index)
 
     proof counted_if_due(item, budget.start, worst.size - 1)
     if item.count_open(budget.start) > 0 { under_way.push(:under_way(index)) }
     if item.until() is some(until) {
-      if not item.has_payments_left(budget.start) { already_due.push(:ended(index, until)) }
+      if not item.has_payments_left(budget.start) { nothing_to_come.push(:ended(index, until)) }
     } else if item.last_day() is some(day) and day < budget.start {
-      already_due.push(:already_due(index, day))
+      nothing_to_come.push(:already_due(index, day))
     }
 
-    after = if pushed.has(index) { budget.forecast_end() } else { budget.end }
-    if item.kind is :bill and item.next_after(after) is some(day) and day > budget.forecast_end() {
+    own = pushed.filter(payment => payment.item == index)
+    for payment in own { too_far.push(:not_allowed_for(index, payment.day)) }
+    if own.is_empty()
+        and item.kind is :bill
+        and item.next_after(budget.end) is some(day)
+        and day > budget.forecast_end() {
       too_far.push(:not_allowed_for(index, day))
     }
   }
 
-  var notes = under_way + already_due
+  var notes = under_way + nothing_to_come
   if five_weeks_note(budget, worst) is some(note) { notes.push(note) }
   notes + too_far
 }

@@ -6,7 +6,7 @@ import ./dips { Dip }
 import ./forecast { Forecast, LowPoint }
 import ./loans { Loan }
 import ./money { Money }
-import ./moves { Move, Suggestion }
+import ./moves { Move, PushedPayment, Suggestion }
 import ./notes { Note }
 import ./payments { Payment }
 import ./plan { Plan }
@@ -125,15 +125,12 @@ pub fn Outlook.planned(budget: Budget) -> Outlook {
   }
 
   (chosen, planned) = plan.make(budget)
-  Outlook { ..without_advice(planned, chosen.pushed_bills(budget)), plan: chosen }
+  Outlook { ..without_advice(planned, chosen.pushed), plan: chosen }
 }
 
-fn without_advice(budget: Budget, pushed: [Size]) -> Outlook {
+fn without_advice(budget: Budget, pushed: [PushedPayment]) -> Outlook {
   claim if succeeds { result.budget == budget and has_true_figures(result) }
-  claim if succeeds {
-    every index in pushed { notes.warns_of_next(result.notes, index, budget) }
-  }
-
+  claim if succeeds { notes.names_pushed(result.notes, pushed, budget.items.size) }
   claim if succeeds {
     result.allowances == spending.allowances(result.forecast.worst, budget.cushion, budget.days())
   }

@@ -5,7 +5,7 @@ import ./cases
 import ./forecast
 import ./loans { Loan }
 import ./money { Money }
-import ./moves { Move, Rise }
+import ./moves { Move, PushedPayment, Rise }
 import ./payments
 import ./plan_search
 
@@ -15,22 +15,23 @@ pub const max_movable = 20
 pub data TooManyMovable { count: Size }
 
 // `without` is the worst case if no bill is moved. It and `rise` are for all the plan's days.
-pub data Plan { moves: List<Move>, rise: Rise, loans: List<Loan>, without: List<Money> }
+pub data Plan {
+  moves: List<Move>,
+  pushed: List<PushedPayment>,  // the first of each moved bill that has any
+  rise: Rise,
+  loans: List<Loan>,
+  without: List<Money>,
+}
 
-// The positions of the bills that have a payment pushed past the plan's last day. `budget` has
-// their old dates.
-pub fn Plan.pushed_bills(self, budget: Budget) -> List<Size> {
-  claim every move in @moves {
-    every count: Size {
-      if move.pushes(budget.items[move.item], count, budget.forecast_end()) {
-        result.has(move.item)
+// Each move that pushes any payment has its first one listed. `budget` has the old dates.
+pub spec fn lists_pushed(pushed: [PushedPayment], chosen: [Move], budget: Budget) -> Bool {
+  every move in chosen {
+    budget.items.get(move.item) is some(bill) and every count: Size {
+      if move.pushes(bill, count, budget.forecast_end()) {
+        any payment in pushed { move.is_first_past(payment, bill, budget.forecast_end()) }
       }
     }
   }
-
-  @moves
-    .filter(move => move.first_pushed(budget.items[move.item], budget.forecast_end()) is not none)
-    .map(move => move.item)
 }
 
 // `planned` is the budget with the moved bills' new dates, and nothing else that counts is changed.
@@ -90,6 +91,7 @@ pub spec fn is_sound(plan: Plan, planned: Budget, budget: Budget, days: Int) -> 
 // Returns the plan, and the budget with its dates.
 pub fn make(budget: Budget) -> (Plan, Budget) {
   claim if succeeds { is_sound(result.0, result.1, budget, budget.forecast_days()) }
+  claim if succeeds { lists_pushed(result.0.pushed, result.0.moves, budget) }
   claim if succeeds {
     every steps: List<Money> {
       if is_worst(steps, result.1) { loans.are_exact(result.0.loans, steps, budget.cushion) }
@@ -112,7 +114,8 @@ pub fn make(budget: Budget) -> (Plan, Budget) {
     if lowest >= rise.after { panic("a plan has the fewest moves, so each is needed") }
   }
 
-  (Plan { moves: chosen, rise, loans: loans.find(worst, budget.cushion), without }, planned)
+  pushed = chosen.filter_map(move => move.first_pushed(budget))
+  (Plan { moves: chosen, pushed, rise, loans: loans.find(worst, budget.cushion), without }, planned)
 }
 
 // A moved bill starts from a payment that's still to come, and can't be put off again.

@@ -90,10 +90,6 @@ fn movable_bills(budget: Budget, is_wanted: fn(Move) -> Bool) -> List<List<Move>
   bills
 }
 
-fn first_pushed(move: Move, budget: Budget) -> Date? {
-  move.first_pushed(budget.items[move.item], budget.forecast_end())
-}
-
 // The worst case's pay after the last day. It has all that comes by `end`.
 fn later_pay(budget: Budget, end: Date) -> List<Change> {
   var due = List<Payment>()
@@ -107,7 +103,8 @@ fn later_pay(budget: Budget, end: Date) -> List<Change> {
 // Each payment is judged alone, so pay that covers a bill's first covers its later ones too. This
 // pay is outside the limit on a budget's total, and might not fit in Money.
 fn is_covered(move: Move, pay: [Change], budget: Budget) -> Bool {
-  day = time.days_between(budget.start, first_pushed(move, budget) else return true)
+  pushed = move.first_pushed(budget) else return true
+  day = time.days_between(budget.start, pushed.day)
   cents = pay.filter(change => change.day <= day).sum(change => i128(change.amount.units))
   cents >= budget.items[move.item].amount.high.units
 }
@@ -157,7 +154,7 @@ fn best_goal(budget: Budget, worst: [Money]) -> Goal {
   if cautious.rank.2 < worst[worst.size - 1] { return cautious }
 
   landings =
-    cautious.bills.flat_map(allowed => allowed.filter_map(move => first_pushed(move, budget)))
+    cautious.bills.flat_map(allowed => allowed.filter_map(move => move.first_pushed(budget)?.day))
   pay = later_pay(budget, landings.max() else return cautious)
   bills = movable_bills(budget, move => is_covered(move, pay, budget))
   covered = Goal.of(bills, :real_day, budget, worst)
