@@ -30,7 +30,7 @@ pub fn best_moves(budget: Budget) -> List<Move> {
 
   due = payments.expand(budget, budget.forecast_end())
   worst = moves.worst_steps(budget.cash, due, budget.forecast_days())
-  Goal { bills, pushed_on, sets, rank: (_, _, lowest) } = best_goal(budget, worst)
+  Goal { bills, pushed_on, sets, rank: Rank { lowest, .. } } = best_goal(budget, worst)
 
   short_days = List.filled_by(worst.size, day => day).filter(day => worst[day] < lowest)
   shortfalls = short_days.map(day => lowest - worst[day])
@@ -131,33 +131,44 @@ fn gains(budget: Budget, move: Move, pushed_on: PushedOn) -> List<Money> {
   })
 }
 
-// The best rank that the moves in `bills` can reach, and the sets of those bills that reach it. A
-// higher rank is better, and its last part is the lowest point.
-data Goal {
-  bills: List<List<Move>>,
-  pushed_on: PushedOn,
-  rank: (Money, Int, Money),
-  sets: List<List<Size>>,
+// How good a set of moves is. Ranks are compared in the order of these fields, and higher is
+// better.
+data Rank {
+  cushion_kept: Money,  // the lowest point, or the cushion if that's less
+  moves_spared: Int,    // how many more moves a plan could have had
+  lowest: Money,
 }
+
+Rank is Ordered
+
+// The best rank that the moves in `bills` can reach, and the sets of those bills that reach it.
+data Goal { bills: List<List<Move>>, pushed_on: PushedOn, rank: Rank, sets: List<List<Size>> }
 
 spec fn is_goal(goal: Goal, budget: Budget) -> Bool {
   are_by_bill(goal.bills, budget)
     and every set in goal.sets { is_set(set, 0, goal.bills.size, max_moves) }
 }
 
-// Real days only raise the last day's balance. So they change nothing unless that day holds the
-// lowest point down, and if they do no better, their best plans are among the others'.
+// Ranks all the moves with their pushed payments on the last day, and then the covered moves with
+// theirs on their real days.
 fn best_goal(budget: Budget, worst: [Money]) -> Goal {
   claim is_goal(result, budget)
 
   cautious = Goal.of(movable_bills(budget, _ => true), :last_day, budget, worst)
-  if cautious.rank.2 < worst[worst.size - 1] { return cautious }
 
-  landings =
-    cautious.bills.flat_map(allowed => allowed.filter_map(move => move.first_pushed(budget)?.day))
-  pay = later_pay(budget, landings.max() else return cautious)
+  // That ranking leaves the last day's balance as it was, and real days can raise no other. So if
+  // the best plan goes lower on an earlier day, a second ranking can't improve on it.
+  if cautious.rank.lowest < worst[worst.size - 1] { return cautious }
+
+  pushed = cautious.bills.flat_map(allowed => allowed.filter_map(move => move.first_pushed(budget)))
+
+  // If no move pushes a payment, the two rankings are the same.
+  latest = pushed.map(payment => payment.day).max() else return cautious
+  pay = later_pay(budget, latest)
   bills = movable_bills(budget, move => is_covered(move, pay, budget))
   covered = Goal.of(bills, :real_day, budget, worst)
+
+  // In a tie, the best of the covered plans are among the first ranking's too.
   if covered.rank > cautious.rank { covered } else { cautious }
 }
 
@@ -174,7 +185,8 @@ fn Goal.of(
   ranked = sets_of(0, bills.size, max_moves).map(set => {
     steps = List.filled_by(worst.size, day => worst[day] + set.sum(bill => longest[bill][day]))
     lowest = forecast.low_point(steps).balance
-    ((min(lowest, budget.cushion), -set.size, lowest), set)
+    cushion_kept = min(lowest, budget.cushion)
+    (Rank { cushion_kept, moves_spared: max_moves - set.size, lowest }, set)
   })
 
   best = ranked.map(((rank, _)) => rank).max() else panic("the empty set is ranked")
