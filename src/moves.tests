@@ -131,34 +131,6 @@ test "the suggested move is the best, when pay is on its way" (household: Househ
   expect_best_move(model)
 }
 
-test "a suggestion holds when it's written into the budget, and lowers no day" (
-  household: Household,
-) {
-  set_time_limit(120s)
-  lines = household.text().lines().map(line => Text(line))
-  budget = budget_file.parse(lines.join("\n"))
-  suggestion = suggest(budget) else return
-
-  var edited = copy lines
-  line_index = lines.find_where(line => line.starts_with("bill item{suggestion.move.item}:"))
-    else panic("it's a bill")
-  var clauses = lines[line_index].split_text(", ").map(clause => Text(clause))
-  clauses[1] = phrases.describe(suggestion.move.series)
-  clauses.retain(clause => clause != "paid")  // The report says to remove it.
-  for edit clause in clauses {
-    if clause.starts_with("until ") and suggestion.move.new_until() is some(until) {
-      clause = "until {until}"
-    }
-  }
-
-  edited[line_index] = clauses.join(", ")
-  expect charted_worst(budget_file.parse(edited.join("\n"))) == suggestion.worst
-
-  before = household.model().worst(household.days).map(least => Money.units(least))
-  for day, balance in before { expect suggestion.worst[day] >= balance }
-  expect forecast.low_point(suggestion.worst).balance > forecast.low_point(before).balance
-}
-
 // 25 February to 7 March is ten days, but 25 March to 7 April is thirteen.
 test "a short month doesn't let later payments be put off past the bill's limit" {
   lines = [

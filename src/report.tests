@@ -1,6 +1,7 @@
 import ./budget_file
 import ./households { Household }
 import ./model { Model, WorstPayment, plus, shown }
+import ./move_model { lowest }
 import ./moves
 import ./note_model
 import ./plan_model
@@ -125,6 +126,11 @@ fn expect_safe_to_follow(model: Model) {
   again = Outlook.of(budget_file.parse(edited.join("\n")))
   expect again.forecast.worst[..model.days] == suggestion.worst
 
+  // It lowers no day, and raises the lowest point.
+  (before, after) = (model.worst(model.days), suggestion.worst.map(balance => balance.units))
+  for day, cents in before { expect after[day] >= cents }
+  expect lowest(after) > lowest(before)
+
   // It's never put off again, alone or in a plan.
   bill = again.budget.items[index]
   expect moves.moves_of(bill, index, start, again.budget.forecast_end()) == []
@@ -134,7 +140,7 @@ fn expect_safe_to_follow(model: Model) {
     .map(until => bill.series[0].windows_between(start, plus(until, 2), bill.weekend).size)
 }
 
-test "a bill that's edited as advised keeps its payments, and isn't put off again" (
+test "editing a bill as advised lowers no day, keeps its payments, and only puts it off once" (
   household: Household,
   seed: u16,
 ) {
