@@ -1,5 +1,5 @@
-// Looks for the one change of date that most raises the lowest point. Paying sooner never raises a
-// balance, so it only tries later dates.
+// The ways in which a bill may be put off. Paying sooner never raises a balance, so a move is
+// always to a later date.
 import time { Date }
 import ./budget { Budget, Delay, Item }
 import ./cases
@@ -35,45 +35,6 @@ pub fn Move.describe_until(self) -> Text? { "Change its 'until' to {try @new_unt
 pub data Rise { days: Size, before: Money, after: Money }
 
 pub fn Rise.amount(self) -> Money { @after - @before }
-
-// `worst` is for the chart's days, once the move is made. `rise` is for those days too, and goes on
-// until any payment that's pushed off the chart has been made.
-pub data Suggestion { move: Move, worst: List<Money>, rise: Rise }
-
-pub fn suggest(budget: Budget) -> Suggestion? {
-  claim if succeeds and result is some(suggestion) { is_sound(suggestion, budget) }
-
-  Candidate { move, rise, .. } = try best_candidate(budget)
-  Suggestion { move, worst: charted_worst(after_move(budget, move)), rise }
-}
-
-// The figures are those of the budget with the move made.
-pub spec fn is_sound(suggestion: Suggestion, budget: Budget) -> Bool {
-  Suggestion { move, worst, rise } = suggestion
-  is_allowed(budget, move)
-    and helps(budget, move)
-    and is_true_rise(rise, budget, move)
-    and worst.size == budget.days()
-    and every day, balance in worst { balance.units == worst_after(budget, move, day) }
-}
-
-// The new lowest point holds until the bill is paid, even if that's off the chart.
-spec fn is_true_rise(rise: Rise, budget: Budget, move: Move) -> Bool {
-  rise.days >= budget.days()
-    and is_paid_up(budget, move, rise.days - 1)
-    and rise.after > rise.before
-    and every day in 0..rise.days { cases.balance(:worst, budget, day) >= rise.before.units }
-    and any day in 0..rise.days { cases.balance(:worst, budget, day) == rise.before.units }
-    and every day in 0..rise.days { worst_after(budget, move, day) >= rise.after.units }
-    and any day in 0..rise.days { worst_after(budget, move, day) == rise.after.units }
-}
-
-// By the end of this day, the moved bill has taken all that it used to take on the chart.
-spec fn is_paid_up(budget: Budget, move: Move, day: Int) -> Bool {
-  item = budget.items.get(move.item) else return false
-  cases.series_total(:worst, item, move.series, budget.start, day)
-    <= cases.item_total(:worst, item, budget.start, budget.days() - 1)
-}
 
 // Only a movable bill is moved, and no further than it can be.
 pub spec fn is_allowed(budget: Budget, move: Move) -> Bool {
@@ -188,32 +149,6 @@ spec fn is_next(next: Int, series: Series, item: Item, start: Date) -> Bool {
     }
 }
 
-// The worst case, with the bill's new dates in place of its old ones.
-spec fn worst_after(budget: Budget, move: Move, day: Int) -> Int {
-  item = budget.items.get(move.item) else return 0
-  cases.balance(:worst, budget, day)
-    - cases.item_total(:worst, item, budget.start, day)
-    + cases.series_total(:worst, item, move.series, budget.start, day)
-}
-
-// Every day on the chart is above the chart's old lowest point.
-spec fn helps(budget: Budget, move: Move) -> Bool {
-  any lowest in 0..budget.days() {
-    every day in 0..budget.days() {
-      worst_after(budget, move, day) > cases.balance(:worst, budget, lowest)
-    }
-  }
-}
-
-fn charted_worst(budget: Budget) -> List<Money> {
-  claim if succeeds {
-    result.size == budget.days()
-      and every day, balance in result { balance.units == cases.balance(:worst, budget, day) }
-  }
-
-  worst_steps(budget.cash, payments.expand(budget, budget.end), budget.days())
-}
-
 pub fn worst_steps(cash: Money, due: [Payment], days: Size) -> List<Money> {
   claim result.size == days
   claim every day, balance in result {
@@ -221,16 +156,6 @@ pub fn worst_steps(cash: Money, due: [Payment], days: Size) -> List<Money> {
   }
 
   forecast.balances(cash, due.map(payment => payment.worst()), days)
-}
-
-fn after_move(take budget: Budget, move: Move) -> Budget {
-  claim result.start == (old budget).start and result.end == (old budget).end
-  claim every day: Size {
-    cases.balance(:worst, result, day) == worst_after(old budget, move, day)
-  }
-
-  budget.items[move.item] = with_series(budget.items[move.item], move.series)
-  budget
 }
 
 pub fn with_series(item: Item, series: Series) -> Item {
@@ -242,62 +167,6 @@ pub fn with_series(item: Item, series: Series) -> Item {
   }
 
   Item { ..item, series: [series] }
-}
-
-// The largest gain wins. Among equals, it's best not to race the pay into the bank on a payday, and
-// then to move the least.
-data Candidate { move: Move, rise: Rise, gain: Money, on_paydays: Int }
-
-spec fn is_fit(candidate: Candidate, budget: Budget) -> Bool {
-  is_allowed(budget, candidate.move)
-    and helps(budget, candidate.move)
-    and is_true_rise(candidate.rise, budget, candidate.move)
-}
-
-fn best_candidate(budget: Budget) -> Candidate? {
-  claim if succeeds and result is some(best) { is_fit(best, budget) }
-
-  (days, last_charted) = (budget.forecast_days(), budget.days() - 1)
-  due = payments.expand(budget, budget.forecast_end())
-  worst = worst_steps(budget.cash, due, days)
-  paydays = payments.paydays(due)
-
-  var candidates = List<Candidate>()
-  for index, item in budget.items {
-    moves = moves_of(item, index, budget.start, budget.end)
-    if moves.is_empty() { continue }
-    before = payments.of_item(item, index, budget.start, budget.forecast_end())
-    old_share = worst_steps(0, before, days)
-    for move in moves {
-      // A move is only kept if it's allowed, helps and has true figures.
-      invariant every candidate in candidates { is_fit(candidate, budget) }
-
-      moved = with_series(item, move.series)
-      after = payments.of_item(moved, index, budget.start, budget.forecast_end())
-      new_share = worst_steps(0, after, days)
-      steps = List.filled_by(days, day => worst[day] - old_share[day] + new_share[day])
-      prove every day in 0..days { worst[day].units == cases.balance(:worst, budget, day) }
-      prove every day in 0..days { steps[day].units == worst_after(budget, move, day) }
-
-      // A payment that's pushed off the chart still has to be made, so a move only gains what's
-      // left of its rise by then. If the forecast ends first, we can't tell.
-      overrun = new_share[last_charted..].find_where(share => share <= old_share[last_charted])
-        else continue
-      rise = rise_in(worst, steps, budget.days() + overrun)
-      gain = min(rise.amount(), rise_in(worst, steps, budget.days()).amount())
-      if gain > 0 {
-        prove helps(budget, move)
-        prove is_paid_up(budget, move, rise.days - 1)
-        prove is_true_rise(rise, budget, move)
-
-        on_paydays =
-          after.count(payment => payment.earliest < rise.days and paydays.has(payment.earliest))
-        candidates.push(Candidate { move, rise, gain, on_paydays })
-      }
-    }
-  }
-
-  candidates.min_by(candidate => (-candidate.gain, candidate.on_paydays, candidate.move.delay))
 }
 
 pub fn rise_in(before: [Money], after: [Money], days: Size) -> Rise {

@@ -6,11 +6,12 @@ import ./dips { Dip }
 import ./forecast { Forecast, LowPoint }
 import ./loans { Loan }
 import ./money { Money }
-import ./moves { Move, PushedPayment, Suggestion }
+import ./moves { Move, PushedPayment }
 import ./notes { Note }
 import ./payments { Payment }
 import ./plan { Plan }
 import ./spending
+import ./suggestions { Suggestion }
 
 // `forecast` and `plan` run on past the chart, and the rest is for the chart's days. A plan takes
 // the place of a suggestion, and then `budget` has the plan's dates.
@@ -79,9 +80,11 @@ pub fn Outlook.of(budget: Budget) -> Outlook {
     result.allowances == spending.allowances(result.forecast.worst, budget.cushion, budget.days())
   }
 
-  claim if succeeds and result.suggestion is some(suggestion) { moves.is_sound(suggestion, budget) }
+  claim if succeeds and result.suggestion is some(suggestion) {
+    suggestions.is_sound(suggestion, budget)
+  }
 
-  Outlook { ..without_advice(budget, []), suggestion: moves.suggest(budget) }
+  Outlook { ..without_advice(budget, []), suggestion: suggestions.suggest(budget) }
 }
 
 // With every daily amount spent, each day keeps the cushion by itself, or by that day's loan.
