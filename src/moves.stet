@@ -3,9 +3,6 @@
 import time { Date }
 import ./budget { Budget, Delay, Item }
 import ./cases
-import ./forecast
-import ./money { Money }
-import ./payments { Change, Payment }
 import ./schedule { Series, Window }
 
 // A bill's next payment is put off from `was_due` by `delay` days, and the rest follow in step.
@@ -30,11 +27,6 @@ pub fn Move.new_until(self) -> Date? {
 }
 
 pub fn Move.describe_until(self) -> Text? { "Change its 'until' to {try @new_until()}." }
-
-// The lowest point of the first `days` days, before and after a move.
-pub data Rise { days: Size, before: Money, after: Money }
-
-pub fn Rise.amount(self) -> Money { @after - @before }
 
 // Only a movable bill is moved, and no further than it can be.
 pub spec fn is_allowed(budget: Budget, move: Move) -> Bool {
@@ -149,15 +141,6 @@ spec fn is_next(next: Int, series: Series, item: Item, start: Date) -> Bool {
     }
 }
 
-pub fn worst_steps(cash: Money, due: [Payment], days: Size) -> List<Money> {
-  claim result.size == days
-  claim every day, balance in result {
-    balance.units == cash.units + payments.total_by(due, :worst, day)
-  }
-
-  forecast.balances(cash, due.map(payment => payment.worst()), days)
-}
-
 pub fn with_series(item: Item, series: Series) -> Item {
   claim every start: Date {
     every day: Size {
@@ -167,19 +150,6 @@ pub fn with_series(item: Item, series: Series) -> Item {
   }
 
   Item { ..item, series: [series] }
-}
-
-pub fn rise_in(before: [Money], after: [Money], days: Size) -> Rise {
-  claim result.days == days and days <= before.size and days <= after.size
-  claim every day in 0..days { before[day] >= result.before and after[day] >= result.after }
-  claim any day in 0..days { before[day] == result.before }
-  claim any day in 0..days { after[day] == result.after }
-
-  Rise {
-    days,
-    before: forecast.low_point(before[..days]).balance,
-    after: forecast.low_point(after[..days]).balance,
-  }
 }
 
 // Lists the ways to put off an item whose next payment is by `end`, shortest first.

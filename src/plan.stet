@@ -5,9 +5,9 @@ import ./cases
 import ./forecast
 import ./loans { Loan }
 import ./money { Money }
-import ./moves { Move, PushedPayment, Rise }
-import ./payments
+import ./moves { Move, PushedPayment }
 import ./plan_search
+import ./worst_case { Rise, WorstCase, is_worst }
 
 pub const max_movable = 20
 
@@ -73,11 +73,6 @@ spec fn worst_with(planned: Budget, now: Item, was: Item, day: Int) -> Int {
     + cases.item_total(:worst, was, planned.start, day)
 }
 
-pub spec fn is_worst(steps: [Money], budget: Budget) -> Bool {
-  steps.size == budget.forecast_days()
-    and every day, balance in steps { balance.units == cases.balance(:worst, budget, day) }
-}
-
 // The plan's figures are those of the budget before and after its moves, over this many days.
 pub spec fn is_sound(plan: Plan, planned: Budget, budget: Budget, days: Int) -> Bool {
   plan_search.are_allowed(plan.moves, budget)
@@ -103,8 +98,8 @@ pub fn make(budget: Budget) -> (Plan, Budget) {
 
   chosen = plan_search.best_moves(budget)
   planned = with_moves(budget, chosen)
-  (without, worst) = (worst_case(budget), worst_case(planned))
-  rise = moves.rise_in(without, worst, worst.size)
+  (without, worst) = (WorstCase.of(budget).balances, WorstCase.of(planned).balances)
+  rise = worst_case.rise_in(without, worst, worst.size)
   for done, move in chosen {
     invariant every earlier in chosen[..done] {
       is_needed(earlier, planned, budget, rise.after, worst.size)
@@ -147,14 +142,7 @@ fn lowest_with(planned: Budget, index: Size, item: Item) -> Money {
 
   var other = copy planned
   other.items[index] = item
-  forecast.low_point(worst_case(other)).balance
-}
-
-fn worst_case(budget: Budget) -> List<Money> {
-  claim if succeeds { is_worst(result, budget) }
-
-  due = payments.expand(budget, budget.forecast_end())
-  moves.worst_steps(budget.cash, due, budget.forecast_days())
+  forecast.low_point(WorstCase.of(other).balances).balance
 }
 
 pub fn heading(budget: Budget) -> Text { "Plan, up to {budget.date_name(budget.forecast_end())}" }

@@ -13,6 +13,7 @@ import ./forecast
 import ./money { Money }
 import ./moves { Move }
 import ./payments { Change, Payment }
+import ./worst_case { WorstCase }
 
 const max_moves = 3
 
@@ -28,8 +29,7 @@ pub spec fn are_allowed(chosen: [Move], budget: Budget) -> Bool {
 pub fn best_moves(budget: Budget) -> List<Move> {
   claim if succeeds { are_allowed(result, budget) }
 
-  due = payments.expand(budget, budget.forecast_end())
-  worst = moves.worst_steps(budget.cash, due, budget.forecast_days())
+  WorstCase { due, balances: worst } = WorstCase.of(budget)
   Goal { bills, pushed_on, sets, rank: Rank { lowest, .. } } = best_goal(budget, worst)
 
   short_days = List.filled_by(worst.size, day => day).filter(day => worst[day] < lowest)
@@ -122,8 +122,10 @@ type PushedOn = last_day | real_day
 fn gains(budget: Budget, move: Move, pushed_on: PushedOn) -> List<Money> {
   days = budget.forecast_days()
   due = payments.of_item(budget.items[move.item], move.item, budget.start, budget.forecast_end())
-  (before, after) =
-    (moves.worst_steps(0, due, days), moves.worst_steps(0, moved_payments(budget, move), days))
+  (before, after) = (
+    worst_case.worst_steps(0, due, days),
+    worst_case.worst_steps(0, moved_payments(budget, move), days),
+  )
   List.filled_by(days, day => if day + 1 < days or pushed_on is :real_day {
     after[day] - before[day]
   } else {

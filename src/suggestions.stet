@@ -1,10 +1,10 @@
 // Looks for the one change of date that most raises the lowest point.
 import ./budget { Budget }
 import ./cases
-import ./forecast
 import ./money { Money }
-import ./moves { Move, Rise }
+import ./moves { Move }
 import ./payments
+import ./worst_case { Rise, WorstCase, rise_in }
 
 // `worst` is for the chart's days, once the move is made. `rise` is for those days too, and goes on
 // until any payment that's pushed off the chart has been made.
@@ -14,7 +14,8 @@ pub fn suggest(budget: Budget) -> Suggestion? {
   claim if succeeds and result is some(suggestion) { is_sound(suggestion, budget) }
 
   Candidate { move, rise, .. } = try best_candidate(budget)
-  Suggestion { move, worst: charted_worst(after_move(budget, move)), rise }
+  after = WorstCase.of(after_move(budget, move))
+  Suggestion { move, worst: after.balances[..budget.days()], rise }
 }
 
 // The figures are those of the budget with the move made.
@@ -62,15 +63,6 @@ spec fn helps(budget: Budget, move: Move) -> Bool {
   }
 }
 
-fn charted_worst(budget: Budget) -> List<Money> {
-  claim if succeeds {
-    result.size == budget.days()
-      and every day, balance in result { balance.units == cases.balance(:worst, budget, day) }
-  }
-
-  moves.worst_steps(budget.cash, payments.expand(budget, budget.end), budget.days())
-}
-
 fn after_move(take budget: Budget, move: Move) -> Budget {
   claim result.start == (old budget).start and result.end == (old budget).end
   claim every day: Size {
@@ -95,8 +87,7 @@ fn best_candidate(budget: Budget) -> Candidate? {
   claim if succeeds and result is some(best) { is_fit(best, budget) }
 
   (days, last_charted) = (budget.forecast_days(), budget.days() - 1)
-  due = payments.expand(budget, budget.forecast_end())
-  worst = moves.worst_steps(budget.cash, due, days)
+  WorstCase { due, balances: worst } = WorstCase.of(budget)
   paydays = payments.paydays(due)
 
   var candidates = List<Candidate>()
@@ -104,14 +95,14 @@ fn best_candidate(budget: Budget) -> Candidate? {
     allowed = moves.moves_of(item, index, budget.start, budget.end)
     if allowed.is_empty() { continue }
     before = payments.of_item(item, index, budget.start, budget.forecast_end())
-    old_share = moves.worst_steps(0, before, days)
+    old_share = worst_case.worst_steps(0, before, days)
     for move in allowed {
       // A move is only kept if it's allowed, helps and has true figures.
       invariant every candidate in candidates { is_fit(candidate, budget) }
 
       moved = moves.with_series(item, move.series)
       after = payments.of_item(moved, index, budget.start, budget.forecast_end())
-      new_share = moves.worst_steps(0, after, days)
+      new_share = worst_case.worst_steps(0, after, days)
       steps = List.filled_by(days, day => worst[day] - old_share[day] + new_share[day])
       prove every day in 0..days { worst[day].units == cases.balance(:worst, budget, day) }
       prove every day in 0..days { steps[day].units == worst_after(budget, move, day) }
@@ -120,8 +111,8 @@ fn best_candidate(budget: Budget) -> Candidate? {
       // left of its rise by then. If the forecast ends first, we can't tell.
       overrun = new_share[last_charted..].find_where(share => share <= old_share[last_charted])
         else continue
-      rise = moves.rise_in(worst, steps, budget.days() + overrun)
-      gain = min(rise.amount(), moves.rise_in(worst, steps, budget.days()).amount())
+      rise = rise_in(worst, steps, budget.days() + overrun)
+      gain = min(rise.amount(), rise_in(worst, steps, budget.days()).amount())
       if gain > 0 {
         prove helps(budget, move)
         prove is_paid_up(budget, move, rise.days - 1)
