@@ -13,7 +13,7 @@ import ./forecast
 import ./money { Money }
 import ./moves { Move }
 import ./payments { Change, Payment }
-import ./worst_case { WorstCase }
+import ./worst_case { Effect, WorstCase }
 
 const max_moves = 3
 
@@ -35,9 +35,7 @@ pub fn best_moves(budget: Budget) -> List<Move> {
   short_days = List.filled_by(worst.size, day => day).filter(day => worst[day] < lowest)
   shortfalls = short_days.map(day => lowest - worst[day])
   paydays = payments.paydays(due)
-  options = bills.map(
-    allowed => allowed.map(move => Option.of(move, budget, pushed_on, short_days, paydays))
-  )
+  options = bills.map(allowed => options_of(allowed, budget, pushed_on, short_days, paydays))
   choices = sets.map(set => cheapest(set, options, shortfalls))
   best = choices.find_min_by(choice => choice.cost) else panic("some set is the best")
   proof choice_is_allowed(choices[best], sets[best], options, bills, budget)
@@ -109,28 +107,13 @@ fn is_covered(move: Move, pay: [Change], budget: Budget) -> Bool {
   cents >= budget.items[move.item].amount.high.units
 }
 
-fn moved_payments(budget: Budget, move: Move) -> List<Payment> {
-  moved = moves.with_series(budget.items[move.item], move.series)
-  payments.of_item(moved, move.item, budget.start, budget.forecast_end())
-}
-
 // Where a payment that's pushed past the last day counts, when lowest points are compared.
 type PushedOn = last_day | real_day
 
-// What a move adds to each day's worst case. The last day gains nothing if pushed payments are on
-// it.
-fn gains(budget: Budget, move: Move, pushed_on: PushedOn) -> List<Money> {
-  days = budget.forecast_days()
-  due = payments.of_item(budget.items[move.item], move.item, budget.start, budget.forecast_end())
-  (before, after) = (
-    worst_case.worst_steps(0, due, days),
-    worst_case.worst_steps(0, moved_payments(budget, move), days),
-  )
-  List.filled_by(days, day => if day + 1 < days or pushed_on is :real_day {
-    after[day] - before[day]
-  } else {
-    0
-  })
+// What a move adds to a day, when lowest points are compared. The last day gains nothing if pushed
+// payments are on it.
+fn PushedOn.gain_on(self, day: Size, effect: Effect) -> Money {
+  if self is :last_day and day == effect.new_share.size - 1 { 0 } else { effect.gain_on(day) }
 }
 
 // How good a set of moves is. Ranks are compared in the order of these fields, and higher is
@@ -183,7 +166,12 @@ fn Goal.of(
   proved require are_by_bill(bills, budget)
   claim is_goal(result, budget)
 
-  longest = bills.map(allowed => gains(budget, allowed[allowed.size - 1], pushed_on))
+  longest = bills.map(allowed => {
+    share = worst_case.share_of(budget, allowed[0].item)
+    effect = Effect.of(allowed[allowed.size - 1], budget, share)
+    List.filled_by(worst.size, day => pushed_on.gain_on(day, effect))
+  })
+
   ranked = sets_of(0, bills.size, max_moves).map(set => {
     steps = List.filled_by(worst.size, day => worst[day] + set.sum(bill => longest[bill][day]))
     lowest = forecast.low_point(steps).balance
@@ -227,20 +215,23 @@ fn Cost.plus(self, other: Cost) -> Cost {
 // One way to move a bill. `gains` is only for the days that have to rise.
 data Option { move: Move, gains: List<Money>, cost: Cost }
 
-fn Option.of(
-  move: Move,
+// Lists an option for each of one bill's moves.
+fn options_of(
+  allowed: [Move],
   budget: Budget,
   pushed_on: PushedOn,
   short_days: [Int],
   paydays: Set<Size>,
-) -> Option {
-  by_day = gains(budget, move, pushed_on)
-  on_paydays = moved_payments(budget, move).count(payment => paydays.has(payment.earliest))
-  Option {
-    move,
-    gains: short_days.map(day => by_day[day]),
-    cost: Cost { on_paydays, delay: move.delay },
-  }
+) -> List<Option> {
+  share = worst_case.share_of(budget, allowed[0].item)
+  allowed.map(move => {
+    effect = Effect.of(move, budget, share)
+    Option {
+      move,
+      gains: short_days.map(day => pushed_on.gain_on(day, effect)),
+      cost: Cost { on_paydays: effect.count_on(paydays, share.size), delay: move.delay },
+    }
+  })
 }
 
 data Choice { moves: List<Move>, cost: Cost }

@@ -4,7 +4,7 @@ import ./cases
 import ./money { Money }
 import ./moves { Move }
 import ./payments
-import ./worst_case { Rise, WorstCase, rise_in }
+import ./worst_case { Effect, Rise, WorstCase, rise_in }
 
 // `worst` is for the chart's days, once the move is made. `rise` is for those days too, and goes on
 // until any payment that's pushed off the chart has been made.
@@ -13,9 +13,11 @@ pub data Suggestion { move: Move, worst: List<Money>, rise: Rise }
 pub fn suggest(budget: Budget) -> Suggestion? {
   claim if succeeds and result is some(suggestion) { is_sound(suggestion, budget) }
 
-  Candidate { move, rise, .. } = try best_candidate(budget)
-  after = WorstCase.of(after_move(budget, move))
-  Suggestion { move, worst: after.balances[..budget.days()], rise }
+  worst = WorstCase.of(budget)
+  Candidate { move, rise, .. } = try best_candidate(budget, worst)
+  share = worst_case.share_of(budget, move.item)
+  after = balances_after(Effect.of(move, budget, share), worst.balances)
+  Suggestion { move, worst: after[..budget.days()], rise }
 }
 
 // The figures are those of the budget with the move made.
@@ -63,16 +65,6 @@ spec fn helps(budget: Budget, move: Move) -> Bool {
   }
 }
 
-fn after_move(take budget: Budget, move: Move) -> Budget {
-  claim result.start == (old budget).start and result.end == (old budget).end
-  claim every day: Size {
-    cases.balance(:worst, result, day) == worst_after(old budget, move, day)
-  }
-
-  budget.items[move.item] = moves.with_series(budget.items[move.item], move.series)
-  budget
-}
-
 // The largest gain wins. Among equals, it's best not to race the pay into the bank on a payday, and
 // then to move the least.
 data Candidate { move: Move, rise: Rise, gain: Money, on_paydays: Int }
@@ -83,47 +75,46 @@ spec fn is_fit(candidate: Candidate, budget: Budget) -> Bool {
     and is_true_rise(candidate.rise, budget, candidate.move)
 }
 
-fn best_candidate(budget: Budget) -> Candidate? {
-  claim if succeeds and result is some(best) { is_fit(best, budget) }
+fn best_candidate(budget: Budget, worst: WorstCase) -> Candidate? {
+  proved require worst_case.is_worst(worst.balances, budget)
+  claim if result is some(best) { is_fit(best, budget) }
 
-  (days, last_charted) = (budget.forecast_days(), budget.days() - 1)
-  WorstCase { due, balances: worst } = WorstCase.of(budget)
-  paydays = payments.paydays(due)
+  (before, last_charted) = (worst.balances, budget.days() - 1)
+  paydays = payments.paydays(worst.due)
 
   var candidates = List<Candidate>()
   for index, item in budget.items {
     allowed = moves.moves_of(item, index, budget.start, budget.end)
     if allowed.is_empty() { continue }
-    before = payments.of_item(item, index, budget.start, budget.forecast_end())
-    old_share = worst_case.worst_steps(0, before, days)
+    share = worst_case.share_of(budget, index)
     for move in allowed {
       // A move is only kept if it's allowed, helps and has true figures.
       invariant every candidate in candidates { is_fit(candidate, budget) }
 
-      moved = moves.with_series(item, move.series)
-      after = payments.of_item(moved, index, budget.start, budget.forecast_end())
-      new_share = worst_case.worst_steps(0, after, days)
-      steps = List.filled_by(days, day => worst[day] - old_share[day] + new_share[day])
-      prove every day in 0..days { worst[day].units == cases.balance(:worst, budget, day) }
-      prove every day in 0..days { steps[day].units == worst_after(budget, move, day) }
+      effect = Effect.of(move, budget, share)
+      after = balances_after(effect, before)
+      prove every day in 0..after.size { after[day].units == worst_after(budget, move, day) }
 
       // A payment that's pushed off the chart still has to be made, so a move only gains what's
       // left of its rise by then. If the forecast ends first, we can't tell.
-      overrun = new_share[last_charted..].find_where(share => share <= old_share[last_charted])
+      overrun = effect.new_share[last_charted..].find_where(total => total <= share[last_charted])
         else continue
-      rise = rise_in(worst, steps, budget.days() + overrun)
-      gain = min(rise.amount(), rise_in(worst, steps, budget.days()).amount())
+      rise = rise_in(before, after, budget.days() + overrun)
+      gain = min(rise.amount(), rise_in(before, after, budget.days()).amount())
       if gain > 0 {
         prove helps(budget, move)
         prove is_paid_up(budget, move, rise.days - 1)
         prove is_true_rise(rise, budget, move)
 
-        on_paydays =
-          after.count(payment => payment.earliest < rise.days and paydays.has(payment.earliest))
+        on_paydays = effect.count_on(paydays, rise.days)
         candidates.push(Candidate { move, rise, gain, on_paydays })
       }
     }
   }
 
   candidates.min_by(candidate => (-candidate.gain, candidate.on_paydays, candidate.move.delay))
+}
+
+fn balances_after(effect: Effect, before: [Money]) -> List<Money> {
+  List.filled_by(before.size, day => before[day] + effect.gain_on(day))
 }

@@ -1,8 +1,9 @@
-// The worst case that moves are judged by. It covers the chart and the five weeks after it.
-import ./budget { Budget }
+// A budget's worst case over the chart and the five weeks after it, and what a move does to that.
+import ./budget { Budget, Item }
 import ./cases
 import ./forecast
 import ./money { Money }
+import ./moves { Move }
 import ./payments { Payment }
 
 // The payments that are due, and the balance that they leave at the end of each day.
@@ -21,13 +22,53 @@ pub fn WorstCase.of(budget: Budget) -> WorstCase {
   WorstCase { due, balances }
 }
 
-pub fn worst_steps(cash: Money, due: [Payment], days: Size) -> List<Money> {
+fn worst_steps(cash: Money, due: [Payment], days: Size) -> List<Money> {
   claim result.size == days
   claim every day, balance in result {
     balance.units == cash.units + payments.total_by(due, :worst, day)
   }
 
   forecast.balances(cash, due.map(payment => payment.worst()), days)
+}
+
+pub spec fn is_share(share: [Money], item: Item, budget: Budget) -> Bool {
+  share.size == budget.forecast_days() and every day, total in share {
+    total.units == cases.item_total(:worst, item, budget.start, day)
+  }
+}
+
+// What one item has added to the worst case by the end of each day. A bill's share is negative.
+pub fn share_of(budget: Budget, index: Size) -> List<Money> {
+  claim is_share(result, budget.items[index], budget)
+
+  due = payments.of_item(budget.items[index], index, budget.start, budget.forecast_end())
+  worst_steps(0, due, budget.forecast_days())
+}
+
+// What a move does to the worst case. `due` has the bill's payments on their new dates.
+pub data Effect { due: List<Payment>, old_share: [Money], new_share: List<Money> }
+
+// `old_share` is the bill's `share_of`. It's slow to find, so callers keep it for all its moves.
+pub fn Effect.of(move: Move, budget: Budget, old_share: [Money]) -> Effect {
+  from old_share
+  claim result.old_share == old_share and result.new_share.size == budget.forecast_days()
+  claim every day, total in result.new_share {
+    total.units
+      == cases.series_total(:worst, budget.items[move.item], move.series, budget.start, day)
+  }
+
+  moved = moves.with_series(budget.items[move.item], move.series)
+  due = payments.of_item(moved, move.item, budget.start, budget.forecast_end())
+  new_share = worst_steps(0, due, budget.forecast_days())
+  Effect { due, old_share, new_share }
+}
+
+// What the move adds to a day's balance.
+pub fn Effect.gain_on(self, day: Size) -> Money { @new_share[day] - @old_share[day] }
+
+// Counts the bill's payments that land on a payday in the first `days` days.
+pub fn Effect.count_on(self, paydays: Set<Size>, days: Size) -> Int {
+  @due.count(payment => payment.earliest < days and paydays.has(payment.earliest))
 }
 
 // The lowest point of the first `days` days, before and after a move.
