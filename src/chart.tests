@@ -8,7 +8,7 @@ import ./plan_model
 import ./read_chart { Picture, Shape, is_near }
 import ./read_labels { expect_readable }
 import ./read_style { Style }
-import ./samples { budget_of, date }
+import ./samples { budget_of, date, plan_in }
 
 test "names can't break the picture" {
   picture = render(Outlook.of(budget_of(5, ["title <b>", "bill A&E <script>: 1, monthly on 9"])))
@@ -592,7 +592,7 @@ test "a plan's lines are whole and can be read, however long the names" {
   shapes = read_chart.shapes_of(render(outlook))
   expect_readable(shapes)
 
-  lines = (outlook.plan else panic("it's planned")).lines(outlook.budget)
+  lines = plan_in(outlook).lines(outlook.budget)
   large = words_in(shapes.filter(shape => shape.tag == "text" and shape.number("font-size") >= 8))
   expect lines[0].contains(name) and large.join("").contains(lines.join(""))
 }

@@ -7,6 +7,7 @@ import ./money { Money }
 import ./outlook { Outlook }
 import ./plan { Plan }
 import ./plot { Plot }
+import ./suggestions { Suggestion }
 import ./svg { Rect }
 
 // `tone` is the class that colors the figure.
@@ -17,7 +18,7 @@ pub fn panels(outlook: Outlook, area: Rect) -> Html {
   gap = 14.0
   pitch = (area.right - area.left + gap) / 3
   var shapes = List<Html>()
-  for index, panel in [low_panel(outlook), spending_panel(outlook), move_panel(outlook)] {
+  for index, panel in [low_panel(outlook), spending_panel(outlook), advice_panel(outlook)] {
     left = area.left + pitch * F64(index)
     (x, room) = (left + 16, pitch - gap - 20)
     shapes.extend([
@@ -63,16 +64,25 @@ fn spending_panel(outlook: Outlook) -> Panel {
   }
 }
 
-fn move_panel(outlook: Outlook) -> Panel {
-  budget = outlook.budget
-  if outlook.plan is some(chosen) { return plan_panel(chosen, budget) }
-  (heading, detail) = outlook.advice()
-  move = outlook.suggestion?.move
-    else return Panel { caption: "Suggestion", figure: heading, detail, tone: "" }
+fn advice_panel(outlook: Outlook) -> Panel {
+  match outlook.advice {
+    :no_move(reason) => Panel {
+      caption: "Suggestion",
+      figure: reason.heading,
+      detail: reason.detail,
+      tone: "",
+    }
+    :move(suggestion) => move_panel(suggestion, outlook.budget)
+    :plan(chosen) => plan_panel(chosen, outlook.budget)
+  }
+}
+
+fn move_panel(suggestion: Suggestion, budget: Budget) -> Panel {
+  move = suggestion.move
   Panel {
     caption: "Suggestion: move {budget.items[move.item].name}",
     figure: "{budget.date_name(move.was_due)} → {budget.date_name(move.series.opening.first)}",
-    detail,
+    detail: suggestion.describe_rise(budget),
     tone: "suggested",
   }
 }
@@ -103,7 +113,7 @@ const smallest_size = 8
 
 // Every line of the plan, below `top`.
 pub fn plan_list(outlook: Outlook, plot: Plot, top: F64) -> Section {
-  chosen = outlook.plan else return Section { shapes: "", bottom: top }
+  :plan(chosen) = outlook.advice else return Section { shapes: "", bottom: top }
   (left, room) = (plot.area.left, plot.area.right - plot.area.left)
   var y = top + 30
   var shapes: List<Html> = [
@@ -152,14 +162,14 @@ pub fn allowance_strip(outlook: Outlook, plot: Plot, top: F64) -> Html {
 pub data Comparison { name: Text, worst: List<Money> }
 
 pub fn comparison(outlook: Outlook) -> Comparison? {
-  if outlook.plan is some(chosen) and not chosen.moves.is_empty() {
-    return Comparison {
+  match outlook.advice {
+    :move(suggestion) => Comparison { name: "Worst case after the move", worst: suggestion.worst }
+    :plan(chosen) if outlook.has_new_dates() => Comparison {
       name: "Worst case without the plan",
       worst: chosen.without[..outlook.budget.days()],
     }
+    :plan(_) | :no_move(_) => none
   }
-
-  Comparison { name: "Worst case after the move", worst: try outlook.suggestion?.worst }
 }
 
 // The worst case as it would be with the other dates, on the days when that's different.

@@ -102,7 +102,7 @@ fn outputs_of(outlook: Outlook, options: Options, text: Str) -> List<Output> {
     outputs.push(Output { path: svg.path(), text: chart.render(outlook) })
   }
 
-  if options.save is some(save) and outlook.plan is some(chosen) {
+  if options.save is some(save) and outlook.advice is :plan(chosen) {
     if options.svg is some(svg) and is_same_place(save, svg) {
       fail Failure.clash("--save and --svg name the same place")
     }

@@ -6,15 +6,24 @@ import ./dips { Dip }
 import ./forecast { Forecast, LowPoint }
 import ./loans { Loan }
 import ./money { Money }
-import ./moves { Move, PushedPayment }
+import ./moves { Move }
 import ./notes { Note }
 import ./payments { Payment }
 import ./plan { Plan }
 import ./spending
 import ./suggestions { Suggestion }
 
-// `forecast` and `plan` run on past the chart, and the rest is for the chart's days. A plan takes
-// the place of a suggestion, and then `budget` has the plan's dates.
+// What the household is told to do about its dates.
+pub type Advice = no_move(NoMove) | move(Suggestion) | plan(Plan)
+
+// Why no move is suggested.
+pub table NoMove | heading: Str       | detail: Str {
+  none_movable   | "No bill can move" | "Mark a bill 'movable' to see if a later date would help."
+  none_helps     | "Keep your dates"  | "No single move that's allowed raises the lowest point."
+}
+
+// `forecast` and a plan run on past the chart, and the rest is for the chart's days. If the advice
+// is a plan, `budget` has the plan's dates.
 pub data Outlook {
   budget: Budget,
   forecast: Forecast,
@@ -23,8 +32,7 @@ pub data Outlook {
   dips: List<Dip>,
   allowances: List<Money>,  // what's safe to spend on each day
   spare: List<Money>,       // what's safe to have spent in all, by the end of each day
-  suggestion: Suggestion? = none,
-  plan: Plan? = none,
+  advice: Advice,
   notes: List<Note>,
 }
 
@@ -80,11 +88,20 @@ pub fn Outlook.of(budget: Budget) -> Outlook {
     result.allowances == spending.allowances(result.forecast.worst, budget.cushion, budget.days())
   }
 
-  claim if succeeds and result.suggestion is some(suggestion) {
-    suggestions.is_sound(suggestion, budget)
+  claim if succeeds {
+    match result.advice {
+      :no_move(_) => true
+      :move(suggestion) => suggestions.is_sound(suggestion, budget)
+      :plan(_) => false
+    }
   }
 
-  Outlook { ..without_advice(budget, []), suggestion: suggestions.suggest(budget) }
+  if suggestions.suggest(budget) is some(suggestion) {
+    return with_advice(budget, :move(suggestion))
+  }
+
+  can_move = budget.items.any(item => item.max_delay > 0)
+  with_advice(budget, :no_move(if can_move { :none_helps } else { :none_movable }))
 }
 
 // With every daily amount spent, each day keeps the cushion by itself, or by that day's loan.
@@ -120,7 +137,7 @@ pub fn Outlook.planned(budget: Budget) -> Outlook {
   }
 
   claim if succeeds {
-    result.plan is some(chosen)
+    result.advice is :plan(chosen)
       and plan.is_sound(chosen, result.budget, budget, safe_days(budget))
       and loans.are_exact(chosen.loans, result.forecast.worst, budget.cushion)
       and gets_through(result.allowances, chosen.loans, result.budget)
@@ -128,12 +145,16 @@ pub fn Outlook.planned(budget: Budget) -> Outlook {
   }
 
   (chosen, planned) = plan.make(budget)
-  Outlook { ..without_advice(planned, chosen.pushed), plan: chosen }
+  with_advice(planned, :plan(chosen))
 }
 
-fn without_advice(budget: Budget, pushed: [PushedPayment]) -> Outlook {
+fn with_advice(budget: Budget, take advice: Advice) -> Outlook {
   claim if succeeds { result.budget == budget and has_true_figures(result) }
-  claim if succeeds { notes.names_pushed(result.notes, pushed, budget.items.size) }
+  claim if succeeds { result.advice == old advice }
+  claim if succeeds and result.advice is :plan(chosen) {
+    notes.names_pushed(result.notes, chosen.pushed, budget.items.size)
+  }
+
   claim if succeeds {
     result.allowances == spending.allowances(result.forecast.worst, budget.cushion, budget.days())
   }
@@ -150,7 +171,8 @@ fn without_advice(budget: Budget, pushed: [PushedPayment]) -> Outlook {
     dips: dips.find(budget.cash, band.worst[..days], by_day),
     allowances: spending.allowances(band.worst, budget.cushion, days),
     spare: spending.spare_by_day(band.worst, budget.cushion)[..days],
-    notes: notes.find(budget, band.worst, pushed),
+    notes: notes.find(budget, band.worst, if advice is :plan(chosen) { chosen.pushed } else { [] }),
+    advice,
   }
 }
 
@@ -186,10 +208,14 @@ spec fn day_after(spells: [Spell], count: Int) -> Int {
   if 0 < count <= spells.size { spells[count - 1].last + 1 } else { 0 }
 }
 
+// Whether a plan has moved any bills, so that the figures are for other dates than were written.
+pub fn Outlook.has_new_dates(self) -> Bool {
+  @advice is :plan(chosen) and not chosen.moves.is_empty()
+}
+
 // The chart's dates, and whether the figures are for bills that have been moved.
 pub fn Outlook.scope(self) -> Text {
-  has_moves = @plan is some(chosen) and not chosen.moves.is_empty()
-  @budget.period() + if has_moves { ", with the plan's dates" } else { "" }
+  @budget.period() + if @has_new_dates() { ", with the plan's dates" } else { "" }
 }
 
 // Says how the lowest point compares with zero and with the cushion.
@@ -199,29 +225,6 @@ pub fn Outlook.verdict(self) -> Text {
   if cushion == 0 { return "Every bill in these dates is covered." }
   side = if balance < cushion { "below" } else { "above" }
   "That's {@budget.show((balance - cushion).abs())} {side} your {@budget.show(cushion)} cushion."
-}
-
-// Returns a heading and a sentence, about the bill to move or about why there's none.
-pub fn Outlook.advice(self) -> (Text, Text) {
-  suggestion = @suggestion else {
-    if @budget.items.any(item => item.max_delay > 0) {
-      return ("Keep your dates", "No single move that's allowed raises the lowest point.")
-    }
-
-    return ("No bill can move", "Mark a bill 'movable' to see if a later date would help.")
-  }
-
-  rise = suggestion.rise
-  opening = if rise.days > @budget.days() {
-    "Up to {@budget.day_name(rise.days - 1)}, the"
-  } else {
-    "The"
-  }
-
-  (
-    suggestion.move.describe(@budget),
-    "{opening} lowest point rises by {@budget.show(rise.amount())}, to {@budget.show(rise.after)}.",
-  )
 }
 
 // The notes, in words.

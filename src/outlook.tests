@@ -221,25 +221,3 @@ test "the verdict compares the low point with zero and the cushion" {
   ]
   expect Outlook.of(budget_of(0, [])).verdict() == "Every bill in these dates is covered."
 }
-
-test "with no suggestion, the advice says why" {
-  expect Outlook.of(budget_of(0, ["bill Gas: 1, monthly on 9"])).advice().0 == "No bill can move"
-  expect Outlook.of(budget_of(0, ["bill Gas: 1, monthly on 9, movable"])).advice().0
-    == "Keep your dates"
-}
-
-const late_car = "bill Car: 600, once on 2027-02-05, movable"
-const interest = "income Interest: 1, once on 2027-02-07"
-
-test "a bill that leaves the chart waits for the pay, and not just for any income" {
-  budget = budget_of(500, [late_car, interest, "income Pay: 2,000, once on 2027-02-10"])
-  expect Outlook.of(budget).advice().0 == "Move Car from Fri 5 Feb to Thu 11 Feb"
-}
-
-test "a bill that leaves the chart still counts towards the new lowest point" {
-  expect Outlook.of(budget_of(500, [late_car, interest])).advice()
-    == (
-      "Move Car from Fri 5 Feb to Mon 8 Feb",
-      "Up to Mon 8 Feb, the lowest point rises by $1.00, to -$99.00.",
-    )
-}

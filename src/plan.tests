@@ -4,7 +4,7 @@ import ./model { Model, plus }
 import ./move_model { lowest }
 import ./outlook { Outlook }
 import ./plan_model
-import ./samples { budget_of, date }
+import ./samples { budget_of, date, plan_in }
 
 test "the rise has a payment that's pushed past the plan's days on its real day" {
   budget = budget_of(0, [
@@ -38,7 +38,7 @@ test "a pushed bill gets one note, for its earliest day after its weekend rule" 
     "bill Rent: 800..900, {dates}, movable",
     "bill Vet: 2, once on 2027-04-01",
   ]))
-  expect outlook.plan?.moves.size == 1
+  expect plan_in(outlook).moves.size == 1
 
   var bills: List<Text> = ["Tax, $1.00 on 1 Jun 2027", "Vet, $2.00 on 1 Apr 2027"]
   if not day.is_empty() { bills.insert(1, "Rent, $900.00 on {day}") }
@@ -48,7 +48,7 @@ test "a pushed bill gets one note, for its earliest day after its weekend rule" 
 // Follows the program's plan through the model's calendar, without asking which plan is best.
 fn expect_no_harm(model: Model) {
   outlook = Outlook.planned(budget_file.parse(model.text()))
-  (chosen, days) = (outlook.plan else panic("it's planned"), model.days + 35)
+  (chosen, days) = (plan_in(outlook), model.days + 35)
   made = chosen.moves.map(move => {
     move_model.allowed_moves(Model { ..model, days }, move.item)
         .first_where(allowed => allowed.was_due == move.was_due and allowed.delay == move.delay)

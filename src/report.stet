@@ -5,17 +5,14 @@ import ./outlook { Outlook }
 import ./payments { Payment }
 import ./phrases
 import ./plan { Plan }
+import ./suggestions { Suggestion }
 
 pub fn render(outlook: Outlook) -> Text {
   heading = "{outlook.budget.title}, {outlook.scope()}\n"
   sections = [
     heading,
     summary(outlook),
-    if outlook.plan is some(chosen) {
-      plan_section(chosen, outlook.budget)
-    } else {
-      advice(outlook)
-    },
+    advice(outlook),
     safe_to_spend(outlook),
     dip_list(outlook),
     daily_table(outlook),
@@ -32,13 +29,21 @@ fn summary(outlook: Outlook) -> Text {
 }
 
 fn advice(outlook: Outlook) -> Text {
-  (heading, detail) = outlook.advice()
-  move = outlook.suggestion?.move else return "{heading}. {detail}\n"
-  is_paid = outlook.budget.items[move.item].status is :paid
+  match outlook.advice {
+    :no_move(reason) => "{reason.heading}. {reason.detail}\n"
+    :move(suggestion) => move_section(suggestion, outlook.budget)
+    :plan(chosen) => plan_section(chosen, outlook.budget)
+  }
+}
+
+fn move_section(suggestion: Suggestion, budget: Budget) -> Text {
+  move = suggestion.move
+  is_paid = budget.items[move.item].status is :paid
   options = if is_paid { "'movable' and 'paid'" } else { "'movable'" }
   dates = phrases.describe(move.series)
   until = if move.describe_until() is some(change) { "{change}\n" } else { "" }
-  "{heading}. {detail}\nTo try it, remove {options}, and change its dates to: {dates}\n{until}"
+  "{move.describe(budget)}. {suggestion.describe_rise(budget)}\n"
+    + "To try it, remove {options}, and change its dates to: {dates}\n{until}"
 }
 
 fn plan_section(chosen: Plan, budget: Budget) -> Text {

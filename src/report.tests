@@ -1,10 +1,12 @@
 import ./budget_file
 import ./households { Household }
 import ./model { Model, WorstPayment, plus, shown }
+import ./money { Money }
 import ./move_model { lowest }
 import ./moves
 import ./note_model
 import ./plan_model
+import ./samples { budget_of }
 
 // Returns the rows of the section that begins with `heading`, with their columns joined by bars.
 fn rows_under(report: Str, heading: Str) -> List<Text> {
@@ -97,6 +99,31 @@ test "a plan's report is the one for the new dates, with the plan in place of th
   expect render(Outlook.planned(budget_file.parse(model.text()))) == sections.join("\n\n")
 }
 
+// The first line of the advice, which is the report's third section.
+fn advice_for(cash: Money, lines: [Str]) -> Text {
+  render(Outlook.of(budget_of(cash, lines))).split_text("\n\n").list()[2].lines()[0]
+}
+
+test "with no suggestion, the advice says why" {
+  expect advice_for(0, ["bill Gas: 1, monthly on 9"])
+    == "No bill can move. Mark a bill 'movable' to see if a later date would help."
+  expect advice_for(0, ["bill Gas: 1, monthly on 9, movable"])
+    == "Keep your dates. No single move that's allowed raises the lowest point."
+}
+
+const late_car = "bill Car: 600, once on 2027-02-05, movable"
+const interest = "income Interest: 1, once on 2027-02-07"
+
+test "a bill that leaves the chart waits for the pay, and not just for any income" {
+  expect advice_for(500, [late_car, interest, "income Pay: 2,000, once on 2027-02-10"])
+    == "Move Car from Fri 5 Feb to Thu 11 Feb. Up to Thu 11 Feb, the lowest point rises by $600.00, to $500.00."
+}
+
+test "a bill that leaves the chart still counts towards the new lowest point" {
+  expect advice_for(500, [late_car, interest])
+    == "Move Car from Fri 5 Feb to Mon 8 Feb. Up to Mon 8 Feb, the lowest point rises by $1.00, to -$99.00."
+}
+
 // Edits a bill's line as the words of the advice say, and does nothing else.
 fn following(advice: [Str], line: Str) -> Text {
   (removals, some(dates)) = advice[0].cut_text("change its dates to: ") else panic("it has dates")
@@ -114,7 +141,7 @@ fn following(advice: [Str], line: Str) -> Text {
 fn expect_safe_to_follow(model: Model) {
   text = model.text()
   outlook = Outlook.of(budget_file.parse(text))
-  suggestion = outlook.suggestion else return
+  :move(suggestion) = outlook.advice else return
   (index, start) = (suggestion.move.item, model.start)
   advice = rows_under(render(outlook), "Move ")
   edited = text.lines().map(line => if line.starts_with("bill {model.lines[index].name}:") {

@@ -3,6 +3,8 @@ import time { Date }
 import ./budget { Budget }
 import ./budget_file
 import ./money { Money }
+import ./outlook { Outlook }
+import ./plan { Plan }
 
 pub fn date(text: Str) -> Date { Date.parse(text) else panic("a test's date is valid") }
 
@@ -11,4 +13,9 @@ pub fn budget_of(cash: Money, lines: [Str]) -> Budget {
   budget_file.parse("start 2027-01-07\ncash {cash}\n{lines.join("\n")}") catch _ {
     panic("a test's budget is valid")
   }
+}
+
+pub fn plan_in(outlook: Outlook) -> Plan {
+  :plan(chosen) = outlook.advice else panic("it's planned")
+  chosen
 }

@@ -1,6 +1,7 @@
 import ./households { Household }
 import ./outlook { Outlook }
 import ./plan
+import ./samples { plan_in }
 import ./schedule
 
 fn saved(text: Str) -> Text {
@@ -71,13 +72,13 @@ test "the check on what's saved rejects other dates, a bill that can still move,
 fn expect_same_figures(text: Str) {
   planned = Outlook.planned(budget_file.parse(text))
   again = Outlook.of(budget_file.parse(saved(text)))
-  moved = (planned.plan else panic("it's planned")).moves.map(move => move.item)
+  moved = plan_in(planned).moves.map(move => move.item)
 
   // A saved budget doesn't know what was pushed, so it may lack a moved bill's warning.
   notes = planned.notes.filter(
     note => again.notes.has(note) or not (note is :not_allowed_for(item, _) and moved.has(item))
   )
-  expect Outlook { ..again, suggestion: none } == Outlook { ..planned, plan: none, notes }
+  expect again == Outlook { ..planned, advice: again.advice, notes }
 
   // Only the moved bills' lines change, and a second plan leaves those bills alone.
   (old_lines, new_lines) = (text.lines(), saved(text).lines().map(line => Text(line)))

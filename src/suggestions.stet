@@ -10,6 +10,16 @@ import ./worst_case { Effect, Rise, WorstCase, rise_in }
 // until any payment that's pushed off the chart has been made.
 pub data Suggestion { move: Move, worst: List<Money>, rise: Rise }
 
+pub fn Suggestion.describe_rise(self, budget: Budget) -> Text {
+  opening = if @rise.days > budget.days() {
+    "Up to {budget.day_name(@rise.days - 1)}, the"
+  } else {
+    "The"
+  }
+
+  "{opening} lowest point rises by {budget.show(@rise.amount())}, to {budget.show(@rise.after)}."
+}
+
 pub fn suggest(budget: Budget) -> Suggestion? {
   claim if succeeds and result is some(suggestion) { is_sound(suggestion, budget) }
 
