@@ -3,7 +3,7 @@ import markup
 import zone
 import ./budget { Budget }
 import ./chart_findings
-import ./chart_labels { Section }
+import ./chart_labels { Lettering, Section }
 import ./outlook { Outlook }
 import ./plot { Plot }
 import ./svg { Rect }
@@ -36,7 +36,7 @@ pub fn render(outlook: Outlook) -> Text {
     svg.path("band", plot.band(worst, best)),
     svg.path("expected", plot.step_line(outlook.forecast.expected[..days])),
     svg.path("worst", plot.step_line(worst)),
-    chart_findings.moved_line(outlook, plot),
+    chart_findings.comparison_line(outlook, plot),
     dips.shapes,
     steps.shapes,
     foot.shapes,
@@ -54,6 +54,8 @@ fn heading(outlook: Outlook) -> Html {
   ])
 }
 
+const note_lettering = Lettering { class: "quiet", size: 12, smallest_size: 1 }
+
 // The key to the lines, and then notes on how to read them.
 fn footer(outlook: Outlook, top: F64) -> Section {
   budget = outlook.budget
@@ -69,27 +71,24 @@ fn footer(outlook: Outlook, top: F64) -> Section {
 
   if chart_findings.comparison(outlook) is some(other) { keys.push(("moved", other.name)) }
 
-  var shapes = List<Html>(), x = plot_area.left, y = top
+  var shapes = List<Html>(), x = plot_area.left
   for (class, label) in keys {
-    shapes.push(svg.line(class, x, y - 4, x + 26, y - 4))
-    shapes.push(svg.text("", x + 32, y, 12, label))
+    shapes.push(svg.line(class, x, top - 4, x + 26, top - 4))
+    shapes.push(svg.text("", x + 32, top, 12, label))
     x += svg.text_width(label, 12) + 48
   }
 
-  y += 6
   notes: List<Text> = [
     "The worst case has every bill early and at its largest, and all pay late and at its smallest.",
   ]
-  room = width - plot_area.left
-  for note in notes + outlook.cautions() {
-    size = svg.size_to_fit(note, 12, room)
-    for piece in svg.split_to_fit(note, size, room) {
-      y += 20
-      shapes.push(svg.text("quiet", plot_area.left, y, size, piece))
-    }
-  }
-
-  Section { shapes: Html.join(shapes), bottom: y }
+  below = chart_labels.sentences(
+    notes + outlook.describe_notes(),
+    note_lettering,
+    left: plot_area.left,
+    right: width,
+    top: top + 6,
+  )
+  Section { ..below, shapes: Html.join(shapes + [below.shapes]) }
 }
 
 // Each day is numbered if there's room, and otherwise every so many weeks are.

@@ -2,7 +2,7 @@
 // plan.
 import markup
 import ./budget { Budget }
-import ./chart_labels { Section }
+import ./chart_labels { Lettering, Section }
 import ./money { Money }
 import ./outlook { Outlook }
 import ./plan { Plan }
@@ -108,26 +108,16 @@ fn plan_panel(chosen: Plan, budget: Budget) -> Panel {
   }
 }
 
-// The smallest that a line of the plan is drawn, before it runs on to another.
-const smallest_size = 8
+const plan_lettering = Lettering { class: "", size: 13, smallest_size: 8 }
 
 // Every line of the plan, below `top`.
 pub fn plan_list(outlook: Outlook, plot: Plot, top: F64) -> Section {
   :plan(chosen) = outlook.advice else return Section { shapes: "", bottom: top }
-  (left, room) = (plot.area.left, plot.area.right - plot.area.left)
-  var y = top + 30
-  var shapes: List<Html> = [
-    svg.text("bold suggested", left, y, 13, "{plan.heading(outlook.budget)}:"),
-  ]
-  for line in chosen.lines(outlook.budget) {
-    size = max(svg.size_to_fit(line, 13, room), smallest_size)
-    for piece in svg.split_to_fit(line, size, room) {
-      y += 20
-      shapes.push(svg.text("", left, y, size, piece))
-    }
-  }
-
-  Section { shapes: Html.join(shapes), bottom: y }
+  Rect { left, right, .. } = plot.area
+  heading = svg.text("bold suggested", left, top + 30, 13, "{plan.heading(outlook.budget)}:")
+  below =
+    chart_labels.sentences(chosen.lines(outlook.budget), plan_lettering, left, right, top + 30)
+  Section { ..below, shapes: Html.join([heading, below.shapes]) }
 }
 
 // A strip with a block for each spell of days that have the same allowance.
@@ -172,22 +162,21 @@ pub fn comparison(outlook: Outlook) -> Comparison? {
   }
 }
 
-// The worst case as it would be with the other dates, on the days when that's different.
-pub fn moved_line(outlook: Outlook, plot: Plot) -> Html {
-  other = comparison(outlook) else return ""
-  moved = other.worst
+// Draws the comparison, on the days when it's different from the worst case.
+pub fn comparison_line(outlook: Outlook, plot: Plot) -> Html {
+  Comparison { worst: other, .. } = comparison(outlook) else return ""
   var path = "", first = 0
-  differences = List.filled_by(moved.size, day => moved[day] != outlook.forecast.worst[day])
+  differences = List.filled_by(other.size, day => other[day] != outlook.forecast.worst[day])
   for run in differences.chunks_by(differs => differs) {
     end = first + run.size
-    if run[0] { path += plot.step_line(moved[first..end], first) }
+    if run[0] { path += plot.step_line(other[first..end], first) }
 
-    // Drop back to the worst case, where the moved bill is paid.
-    if run[0] and end < moved.size { path += "V{svg.number(plot.y(moved[end]))}" }
+    // Join the worst case again, on the day when the two agree.
+    if run[0] and end < other.size { path += "V{svg.number(plot.y(other[end]))}" }
 
     first = end
   }
 
   // A plan's moves may all come after the chart, and the key still needs its line.
-  svg.path("moved", if path.is_empty() { plot.step_line(moved) } else { path })
+  svg.path("moved", if path.is_empty() { plot.step_line(other) } else { path })
 }

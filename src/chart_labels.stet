@@ -1,4 +1,4 @@
-// Labels the chart's paydays and its dips, on the plot and below it.
+// Labels the chart's paydays and its dips, on the plot and below it, and sets out its sentences.
 import markup
 import ./budget { Budget }
 import ./dips { Dip }
@@ -15,6 +15,24 @@ const max_days_in_full = 31  // A chart up to this long shows all of every payda
 
 // Some shapes, and how far down the picture they reach.
 pub data Section { shapes: Html, bottom: F64 }
+
+// A sentence that's too long shrinks as far as `smallest_size`, and then runs on to another line.
+pub data Lettering { class: Text, size: Int, smallest_size: Int }
+
+// Writes each sentence on a line of its own, below `top`.
+pub fn sentences(all: [Text], lettering: Lettering, left: F64, right: F64, top: F64) -> Section {
+  room = right - left
+  var shapes = List<Html>(), y = top
+  for sentence in all {
+    size = max(svg.size_to_fit(sentence, lettering.size, room), lettering.smallest_size)
+    for piece in svg.split_to_fit(sentence, size, room) {
+      y += 20
+      shapes.push(svg.text(lettering.class, left, y, size, piece))
+    }
+  }
+
+  Section { shapes: Html.join(shapes), bottom: y }
+}
 
 // Each payday gets as much of its label as there's room for before the next. If that isn't all of
 // it, a short chart lists it too, below `list_top`.

@@ -227,5 +227,4 @@ pub fn Outlook.verdict(self) -> Text {
   "That's {@budget.show((balance - cushion).abs())} {side} your {@budget.show(cushion)} cushion."
 }
 
-// The notes, in words.
-pub fn Outlook.cautions(self) -> List<Text> { @notes.map(note => note.describe(@budget)) }
+pub fn Outlook.describe_notes(self) -> List<Text> { @notes.map(note => note.describe(@budget)) }

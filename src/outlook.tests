@@ -58,7 +58,7 @@ test "a payment that's in doubt at the start is pointed out" {
     "bill Gas: 1, once on 2027-01-06..2027-01-07",
     "bill Oil: 1, once on 2027-01-07..2027-01-08",
   ])
-  expect Outlook.of(budget).cautions() == [
+  expect Outlook.of(budget).describe_notes() == [
     "Gas may have been paid before the start, so the band covers both. Mark it 'paid' or 'unpaid'.",
     "Nothing is safe to spend, because after Sat 6 Feb the worst case is down to -$2.00 on Sun 7 Feb.",
   ]
@@ -66,10 +66,10 @@ test "a payment that's in doubt at the start is pointed out" {
 
 fn expect_true_notes(model: Model) {
   outlook = Outlook.of(budget_file.parse(model.text()))
-  cautions = outlook.cautions()
+  described = outlook.describe_notes()
   counted = model.worst_payments(model.days + 35).map(payment => payment.line)
   for index, line in model.lines {
-    is_named = cautions.any(note => note.replace(",", "").words().has(line.name))
+    is_named = described.any(note => note.replace(",", "").words().has(line.name))
     expect not line.is_bill or counted.has(index) or is_named
   }
 
@@ -79,11 +79,11 @@ fn expect_true_notes(model: Model) {
     later = List.filled_by(35, index => model.days + index)
     expect later.any(
       day => worst[day] <= model.cushion
-        and cautions.any(note => note.contains(" on {model.day_name(day)}."))
+        and described.any(note => note.contains(" on {model.day_name(day)}."))
     )
   }
 
-  expect cautions == note_model.notes(model)
+  expect described == note_model.notes(model)
 }
 
 test "every bill is counted or named, and the notes are the model's" (household: Household) {
@@ -163,7 +163,7 @@ test "a bill whose next payment is centuries off, or past the calendar's end, is
     "bill Wall: 2, every 7974 years from 2026-12-26, weekend after",
     "bill Well: 3, every 7973 years from 2026-12-31, weekend after",
   ])
-  expect Outlook.of(budget).cautions() == [
+  expect Outlook.of(budget).describe_notes() == [
     "Wall was due by 28 Dec 2026, so it's taken to be in the cash already.",
     "Nothing is safe to spend, because after Sat 6 Feb the worst case is down to $0.00 on Sun 7 Feb.",
     "What's safe to spend doesn't allow for Roof, $1.00 on 27 Dec 9999.",
@@ -185,7 +185,7 @@ test "a line has no payments left once the last can't be made on or after the st
   )
   budget = budget_of(9, ["{each("bill", "income")} Due: 1, {dates}, until 2027-01-07"])
   note = "Due has no payments left, since it only runs until 7 Jan 2027."
-  expect Outlook.of(budget).cautions().has(note) == has_ended
+  expect Outlook.of(budget).describe_notes().has(note) == has_ended
 }
 
 test "rent that's due the day after the chart isn't spent" {
@@ -196,7 +196,7 @@ test "rent that's due the day after the chart isn't spent" {
   ]))
   expect outlook.spells() == [Spell { first: 0, last: 24, allowance: 2 }]
   expect outlook.spare[0] == 50
-  expect outlook.cautions() == [
+  expect outlook.describe_notes() == [
     "After Sun 31 Jan, the worst case falls further, to $100.00 on Mon 1 Feb. What's safe to spend allows for that.",
   ]
 }

@@ -42,7 +42,8 @@ test "a pushed bill gets one note, for its earliest day after its weekend rule" 
 
   var bills: List<Text> = ["Tax, $1.00 on 1 Jun 2027", "Vet, $2.00 on 1 Apr 2027"]
   if not day.is_empty() { bills.insert(1, "Rent, $900.00 on {day}") }
-  expect outlook.cautions() == bills.map(bill => "What's safe to spend doesn't allow for {bill}.")
+  expect outlook.describe_notes()
+    == bills.map(bill => "What's safe to spend doesn't allow for {bill}.")
 }
 
 // Follows the program's plan through the model's calendar, without asking which plan is best.
@@ -72,7 +73,8 @@ fn expect_no_harm(model: Model) {
   (was, now) = (model.worst_payments(days), after.worst_payments(days))
   for index, line in model.lines {
     if now.count(due => due.line == index) < was.count(due => due.line == index) {
-      expect outlook.cautions().count(note => note.contains("doesn't allow for {line.name},")) == 1
+      expect outlook.describe_notes().count(note => note.contains("doesn't allow for {line.name},"))
+        == 1
     }
   }
 }

@@ -24,7 +24,7 @@ fn summary(outlook: Outlook) -> Text {
   budget = outlook.budget
   low = outlook.low
   var text = "Lowest point: {budget.show(low.balance)} on {budget.day_name(low.day)}, in the worst case. {outlook.verdict()}\n"
-  for caution in outlook.cautions() { text += "Note: {caution}\n" }
+  for note in outlook.describe_notes() { text += "Note: {note}\n" }
   text
 }
 
