@@ -48,6 +48,34 @@ fn outlook_of(text: Str, wants_plan: Bool) -> Outlook {
   }
 }
 
+// Fails if an output would take the place of something that has to be kept. It runs before anything
+// is written. `text` is the budget as it was read.
+fn refuse_clashes(options: Options, text: Str, has_new_dates: Bool) {
+  input = options.budget.path()
+  if options.svg?.path() is some(output) {
+    // The first test protects the budget that was read, even as a pipe or behind a redirected
+    // stream, which the second lets through. The second protects every other file, such as another
+    // budget.
+    if is_budget_file(output, input, text) {
+      fail Failure.clash("the chart would overwrite the budget")
+    }
+
+    if file_to_be_replaced(output) is some(file) and not is_known_chart(file) {
+      fail Failure.clash("the chart would overwrite a file that isn't a chart")
+    }
+  }
+
+  save = options.save else return
+  if options.svg is some(svg) and is_same_place(save, svg) {
+    fail Failure.clash("--save and --svg name the same place")
+  }
+
+  // A plan that moves nothing saves the very text that was read, which can't harm the budget.
+  if has_new_dates and save.path() is some(output) and is_budget_file(output, input, text) {
+    fail Failure.clash("--save would overwrite the budget")
+  }
+}
+
 // A budget that's piped in has no name, so its file is also known by what it holds.
 fn is_budget_file(output: Path, input: Path?, bytes: [u8]) -> Bool {
   if input is some(named) and io.is_same_file(named, output) { return true }
@@ -57,16 +85,22 @@ fn is_budget_file(output: Path, input: Path?, bytes: [u8]) -> Bool {
     and io.read(output) == bytes
 }
 
-// Whether saving would replace a file that isn't known to be empty or a chart.
-fn holds_other_data(output: Path) -> Bool {
-  // A standard stream is only added to, even if it's redirected to a file. Its name in /dev is a
-  // link that stays unresolved, and a save is denied the target of any other link to it.
-  target = file_details.resolve_link(output) catch io.Error { reason: :denied, .. } { return false }
-  details = file_details.metadata(target, follow: false) else return false
-  if details.kind is not :file or details.size == 0 { return false }
+// The file whose contents would be lost by saving to `output`. There's none for a new or an empty
+// file, a device or a pipe. A standard stream is only added to, even if it's redirected to a file.
+fn file_to_be_replaced(output: Path) -> Path? {
+  // This is denied for a link that a save wouldn't follow to a file either, such as one that leads
+  // to /dev/stdout. The save then adds to the stream or fails, so nothing is replaced.
+  target = file_details.resolve_link(output) catch io.Error { reason: :denied, .. } { return none }
 
-  file = io.open(target) catch io.Error { reason: :denied, .. } { return true }
-  not (file.read_exact(0, "<svg".size) is some(opening) and opening.starts_with("<svg"))
+  // /dev/stdout itself comes back unresolved, and counts here as a link, and not as a file.
+  details = try file_details.metadata(target, follow: false)
+  if details.kind is :file and details.size > 0 { target } else { none }
+}
+
+// A file that we may not read might be a budget, so it isn't known to be a chart.
+fn is_known_chart(path: Path) -> Bool {
+  file = io.open(path) catch io.Error { reason: :denied, .. } { return false }
+  file.read_exact(0, "<svg".size) is some(opening) and opening.starts_with("<svg")
 }
 
 fn is_stdout(output: cli.FileOrDash) -> Bool { output.text() is "-" | "/dev/stdout" | "/dev/fd/1" }
@@ -84,34 +118,15 @@ fn is_same_place(first: cli.FileOrDash, second: cli.FileOrDash) -> Bool {
 // A chart or a budget to write. Without a path, it's printed in place of the report.
 data Output { path: Path?, text: Text }
 
-// Lists what the options ask for, or fails if one of them would take the place of something else.
+// Lists what the options ask for. `text` is the budget as it was read.
 fn outputs_of(outlook: Outlook, options: Options, text: Str) -> List<Output> {
-  input = options.budget.path()
   var outputs = List<Output>()
   if options.svg is some(svg) {
-    if svg.path() is some(output) {
-      if is_budget_file(output, input, text) {
-        fail Failure.clash("the chart would overwrite the budget")
-      }
-
-      if holds_other_data(output) {
-        fail Failure.clash("the chart would overwrite a file that isn't a chart")
-      }
-    }
-
     outputs.push(Output { path: svg.path(), text: chart.render(outlook) })
   }
 
   if options.save is some(save) and outlook.advice is :plan(chosen) {
-    if options.svg is some(svg) and is_same_place(save, svg) {
-      fail Failure.clash("--save and --svg name the same place")
-    }
-
     saved = saved_budget.write(text, chosen.moves, outlook.budget)
-    if saved != text and save.path() is some(output) and is_budget_file(output, input, text) {
-      fail Failure.clash("--save would overwrite the budget")
-    }
-
     outputs.push(Output { path: save.path(), text: saved })
   }
 
@@ -132,7 +147,10 @@ fn run(options: Options) {
   bytes = read_budget(options.budget)
   text = bytes.utf8() else fail Failure.bad_budget("the budget isn't UTF-8 text")
   outlook = outlook_of(text, options.plan)
-  write_outputs(outlook, outputs_of(outlook, options, text)) catch io.Error(e) {
+  {
+    refuse_clashes(options, text, outlook.has_new_dates())
+    write_outputs(outlook, outputs_of(outlook, options, text))
+  } catch io.Error(e) {
     fail Failure.write_failed("{e}")
   }
 }
