@@ -34,16 +34,25 @@ test "a budget that just keeps its cushion needs no plan" with scenarios {
   ])
 }
 
+const too_many = CommandResult {
+  exit_code: 1,
+  stderr: "lowpoint: --plan takes at most 20 movable bills, but the budget has 21\n",
+}
+
 test "--plan takes 20 movable bills, and refuses 21" with scenarios {
   bills = List.filled_by(21, index => "bill B{index}: 1, once on 2030-01-01, movable\n")
   opening = "start 2027-01-07\ncash 0\nbill Fixed: 1, monthly on 9\n"
   with_tool(() => {
     expect run_command("- --plan", input: opening + bills[..20].join("")).exit_code == 0
     expect run_command("-", input: opening + bills.join("")).exit_code == 0
-    expect run_command("- --plan", input: opening + bills.join("")) == CommandResult {
-      exit_code: 1,
-      stderr: "lowpoint: --plan takes at most 20 movable bills, but the budget has 21\n",
-    }
+    expect run_command("- --plan", input: opening + bills.join("")) == too_many
+  })
+}
+
+test "21 movable bills are refused when they're all due on the plan's days too" with scenarios {
+  bills = List.filled_by(21, index => "bill B{index + 1}: 10, monthly on {index + 1}, movable\n")
+  with_tool(() => {
+    expect run_command("- --plan", input: "start 2027-01-07\ncash 0\n{bills.join("")}") == too_many
   })
 }
 
@@ -93,5 +102,23 @@ test "pay that could be a cent short doesn't cover a pushed payment" with scenar
   expect_plan(budget, "cent_short_plan", [
     "Plan, up to Wed 24 Feb:",
     "Bring in $900.00 by Mon 22 Feb. You can't pay it all back by Wed 24 Feb.",
+  ])
+}
+
+test "one payday covers two pushed bills, each judged alone, and both get notes" with scenarios {
+  budget = """
+    start 2027-02-01
+    end 2027-02-06
+    cash 0
+    income Pay: 600, once on 2027-03-14
+    bill Tax: 600, once on 2027-03-10, movable
+    bill Vet: 600, once on 2027-03-11, movable
+    """
+  expect_plan(budget, "two_pushed_plan", [
+    "Note: What's safe to spend doesn't allow for Tax, $600.00 on 14 Mar 2027.",
+    "Note: What's safe to spend doesn't allow for Vet, $600.00 on 14 Mar 2027.",
+    "Plan, up to Sat 13 Mar:",
+    "Move Tax from Wed 10 Mar to Sun 14 Mar.",
+    "Move Vet from Thu 11 Mar to Sun 14 Mar.",
   ])
 }

@@ -79,3 +79,11 @@ test "a --save that's refused exits with 2, and writes nothing" with scenarios {
     expect read_file("new") is none and read_file("other") is none
   })
 }
+
+test "two names for one new file leave no file there" with scenarios {
+  with_files([("jan.txt", rent_budget)], () => {
+    expect run_command("jan.txt --plan --save out --svg ./out")
+      == CommandResult { exit_code: 2, stderr: "lowpoint: --save and --svg name the same place\n" }
+    expect read_file("out") is none
+  })
+}
