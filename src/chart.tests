@@ -1,7 +1,7 @@
 import zone
 import ./budget_file
 import ./households { Household }
-import ./model { Line, Model, plus, shown }
+import ./model { Line, Model, due_on, plus, shown }
 import ./move_model
 import ./note_model
 import ./plan_model
@@ -353,32 +353,12 @@ test "a busy household's chart has everything where it belongs" {
 
 test "the lowest point is red a cent below the cushion, and not at it or above it" {
   (car, cushion) = (each(19_999, 20_000, 20_001), each(0, 10_000))
-  (start, due, paid) = (date("2027-01-07"), date("2027-01-08"), date("2027-01-10"))
-  bill = Line {
-    name: "Car",
-    is_bill: true,
-    least: car,
-    most: car,
-    dates: [:from(due, due, :once)],
-    rule: :stay,
-  }
-
-  pay = Line {
-    name: "Pay",
-    is_bill: false,
-    least: 50_000,
-    most: 50_000,
-    dates: [:from(paid, paid, :once)],
-    rule: :stay,
-  }
-
-  _ = expect_true_picture(Model {
-    start,
-    days: 4,
-    cash: 20_000 + cushion,
-    cushion,
-    lines: [bill, pay],
-  })
+  start = date("2027-01-07")
+  lines = [
+    Line.bill("Car", car, car, due_on(date("2027-01-08"))),
+    Line.income("Pay", 50_000, 50_000, due_on(date("2027-01-10"))),
+  ]
+  _ = expect_true_picture(Model { start, days: 4, cash: 20_000 + cushion, cushion, lines })
 }
 
 test "a chart has only the payments that are due in time, and notes the lines that have none" {
@@ -390,12 +370,9 @@ test "a chart has only the payments that are due in time, and notes the lines th
 
 test "the chart shows every kind of note, in order" {
   start = date("2027-01-07")
-  once = Line { name: "", is_bill: true, least: 1, most: 2, dates: [], rule: :stay }
-  lines = [(200, 200), (-9, -8), (-1, 1)].map(((first, last)) => Line {
-    ..once,
-    dates: [:from(plus(start, first), plus(start, last), :once)],
-  })
-
+  lines = [(200, 200), (-9, -8), (-1, 1)].map(
+    ((first, last)) => Line.bill("", 1, 2, :from(plus(start, first), plus(start, last), :once))
+  )
   model = renamed(Model { start, days: 4, cash: 0, cushion: 0, lines }, "Bill ")
   expect note_model.notes(model).size == 4
   _ = expect_true_picture(model)
@@ -465,15 +442,7 @@ test "each payday is shown in full for up to 31 days, however many share or crow
   set_time_limit(120s)
   (days, earners, gap) = (each(1, 31, 32), each(1, 3, 25), each(1, 3, 10))
   start = date("2027-03-01")
-  pay = Line {
-    name: "",
-    is_bill: false,
-    least: 120_000,
-    most: 130_000,
-    dates: [:from(start, start, :days(gap))],
-    rule: :stay,
-  }
-
+  pay = Line.income("", 120_000, 130_000, due_on(start, :days(gap)))
   model = Model { start, days, cash: 0, cushion: 0, lines: List.filled(earners, pay) }
   _ = expect_true_picture(renamed(model, "WAGES FROM JOB "))
 }
@@ -505,25 +474,8 @@ test "dips that come every other day keep the deepest numbers, or the first of e
   set_time_limit(120s)
   (days, pay) = (each(104, 106, 200), each(900, 1000, 1100))
   start = date("2027-01-07")
-  bus = Line {
-    name: "Bus",
-    is_bill: true,
-    least: 1000,
-    most: 1000,
-    dates: [:from(start, start, :days(2))],
-    rule: :stay,
-  }
-
-  next = plus(start, 1)
-  tips = Line {
-    ..bus,
-    name: "Tips",
-    is_bill: false,
-    least: pay,
-    most: pay,
-    dates: [:from(next, next, :days(2))],
-  }
-
+  bus = Line.bill("Bus", 1000, 1000, due_on(start, :days(2)))
+  tips = Line.income("Tips", pay, pay, due_on(plus(start, 1), :days(2)))
   expect_readable_dips(Model { start, days, cash: 0, cushion: 0, lines: [bus, tips] })
 }
 

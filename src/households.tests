@@ -1,7 +1,7 @@
 // Generated households, which use every kind of date and option that a budget can have.
 import random
 import time { Date }
-import ./model { Dates, Line, Mark, Model, Rule, Step, plus }
+import ./model { Dates, Line, Mark, Model, Rule, Step, due_on, plus }
 
 pub type Cents = Int where 0 <= it <= 200_000
 pub type Cash = Int where -50_000 <= it <= 200_000
@@ -115,22 +115,19 @@ pub fn Household.model(self) -> Model {
 
 pub fn Household.text(self) -> Text { @model().text() }
 
-fn line(name: Str, is_bill: Bool, least: Int, most: Int, take dates: List<Dates>) -> Line {
-  Line { name, is_bill, least: least * 100, most: most * 100, dates, rule: :stay }
-}
-
 // A quick run of the tests only draws a few small households. This one has something of everything
 // that's shown: uncertain pay, a shared payday, more dips than cards, several safe amounts and a
 // long move.
 pub fn busy() -> Model {
   start = Date { year: 2027, month: 1, day: 7 }
+  food = Line.bill("Food", 7000, 9000, :weekdays(4, 4))
   lines = [
-    line("Pay", false, 1420, 1510, [:month_days(24, 26)]),
-    line("Tips", false, 150, 190, [:weekdays(2, 2)]),
-    Line { ..line("Loan", true, 342, 342, [:month_days(8, 8)]), max_delay: 25 },
-    Line { ..line("Gas", true, 60, 95, [:month_days(5, 12)]), rule: :after, mark: :unpaid },
-    line("Food", true, 70, 90, [:weekdays(4, 4), :weekdays(6, 7)]),
-    line("Rent", true, 525, 525, [:from(plus(start, 24), plus(start, 24), :months(1))]),
+    Line.income("Pay", 142_000, 151_000, :month_days(24, 26)),
+    Line.income("Tips", 15_000, 19_000, :weekdays(2, 2)),
+    Line { ..Line.bill("Loan", 34_200, 34_200, :month_days(8, 8)), max_delay: 25 },
+    Line { ..Line.bill("Gas", 6000, 9500, :month_days(5, 12)), rule: :after, mark: :unpaid },
+    Line { ..food, dates: food.dates + [:weekdays(6, 7)] },
+    Line.bill("Rent", 52_500, 52_500, due_on(plus(start, 24), :months(1))),
   ]
   Model { start, days: 52, cash: 70_001, cushion: 10_000, lines }
 }
@@ -141,19 +138,19 @@ pub fn stretched(seed: u16) -> Model {
   var rng = random.new(seed)
   start = plus(Date { year: 2027, month: 1, day: 1 }, rng.below(800))
   payday = plus(start, 2 + rng.below(12))
-  pay = 300 + 100 * rng.below(6)
-  var lines: List<Line> = [line("Pay", false, pay, pay + 50, [:from(payday, payday, :weeks(2))])]
+  pay = 30_000 + 10_000 * rng.below(6)
+  var lines: List<Line> = [Line.income("Pay", pay, pay + 5000, due_on(payday, :weeks(2)))]
   if rng.below(2) == 0 {
     weekday = 1 + rng.below(7)
-    lines.push(line("Tips", false, 10 * rng.below(3), 40, [:weekdays(weekday, weekday)]))
+    lines.push(Line.income("Tips", 1000 * rng.below(3), 4000, :weekdays(weekday, weekday)))
   }
 
   for index in 0..3 + rng.below(3) {
     first = plus(start, rng.below(if rng.below(4) == 0 { 60 } else { 12 }) - 1)
     step = [Step.once, :months(1), :months(1), :weeks(2)][rng.below(4)]
-    dollars = 100 + 50 * rng.below(3)
-    dates: List<Dates> = [:from(first, plus(first, rng.below(3)), step)]
-    var bill = line("Bill {index}", true, dollars - 20, dollars, dates)
+    cents = 10_000 + 5000 * rng.below(3)
+    last = plus(first, rng.below(3))
+    var bill = Line.bill("Bill {index}", cents - 2000, cents, :from(first, last, step))
     bill.rule = Rule.all[rng.below(4)]
     bill.max_delay = 4 + rng.below(11)
     if bill.dues(start, 0).any(due => due.is_open()) { bill.mark = Mark.all[rng.below(3)] }
@@ -187,9 +184,9 @@ pub fn short_at_the_end(seed: u16) -> Model {
     is_bill = index >= 2
     first = plus(last_day, if is_bill { -rng.below(9) } else { rng.below(10) - 1 })
     step = [Step.once, :once, :months(1), :days(5)][rng.below(4)]
-    dollars = 50 + 50 * rng.below(if is_bill { 4 } else { 7 })
+    most = 5000 + 5000 * rng.below(if is_bill { 4 } else { 7 })
     dates: List<Dates> = [:from(first, plus(first, rng.below(3)), step)]
-    var due = line("Line {index}", is_bill, dollars - 50, dollars, dates)
+    var due = Line { name: "Line {index}", is_bill, least: most - 5000, most, dates }
     due.rule = Rule.all[rng.below(4)]
     if is_bill { due.max_delay = 3 + rng.below(10) }
     lines.push(due)

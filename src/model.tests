@@ -17,12 +17,23 @@ pub data Line {
   least: Int,
   most: Int,
   dates: List<Dates>,  // joined by "and"
-  rule: Rule,
+  rule: Rule = :stay,
   mark: Mark = :unmarked,
   max_delay: Int = 0,
   until: Date? = none,
   pushed_to: Int? = none,  // the day of the first payment that a plan pushed past its days
 }
+
+pub fn Line.bill(name: Str, least: Int, most: Int, dates: Dates) -> Line {
+  Line { name, is_bill: true, least, most, dates: [dates] }
+}
+
+pub fn Line.income(name: Str, least: Int, most: Int, dates: Dates) -> Line {
+  Line { name, is_bill: false, least, most, dates: [dates] }
+}
+
+// A payment that has no range of dates, and is first due on `date`.
+pub fn due_on(date: Date, step: Step = :once) -> Dates { :from(date, date, step) }
 
 pub data Model { start: Date, days: Size, cash: Int, cushion: Int, lines: List<Line> }
 

@@ -1,6 +1,6 @@
 import ./budget_file
 import ./households { Household }
-import ./model { Dates, Line, Mark, Model, Rule, Step, plus }
+import ./model { Dates, Line, Mark, Model, Rule, Step, due_on, plus }
 import ./note_model
 import ./samples { budget_of, date }
 
@@ -135,25 +135,8 @@ test "the notes are the model's however the two lowest balances compare" {
   (start, cushion) = (date("2027-01-07"), 500)
   (on_chart, later) = (each(499, 500, 501), each(498, 499, 500, 501, 502))
   due = plus(start, each(3, 20, 37, 38))
-  pay = Line {
-    name: "Pay",
-    is_bill: false,
-    least: 900,
-    most: 900,
-    dates: [:from(plus(start, 1), plus(start, 1), :once)],
-    rule: :stay,
-  }
-
-  most = on_chart + 900 - later
-  rent = Line {
-    ..pay,
-    name: "Rent",
-    is_bill: true,
-    least: 0,
-    most,
-    dates: [:from(due, due, :once)],
-  }
-
+  pay = Line.income("Pay", 900, 900, due_on(plus(start, 1)))
+  rent = Line.bill("Rent", 0, on_chart + 900 - later, due_on(due))
   expect_true_notes(Model { start, days: 3, cash: on_chart, cushion, lines: [pay, rent] })
 }
 

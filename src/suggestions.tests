@@ -1,6 +1,6 @@
 import ./budget_file
 import ./households { Household, Length }
-import ./model { Line, Model, plus }
+import ./model { Line, Model, due_on, plus }
 import ./move_model
 import ./phrases
 import ./samples { budget_of, date }
@@ -117,17 +117,9 @@ test "the suggested move is the best of all that the calendar allows" (household
 test "the suggested move is the best, when pay is on its way" (household: Household, wait: Length) {
   set_time_limit(120s)
   var model = household.model()
-  payday = plus(model.start, wait)
+  paydays = due_on(plus(model.start, wait), :weeks(2))
   model.lines.retain(line => line.is_bill)
-  model.lines.push(Line {
-    name: "Pay",
-    is_bill: false,
-    least: 90_000_000,
-    most: 90_000_000,
-    dates: [:from(payday, payday, :weeks(2))],
-    rule: :stay,
-  })
-
+  model.lines.push(Line.income("Pay", 90_000_000, 90_000_000, paydays))
   expect_best_move(model)
 }
 
