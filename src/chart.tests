@@ -8,7 +8,7 @@ import ./plan_model
 import ./read_chart { Picture, Shape, is_near }
 import ./read_labels { expect_readable }
 import ./read_style { Style }
-import ./samples { budget_of, date, plan_in }
+import ./samples { budget_of, date, outlook_for, plan_in, planned_for }
 
 test "names can't break the picture" {
   picture = render(Outlook.of(budget_of(5, ["title <b>", "bill A&E <script>: 1, monthly on 9"])))
@@ -28,7 +28,7 @@ test "a dip that has no card is still labeled" {
 
 test "any household can be drawn, with each dip's date" (household: Household) {
   set_time_limit(120s)
-  outlook = Outlook.of(budget_file.parse(household.text()))
+  outlook = outlook_for(household.model())
   picture = render(outlook)
   expect not picture.contains("NaN") and not picture.contains("width='-")
   expect outlook.dips.all(dip => picture.contains("<title>{outlook.budget.day_name(dip.day)}: "))
@@ -81,7 +81,7 @@ fn where_different(other: [Int], worst: [Int]) -> List<List<Int>> {
 test "each date is written over its own day, and each weekend is shaded" {
   (offset, days) = (each(0, 24, 51), each(1, 31, 65, 66, 210))
   model = Model { start: plus(date("2027-01-07"), offset), days, cash: 0, cushion: 0, lines: [] }
-  picture = read_chart.read(render(Outlook.of(budget_file.parse(model.text()))), days)
+  picture = read_chart.read(render(outlook_for(model)), days)
   dates = model.start.through(plus(model.start, days - 1))
   shaded = picture.shapes.filter(shape => shape.has_class("weekend")).map(shape => {
     day = picture.day_at(shape.number("x"))
@@ -312,7 +312,7 @@ fn words_in(shapes: [Shape]) -> List<Text> {
 }
 
 fn expect_true_picture(model: Model) -> Picture {
-  outlook = Outlook.of(budget_file.parse(model.text()))
+  outlook = outlook_for(model)
   worst = model.worst(model.days)
   moved = move_model.best_move(model)?.after.worst(model.days) else worst
   expect_drawn(outlook, model, where_different(moved, worst), "Worst case after the move")
@@ -458,7 +458,7 @@ test "over a year, dip 13 has no room beside the deeper 14, and only keeps its l
 }
 
 fn expect_readable_dips(model: Model) {
-  picture = read_chart.read(render(Outlook.of(budget_file.parse(model.text()))), model.days)
+  picture = read_chart.read(render(outlook_for(model)), model.days)
   expect_dips(picture, model)
   expect_readable(picture.shapes)
 }
@@ -498,7 +498,7 @@ fn expect_true_plan(model: Model) {
     where_different(without, worst)
   }
 
-  outlook = Outlook.planned(budget_file.parse(model.text()))
+  outlook = planned_for(model)
   words = words_in(expect_drawn(outlook, best.after, dashed, "Worst case without the plan").shapes)
   expect words[1].ends_with(", with the plan's dates") == has_moves
 

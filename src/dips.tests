@@ -1,7 +1,6 @@
-import ./budget_file
 import ./households { Household }
 import ./outlook { Outlook }
-import ./samples { budget_of }
+import ./samples { budget_of, outlook_for }
 
 fn dips_of(lines: [Str]) -> List<Dip> { Outlook.of(budget_of(1000, lines)).dips }
 
@@ -39,7 +38,7 @@ expect dips_of(["bill Fee: 5, once on 2027-01-07"]).map(dip => dip.day) == [0]
 test "every dip has a cause, and a low point that's below the cash is a dip" (
   household: Household,
 ) {
-  outlook = Outlook.of(budget_file.parse(household.text()))
+  outlook = outlook_for(household.model())
   expect outlook.dips.all(
     dip => dip.causes.size > 0 and dip.balance == outlook.forecast.worst[dip.day]
   )

@@ -1,8 +1,7 @@
 import time
-import ./budget_file
 import ./households { Household }
 import ./model { plus }
-import ./samples { budget_of, date }
+import ./samples { budget_for, budget_of, date }
 
 type Offset = Int where 0 <= it <= 1500
 type Months = Int where 1 <= it <= 60
@@ -69,7 +68,7 @@ test "no move takes until past the year 2999" {
 test "giving a bill a last date never takes a move away" (household: Household, seed: u16) {
   set_time_limit(120s)
   for model in [household.model(), households.winding_down(seed)] {
-    budget = budget_file.parse(model.text())
+    budget = budget_for(model)
     for index, item in budget.items {
       if not item.has_payments_left(budget.start) { continue }
       endless = with_series(item, Series { ..item.series[0], until: none })

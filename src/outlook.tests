@@ -1,12 +1,11 @@
-import ./budget_file
 import ./households { Household }
 import ./model { Dates, Line, Mark, Model, Rule, Step, due_on, plus }
 import ./note_model
-import ./samples { budget_of, date }
+import ./samples { budget_of, date, outlook_for }
 
 // The forecast runs on for five weeks after the chart.
 fn expect_same_balances(model: Model) {
-  forecast = Outlook.of(budget_file.parse(model.text())).forecast
+  forecast = outlook_for(model).forecast
   band = List.filled_by(
     forecast.worst.size,
     day => (forecast.worst[day].units, forecast.best[day].units),
@@ -65,7 +64,7 @@ test "a payment that's in doubt at the start is pointed out" {
 }
 
 fn expect_true_notes(model: Model) {
-  outlook = Outlook.of(budget_file.parse(model.text()))
+  outlook = outlook_for(model)
   described = outlook.describe_notes()
   counted = model.worst_payments(model.days + 35).map(payment => payment.line)
   for index, line in model.lines {
@@ -186,7 +185,7 @@ test "rent that's due the day after the chart isn't spent" {
 
 test "spending every allowance never causes or deepens a shortfall" (household: Household) {
   set_time_limit(120s)
-  outlook = Outlook.of(budget_file.parse(household.text()))
+  outlook = outlook_for(household.model())
   var spent = 0
   for day, least in household.model().worst(household.days + 35) {
     if day < household.days { spent += outlook.allowances[day].units }

@@ -1,10 +1,9 @@
-import ./budget_file
 import ./households { Household }
 import ./model { Model, plus }
 import ./move_model { lowest }
 import ./outlook { Outlook }
 import ./plan_model
-import ./samples { budget_of, date, plan_in }
+import ./samples { budget_of, date, plan_in, planned_for }
 
 test "the rise has a payment that's pushed past the plan's days on its real day" {
   budget = budget_of(0, [
@@ -48,7 +47,7 @@ test "a pushed bill gets one note, for its earliest day after its weekend rule" 
 
 // Follows the program's plan through the model's calendar, without asking which plan is best.
 fn expect_no_harm(model: Model) {
-  outlook = Outlook.planned(budget_file.parse(model.text()))
+  outlook = planned_for(model)
   (chosen, days) = (plan_in(outlook), model.days + 35)
   made = chosen.moves.map(move => {
     move_model.allowed_moves(Model { ..model, days }, move.item)

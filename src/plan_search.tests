@@ -2,7 +2,7 @@ import ./budget_file
 import ./households { Household }
 import ./model { Model }
 import ./plan_model
-import ./samples { budget_of }
+import ./samples { budget_for, budget_of }
 
 const pay = "income Pay: 2,000, monthly on 15"
 
@@ -100,7 +100,7 @@ test "no bill moves to a date that a budget can't have" {
 }
 
 fn expect_best_plan(model: Model) -> Size {
-  found = best_moves(budget_file.parse(model.text()))
+  found = best_moves(budget_for(model))
   expect found.map(move => (move.item, move.was_due, Int(move.delay)))
     == plan_model.best_moves(model).map(move => (move.line, move.was_due, move.delay))
   found.size

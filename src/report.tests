@@ -6,7 +6,7 @@ import ./move_model { lowest }
 import ./moves
 import ./note_model
 import ./plan_model
-import ./samples { budget_of }
+import ./samples { budget_of, outlook_for, planned_for }
 
 // Returns the rows of the section that begins with `heading`, with their columns joined by bars.
 fn rows_under(report: Str, heading: Str) -> List<Text> {
@@ -60,7 +60,7 @@ fn spell_rows(model: Model, allowances: [Int]) -> List<Text> {
 }
 
 fn expect_true_report(model: Model) {
-  outlook = Outlook.of(budget_file.parse(model.text()))
+  outlook = outlook_for(model)
   report = render(outlook)
   expect_table(report, model, outlook)
   expect rows_under(report, "Safe to spend")
@@ -90,13 +90,13 @@ test "a plan's report is the one for the new dates, with the plan in place of th
   set_time_limit(120s)
   model = households.stretched(u16(each(0..100)))
   best = plan_model.best_plan(model)
-  plain = render(Outlook.of(budget_file.parse(best.after.text())))
+  plain = render(outlook_for(best.after))
   var sections = plain.split_text("\n\n").map(section => Text(section))
   if not best.moves.is_empty() { sections[0] += ", with the plan's dates" }
   notes = note_model.notes(best.after).map(note => "\nNote: {note}")
   sections[1] = "{sections[1].lines()[0]}{notes.join("")}"
   sections[2] = "Plan, up to {model.day_name(model.days + 34)}:\n  {best.lines.join("\n  ")}"
-  expect render(Outlook.planned(budget_file.parse(model.text()))) == sections.join("\n\n")
+  expect render(planned_for(model)) == sections.join("\n\n")
 }
 
 // The first line of the advice, which is the report's third section.

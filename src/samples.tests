@@ -2,6 +2,7 @@
 import time { Date }
 import ./budget { Budget }
 import ./budget_file
+import ./model { Model }
 import ./money { Money }
 import ./outlook { Outlook }
 import ./plan { Plan }
@@ -14,6 +15,15 @@ pub fn budget_of(cash: Money, lines: [Str]) -> Budget {
     panic("a test's budget is valid")
   }
 }
+
+// Has the program read the budget file that a model writes.
+pub fn budget_for(model: Model) -> Budget {
+  budget_file.parse(model.text()) catch _ { panic("a model's budget is valid") }
+}
+
+pub fn outlook_for(model: Model) -> Outlook { Outlook.of(budget_for(model)) }
+
+pub fn planned_for(model: Model) -> Outlook { Outlook.planned(budget_for(model)) }
 
 pub fn plan_in(outlook: Outlook) -> Plan {
   :plan(chosen) = outlook.advice else panic("it's planned")

@@ -3,7 +3,7 @@ import ./households { Household, Length }
 import ./model { Line, Model, due_on, plus }
 import ./move_model
 import ./phrases
-import ./samples { budget_of, date }
+import ./samples { budget_for, budget_of, date }
 import ./schedule
 
 const pay = "income Pay: 2,000, monthly on 15"
@@ -94,7 +94,7 @@ test "among moves that help equally, the shortest wins, and then the first" {
 }
 
 fn expect_best_move(model: Model) {
-  found = suggest(budget_file.parse(model.text())).map(suggestion => {
+  found = suggest(budget_for(model)).map(suggestion => {
     Move { item, was_due, delay, .. } = suggestion.move
     Rise { days, before, after } = suggestion.rise
     steps = suggestion.worst.map(balance => balance.units)
