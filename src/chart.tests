@@ -502,7 +502,8 @@ fn expect_true_plan(model: Model) {
   words = words_in(expect_drawn(outlook, best.after, dashed, "Worst case without the plan").shapes)
   expect words[1].ends_with(", with the plan's dates") == has_moves
 
-  first = words.find("Plan, up to {model.day_name(model.days + 34)}:") else panic("it's listed")
+  first =
+    words.find("Plan, up to {model.day_name(model.forecast_days() - 1)}:") else panic("it's listed")
   expect words[first + 1..].first_items(best.lines.size + 1) == best.lines + ["Worst case"]
 }
 

@@ -1,7 +1,7 @@
 // Generated households, which use every kind of date and option that a budget can have.
 import random
 import time { Date }
-import ./model { Dates, Line, Mark, Model, Rule, Step, due_on, plus }
+import ./model { Dates, Line, Mark, Model, Rule, Step, due_on, five_weeks, plus }
 
 pub type Cents = Int where 0 <= it <= 200_000
 pub type Cash = Int where -50_000 <= it <= 200_000
@@ -178,7 +178,7 @@ pub fn winding_down(seed: u16) -> Model {
 pub fn short_at_the_end(seed: u16) -> Model {
   var rng = random.new(seed)
   (start, days) = (plus(Date { year: 2027, month: 1, day: 1 }, rng.below(800)), 1 + rng.below(10))
-  last_day = plus(start, days + 34)
+  last_day = plus(start, days + five_weeks - 1)
   var lines = List<Line>()
   for index in 0..5 {
     is_bill = index >= 2

@@ -37,6 +37,12 @@ pub fn due_on(date: Date, step: Step = :once) -> Dates { :from(date, date, step)
 
 pub data Model { start: Date, days: Size, cash: Int, cushion: Int, lines: List<Line> }
 
+// The days after the chart that what's safe to spend, and any plan, must allow for.
+pub const five_weeks = 35
+
+// The chart's days, and the five weeks after them.
+pub fn Model.forecast_days(self) -> Size { @days + five_weeks }
+
 pub fn plus(date: Date, days: Int) -> Date { date.plus_days(days) else panic("it's near 2027") }
 
 fn dollars(cents: Int) -> Text { shown(cents).replace("$", "") }

@@ -97,7 +97,7 @@ pub fn allowed_moves(model: Model, index: Size) -> List<ModelMove> {
 // The days on which the payments that were on the chart now land, or none if one is too far off.
 fn ModelMove.landings(self, model: Model) -> List<Int>? {
   charted = coming(model.lines[@line], model.start, model.days).size
-  dues = coming(@after.lines[@line], model.start, model.days + 35)
+  dues = coming(@after.lines[@line], model.start, model.forecast_days())
   if dues.size < charted { return none }
   dues[..charted].map(due => due.paid_on[0])
 }
@@ -132,7 +132,7 @@ fn rank(model: Model, worst: [Int], move: ModelMove) -> (Int, Int, Int, Int)? {
 }
 
 pub fn best_move(model: Model) -> ModelMove? {
-  worst = model.worst(model.days + 35)
+  worst = model.worst(model.forecast_days())
   var ranked = List<((Int, Int, Int, Int), ModelMove)>()
   for index in 0..model.lines.size {
     for move in allowed_moves(model, index) {

@@ -1,7 +1,7 @@
 // The notes that a model's report should have, found by walking the calendar.
 import time { Date }
 import zone
-import ./model { Line, Model, plus, shown }
+import ./model { Line, Model, five_weeks, plus, shown }
 
 fn with_year(date: Date) -> Text { zone.format("%-d %b %Y", date.start_of_day()) }
 
@@ -26,7 +26,7 @@ fn past_note(line: Line, model: Model) -> Text? {
 }
 
 fn five_weeks_note(model: Model) -> Text? {
-  worst = model.worst(model.days + 35)
+  worst = model.worst(model.forecast_days())
   day = model.days + (try worst[model.days..].find_min_by(cents => cents))
   (end, low) = (model.day_name(model.days - 1), "{shown(worst[day])} on {model.day_name(day)}")
   if worst[..model.days].all(cents => cents > worst[day]) {
@@ -48,7 +48,7 @@ fn far_day(line: Line, model: Model) -> Date? {
     )
   if line.until is some(until) and opening > until { return none }
   earliest = line.rule.settle(opening)
-  if earliest <= plus(end, 35) { none } else { earliest }
+  if earliest <= plus(end, five_weeks) { none } else { earliest }
 }
 
 fn far_note(line: Line, model: Model) -> Text? {

@@ -1,5 +1,5 @@
 import ./households { Household }
-import ./model { Dates, Line, Mark, Model, Rule, Step, due_on, plus }
+import ./model { Dates, Line, Mark, Model, Rule, Step, due_on, five_weeks, plus }
 import ./note_model
 import ./samples { budget_of, date, outlook_for }
 
@@ -10,8 +10,8 @@ fn expect_same_balances(model: Model) {
     forecast.worst.size,
     day => (forecast.worst[day].units, forecast.best[day].units),
   )
-  expect band == model.band(model.days + 35)
-  expect forecast.expected.map(balance => balance.units) == model.expected(model.days + 35)
+  expect band == model.band(model.forecast_days())
+  expect forecast.expected.map(balance => balance.units) == model.expected(model.forecast_days())
   for day, (least, greatest) in band { expect least <= forecast.expected[day].units <= greatest }
 }
 
@@ -66,16 +66,16 @@ test "a payment that's in doubt at the start is pointed out" {
 fn expect_true_notes(model: Model) {
   outlook = outlook_for(model)
   described = outlook.describe_notes()
-  counted = model.worst_payments(model.days + 35).map(payment => payment.line)
+  counted = model.worst_payments(model.forecast_days()).map(payment => payment.line)
   for index, line in model.lines {
     is_named = described.any(note => note.replace(",", "").words().has(line.name))
     expect not line.is_bill or counted.has(index) or is_named
   }
 
   // If the chart's last day has money over that can't be spent, a note has a later day that hasn't.
-  (worst, last) = (model.worst(model.days + 35), model.days - 1)
+  (worst, last) = (model.worst(model.forecast_days()), model.days - 1)
   if outlook.spare[last] == 0 and worst[last] > model.cushion {
-    later = List.filled_by(35, index => model.days + index)
+    later = List.filled_by(five_weeks, index => model.days + index)
     expect later.any(
       day => worst[day] <= model.cushion
         and described.any(note => note.contains(" on {model.day_name(day)}."))
@@ -185,9 +185,10 @@ test "rent that's due the day after the chart isn't spent" {
 
 test "spending every allowance never causes or deepens a shortfall" (household: Household) {
   set_time_limit(120s)
-  outlook = outlook_for(household.model())
+  model = household.model()
+  outlook = outlook_for(model)
   var spent = 0
-  for day, least in household.model().worst(household.days + 35) {
+  for day, least in model.worst(model.forecast_days()) {
     if day < household.days { spent += outlook.allowances[day].units }
     expect least - spent >= min(least, household.cushion)
   }

@@ -48,7 +48,7 @@ test "a pushed bill gets one note, for its earliest day after its weekend rule" 
 // Follows the program's plan through the model's calendar, without asking which plan is best.
 fn expect_no_harm(model: Model) {
   outlook = planned_for(model)
-  (chosen, days) = (plan_in(outlook), model.days + 35)
+  (chosen, days) = (plan_in(outlook), model.forecast_days())
   made = chosen.moves.map(move => {
     move_model.allowed_moves(Model { ..model, days }, move.item)
         .first_where(allowed => allowed.was_due == move.was_due and allowed.delay == move.delay)

@@ -1,4 +1,4 @@
-// Finds the best plan slowly, by the ticket's words. It ranks every delay of every set of bills,
+// Finds the best plan slowly, by the rules in NOTES.md. It ranks every delay of every set of bills,
 // and doesn't assume that a longer delay does more.
 import time
 import ./model { Line, Model, WorstPayment, shown }
@@ -14,7 +14,7 @@ fn alone(model: Model, line: Size) -> Model {
 
 // `later_pay` is the worst case's pay after the plan's last day.
 fn effect_of(move: ModelMove, model: Model, paydays: [Int], later_pay: [WorstPayment]) -> Effect {
-  (days, most) = (model.days + 35, model.lines[move.line].most)
+  (days, most) = (model.forecast_days(), model.lines[move.line].most)
   (was, now) = (alone(model, move.line), alone(move.after, move.line))
   (before, after, landings) = (was.worst(days), now.worst(days), now.worst_payments(days))
   Effect {
@@ -41,7 +41,7 @@ fn plans_from(chosen: List<Int>, effects: [Effect]) -> List<List<Int>> {
 }
 
 pub fn best_moves(model: Model) -> List<ModelMove> {
-  days = model.days + 35
+  days = model.forecast_days()
   (worst, paydays) = (model.worst(days), move_model.paydays_of(model, days))
   later_pay = model.worst_payments(days + 40).filter(due => due.day >= days and due.cents > 0)
   effects = List
@@ -74,7 +74,7 @@ pub data ModelPlan { moves: List<ModelMove>, after: Model, lines: List<Text> }
 pub fn with_moves(model: Model, moves: [ModelMove]) -> Model {
   var after = copy model
   for move in moves {
-    pushed_to = move.pushed(model, model.days + 35).min()
+    pushed_to = move.pushed(model, model.forecast_days()).min()
     after.lines[move.line] = Line { ..move.after.lines[move.line], pushed_to }
   }
 
@@ -82,7 +82,7 @@ pub fn with_moves(model: Model, moves: [ModelMove]) -> Model {
 }
 
 pub fn best_plan(model: Model) -> ModelPlan {
-  (moves, days) = (best_moves(model), model.days + 35)
+  (moves, days) = (best_moves(model), model.forecast_days())
   after = with_moves(model, moves)
   var lines = moves.map(move => {
     day = time.days_between(model.start, move.was_due)

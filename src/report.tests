@@ -95,7 +95,8 @@ test "a plan's report is the one for the new dates, with the plan in place of th
   if not best.moves.is_empty() { sections[0] += ", with the plan's dates" }
   notes = note_model.notes(best.after).map(note => "\nNote: {note}")
   sections[1] = "{sections[1].lines()[0]}{notes.join("")}"
-  sections[2] = "Plan, up to {model.day_name(model.days + 34)}:\n  {best.lines.join("\n  ")}"
+  sections[2] =
+    "Plan, up to {model.day_name(model.forecast_days() - 1)}:\n  {best.lines.join("\n  ")}"
   expect render(planned_for(model)) == sections.join("\n\n")
 }
 
