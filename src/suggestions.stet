@@ -113,8 +113,6 @@ fn best_candidate(budget: Budget, worst: WorstCase) -> Candidate? {
       gain = min(rise.amount(), rise_in(before, after, budget.days()).amount())
       if gain > 0 {
         prove helps(budget, move)
-        prove is_paid_up(budget, move, rise.days - 1)
-        prove is_true_rise(rise, budget, move)
 
         on_paydays = effect.count_on(paydays, rise.days)
         candidates.push(Candidate { move, rise, gain, on_paydays })

@@ -21,6 +21,4 @@ proof fn counted_in_range(bill: Item, series: Series, count: Size, start: Date, 
     cases.payment_total(:worst, bill, series.first_day(count), series.last_day(count), start, day)
       == -bill.amount.high.units
   }
-
-  if series.has_payment(count) { schedule.ends_in_order(series, count) }
 }

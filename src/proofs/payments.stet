@@ -46,7 +46,10 @@ proof fn no_other_payment_counts(
         == 0
     }
   } by {
+    // A range's two ends are in order,
     schedule.ends_in_order(series, count)
+
+    // and stay so after the weekend rule. So they bound every day on which it could be paid.
     schedule.paid_in_order(item.weekend, series.first_day(count), series.last_day(count))
   }
 
